@@ -1,0 +1,139 @@
+// A simulated disk: numbered blocks in memory, an allocator, and changes that are all or nothing.
+
+import ../problem { Problem }
+
+pub const block_size = 4096
+
+pub type Block = u32
+
+// A number of blocks. The smallest disk has room for the header and the roots of the indexes.
+pub type Capacity = Int where 16 <= it <= 0xffff_ffff
+
+// Block 0 is the header. It's never free, so 0 also ends the chain of free blocks.
+pub const header: Block = 0
+
+const capacity_at = 8
+const first_free_at = 12
+const free_count_at = 16
+
+// The header's bytes from here on are for the disk's user.
+pub const user_header_at = 32
+
+// Blocks that have never been allocated take no memory, so `bytes` grows up to the capacity.
+pub type Disk {
+  bytes: List<u8>,
+  states: List<State>,
+  undo: Undo = Undo {},
+  pub readonly reads: Int = 0,
+}
+
+// A dirty block has been written by the change in progress, which knows how to put it back.
+type State = clean | dirty
+
+// What the change in progress has overwritten, and how many blocks there were before it.
+type Undo { blocks: List<(Block, State)> = [], bytes: List<u8> = [], extent: Size = 0 }
+
+pub fn Disk.new(capacity: Capacity) -> Disk {
+  var bytes = List.filled(block_size, u8(0))
+  bytes.store_le32(capacity_at, u32(capacity))
+  Disk { bytes, states: [:clean] }
+}
+
+fn start_of(block: Block) -> Int { Int(block) * block_size }
+
+pub fn Disk.capacity(self) -> Int { @bytes.load_le32(capacity_at) }
+
+pub fn Disk.free_blocks(self) -> Int {
+  @capacity() - @states.size + @bytes.load_le32(free_count_at)
+}
+
+// The result is only for reading, since an edit of it couldn't be rolled back.
+pub fn Disk.read(edit self, block: Block) -> edit [u8] fails Problem {
+  if block >= @states.size { fail Problem.damaged }
+  @reads += 1
+  @bytes[start_of(block)..start_of(block) + block_size]
+}
+
+// Lends a block to be edited in place. Only call this inside `change`.
+pub fn Disk.write(edit self, block: Block) -> edit [u8] fails Problem {
+  if block >= @states.size { fail Problem.damaged }
+  @remember(block)
+  @bytes[start_of(block)..start_of(block) + block_size]
+}
+
+// Returns a block that's all zeros.
+pub fn Disk.allocate(edit self) -> Block {
+  block = @bytes.load_le32(first_free_at)
+  if block == header {
+    if @states.size >= @capacity() { fail Problem.no_space }
+    @bytes.grow_by(block_size, 0)
+    @states.push(:dirty)
+    return u32(@states.size - 1)
+  }
+
+  count = u32.of(Int(@bytes.load_le32(free_count_at)) - 1) else fail Problem.damaged
+  edit bytes = @write(block)
+  next = bytes.load_le32(0)
+  bytes.fill(0)
+  @set_free_chain(next, count)
+  block
+}
+
+// Wipes the block too, so that nothing of a disposed record stays on the disk.
+pub fn Disk.free(edit self, block: Block) {
+  next = @bytes.load_le32(first_free_at)
+  count = u32.of(Int(@bytes.load_le32(free_count_at)) + 1) else fail Problem.damaged
+  edit bytes = @write(block)
+  bytes.fill(0)
+  bytes.store_le32(0, next)
+  @set_free_chain(block, count)
+}
+
+fn Disk.set_free_chain(edit self, first: Block, count: u32) {
+  @remember(header)
+  @bytes.store_le32(first_free_at, first)
+  @bytes.store_le32(free_count_at, count)
+}
+
+// Runs `work`, and puts every block back as it was if that fails. Changes don't nest.
+pub fn Disk.change<R>(edit self, work: fn(edit Disk) -> R fails Problem) -> R fails Problem {
+  @undo.extent = @states.size
+  result = work(edit self) catch problem {
+    @roll_back()
+    fail problem
+  }
+
+  @commit()
+  result
+}
+
+fn Disk.remember(edit self, block: Block) {
+  if @states[block] is :dirty { return }
+  @undo.blocks.push((block, @states[block]))
+  @undo.bytes.extend(@bytes[start_of(block)..start_of(block) + block_size])
+  @states[block] = :dirty
+}
+
+fn Disk.commit(edit self) {
+  for (block, _) in @undo.blocks { @states[block] = :clean }
+  @states[@undo.extent..].fill(:clean)
+  @undo.clear()
+}
+
+fn Disk.roll_back(edit self) {
+  for index, (block, state) in @undo.blocks {
+    saved = @undo.bytes.chunk(index, block_size)
+    @bytes[start_of(block)..start_of(block) + block_size].copy_from(saved)
+    @states[block] = state
+  }
+
+  @states.truncate(@undo.extent)
+  @bytes.truncate(@undo.extent * block_size)
+  @undo.clear()
+}
+
+// The buffer is reused, unless one large change has left it holding a lot of memory.
+fn Undo.clear(edit self) {
+  if @blocks.size > 256 { @bytes = [] } else { @bytes.clear() }
+  @blocks.clear()
+}

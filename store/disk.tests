@@ -1,0 +1,40 @@
+fn Disk.add(edit self, byte: u8) -> Block {
+  block = @allocate()
+  @write(block).fill(byte)
+  block
+}
+
+test "a disk gives out each of its blocks once, and then is full" {
+  var disk = Disk.new(16)
+  blocks = disk.change((edit d) => List.filled_by(15, _ => d.add(7)))
+  expect Set.of(blocks).size == 15 and not blocks.has(header)
+  expect disk.free_blocks() == 0
+  expect disk.change((edit d) => d.add(7)) fails :no_space
+}
+
+test "a freed block is wiped, and then reused" {
+  var disk = Disk.new(16)
+  block = disk.change((edit d) => d.add(7))
+  disk.change((edit d) => d.free(block))
+  expect disk.free_blocks() == 15 and not disk.bytes.has(7)
+  expect disk.change((edit d) => d.allocate()) == block
+  expect disk.read(block).all(byte => byte == 0)
+}
+
+test "a change that fails puts back what it wrote, freed and allocated" {
+  var disk = Disk.new(16)
+  (kept, freed) = disk.change((edit d) => (d.add(1), d.add(2)))
+  before = copy disk.bytes
+  expect disk.change((edit d) => {
+    d.write(kept).fill(3)
+    d.free(freed)
+    for _ in 0..16 { _ = d.add(4) }
+  }) fails :no_space
+
+  expect disk.bytes == before and disk.free_blocks() == 13
+}
+
+test "a block that was never allocated can't be read" {
+  var disk = Disk.new(16)
+  expect disk.read(1) fails :damaged
+}
