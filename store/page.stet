@@ -1,0 +1,111 @@
+// One block of an index: a run of cells in the order of their keys.
+//
+//   level: u16 | count: u16 | a u16 offset for each cell | zeros | the cells, first cell last
+//
+// A cell is its key's size as a u16, its key and its value. The cells have no gaps between them, so
+// each ends where the one before it starts. A block of zeros is an empty leaf.
+
+import ./disk { block_size }
+
+const offsets_at = 4
+
+// The bytes that a page has for its cells and their offsets.
+pub const room = block_size - offsets_at
+
+// Four of the largest cells fit in a page, so each half of a split page has room for one more.
+pub const max_key_size = 500
+pub const max_value_size = 500
+
+// The bytes of `room` that a cell takes.
+pub fn cost(key: [u8], value: [u8]) -> Int { 4 + key.size + value.size }
+
+// A leaf is at level 0, and any other page is one level above its children.
+pub fn level(page: [u8]) -> u16 { page.load_le16(0) }
+
+pub fn count(page: [u8]) -> Int { page.load_le16(2) }
+
+pub fn clear(edit page: [u8], new_level: u16) {
+  page.fill(0)
+  page.store_le16(0, new_level)
+}
+
+fn cell_start(page: [u8], index: Int) -> Int { page.load_le16(offsets_at + 2 * index) }
+
+fn cell_end(page: [u8], index: Int) -> Int {
+  if index == 0 { block_size } else { cell_start(page, index - 1) }
+}
+
+// The bytes of `room` that the cells before `index` take.
+pub fn used_before(page: [u8], index: Int) -> Int { 2 * index + block_size - cell_end(page, index) }
+
+pub fn used(page: [u8]) -> Int { used_before(page, count(page)) }
+
+pub fn key_at(page: [u8], index: Int) -> [u8] {
+  start = cell_start(page, index)
+  page[start + 2..start + 2 + page.load_le16(start)]
+}
+
+pub fn value_at(page: [u8], index: Int) -> edit [u8] {
+  start = cell_start(page, index)
+  page[start + 2 + page.load_le16(start)..cell_end(page, index)]
+}
+
+// Returns the first position from `first` on whose key isn't less than `key`, and whether it's
+// equal.
+pub fn search(page: [u8], key: [u8], first: Int = 0) -> (Int, Bool) {
+  var low = first, high = count(page)
+  while low < high {
+    decreases high - low
+
+    middle = low + (high - low) / 2
+    if key_at(page, middle).less(key) { low = middle + 1 } else { high = middle }
+  }
+
+  (low, low < count(page) and key_at(page, low) == key)
+}
+
+pub fn insert(edit page: [u8], index: Int, key: [u8], value: [u8]) {
+  require key.size <= max_key_size, value.size <= max_value_size
+  require used(page) + cost(key, value) <= room
+
+  cells = count(page)
+  size = 2 + key.size + value.size
+  end = cell_end(page, index)
+  lowest = cell_end(page, cells)
+  page.copy_items(lowest, lowest - size, end - lowest)
+  for moved in reverse index..cells {
+    page.store_le16(offsets_at + 2 * (moved + 1), u16(cell_start(page, moved) - size))
+  }
+
+  start = end - size
+  page.store_le16(offsets_at + 2 * index, u16(start))
+  page.store_le16(start, u16(key.size))
+  page[start + 2..end - value.size].copy_from(key)
+  page[end - value.size..end].copy_from(value)
+  page.store_le16(2, u16(cells + 1))
+}
+
+pub fn push(edit page: [u8], key: [u8], value: [u8]) { insert(edit page, count(page), key, value) }
+
+// Wipes the space that it frees, so that the names of disposed records don't linger.
+pub fn remove(edit page: [u8], index: Int) {
+  cells = count(page)
+  start = cell_start(page, index)
+  size = cell_end(page, index) - start
+  lowest = cell_end(page, cells)
+  page.copy_items(lowest, lowest + size, start - lowest)
+  page[lowest..lowest + size].fill(0)
+  for moved in index + 1..cells {
+    page.store_le16(offsets_at + 2 * (moved - 1), u16(cell_start(page, moved) + size))
+  }
+
+  page.store_le16(offsets_at + 2 * (cells - 1), 0)
+  page.store_le16(2, u16(cells - 1))
+}
+
+// Keeps the first `kept` cells, and wipes the rest.
+pub fn truncate(edit page: [u8], kept: Int) {
+  end = cell_end(page, kept)
+  page[offsets_at + 2 * kept..end].fill(0)
+  page.store_le16(2, u16(kept))
+}
