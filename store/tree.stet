@@ -1,0 +1,160 @@
+// A B+tree on the disk, which maps keys of bytes to values of bytes in the order of the keys.
+//
+// A tree is known by its root's block, which never moves. In a page above the leaves, each value is
+// a child's block and its key is the least that the child may hold. The first key of such a page is
+// empty, since the page's parent already has it.
+
+import ../problem { Problem }
+import ./disk { Block, Disk, block_size }
+import ./page
+
+// A page that has been split off to the right of another, and that their parent has to take in.
+data Split { key: List<u8>, block: Block }
+
+fn load(edit disk: Disk, block: Block) -> edit [u8] fails Problem { disk.read(block) }
+
+// A copy, for when other blocks are needed at the same time.
+fn load_copy(edit disk: Disk, block: Block) -> [u8; block_size] {
+  var bytes = [u8(0); block_size]
+  bytes.copy_from(load(edit disk, block))
+  bytes
+}
+
+fn child_at(parent: [u8], index: Int) -> Block { page.value_at(parent, index).load_le32(0) }
+
+// Returns the position of the child that would hold the key.
+fn route(parent: [u8], key: [u8]) -> Int {
+  (index, is_equal) = page.search(parent, key, first: 1)
+  if is_equal { index } else { index - 1 }
+}
+
+pub fn get(edit disk: Disk, root: Block, key: [u8]) -> List<u8>? {
+  var block = root
+  loop {
+    edit bytes = load(edit disk, block)
+    if page.level(bytes) == 0 {
+      (index, is_found) = page.search(bytes, key)
+      return if is_found { copy page.value_at(bytes, index) } else { none }
+    }
+
+    block = child_at(bytes, route(bytes, key))
+  }
+}
+
+// Visits each key from `first` on, with its value, for as long as `visit` returns true. Returns
+// false if it was stopped.
+pub fn scan(
+  edit disk: Disk,
+  block: Block,
+  first: [u8],
+  visit: fn([u8], [u8]) -> Bool fails Problem,
+) -> Bool fails Problem {
+  edit bytes = load(edit disk, block)
+  cells = page.count(bytes)
+  if page.level(bytes) == 0 {
+    for index in page.search(bytes, first).0..cells {
+      if not visit(page.key_at(bytes, index), page.value_at(bytes, index)) { return false }
+    }
+
+    return true
+  }
+
+  start = route(bytes, first)
+  var child = child_at(bytes, start)
+  for next in start + 1..=cells {
+    if not scan(edit disk, child, first, visit) { return false }
+    if next < cells { child = child_at(load(edit disk, block), next) }
+  }
+
+  true
+}
+
+// Adds a key, or replaces its value.
+pub fn put(edit disk: Disk, root: Block, key: [u8], value: [u8]) {
+  split = put_below(edit disk, root, key, value, true) else return
+
+  // The root's left half moves down, so that the root can stay where it is.
+  left_half = load_copy(edit disk, root)
+  left = disk.allocate()
+  disk.write(left).copy_from(left_half)
+  edit bytes = disk.write(root)
+  page.clear(edit bytes, page.level(left_half) + 1)
+  page.push(edit bytes, "", left.le_bytes())
+  page.push(edit bytes, split.key, split.block.le_bytes())
+}
+
+fn put_below(edit disk: Disk, block: Block, key: [u8], value: [u8], is_last: Bool) -> Split? {
+  edit bytes = load(edit disk, block)
+  if page.level(bytes) > 0 {
+    index = route(bytes, key)
+    child = child_at(bytes, index)
+    is_child_last = is_last and index == page.count(bytes) - 1
+    split = try put_below(edit disk, child, key, value, is_child_last)
+    return insert(edit disk, block, index + 1, split.key, split.block.le_bytes(), is_last)
+  }
+
+  (index, is_found) = page.search(bytes, key)
+  if is_found {
+    edit leaf = disk.write(block)
+    if page.value_at(leaf, index).size == value.size {
+      page.value_at(edit leaf, index).copy_from(value)
+      return none
+    }
+
+    page.remove(edit leaf, index)
+  }
+
+  insert(edit disk, block, index, key, value, is_last)
+}
+
+// Inserts a cell, and splits the page if it's full. `is_last` says that no page is to its right.
+fn insert(
+  edit disk: Disk,
+  block: Block,
+  index: Int,
+  key: [u8],
+  value: [u8],
+  is_last: Bool,
+) -> Split? {
+  edit bytes = disk.write(block)
+  if page.used(bytes) + page.cost(key, value) <= page.room {
+    page.insert(edit bytes, index, key, value)
+    return none
+  }
+
+  // Ids and dates mostly arrive in order, and would leave every page half empty.
+  cells = page.count(bytes)
+  kept = if is_last and index == cells { cells } else { halfway(bytes) }
+  var right = [u8(0); block_size]
+  page.clear(edit right, page.level(bytes))
+  for moved in kept..cells {
+    page.push(edit right, page.key_at(bytes, moved), page.value_at(bytes, moved))
+  }
+
+  page.truncate(edit bytes, kept)
+  if index < kept {
+    page.insert(edit bytes, index, key, value)
+  } else {
+    page.insert(edit right, index - kept, key, value)
+  }
+
+  split = Split { key: copy page.key_at(right, 0), block: disk.allocate() }
+  if page.level(right) > 0 { set_key(edit right, 0, "") }
+  disk.write(split.block).copy_from(right)
+  split
+}
+
+// The number of cells that fill about half of a full page.
+fn halfway(bytes: [u8]) -> Int {
+  for kept in 1..page.count(bytes) {
+    if page.used_before(bytes, kept) >= page.room / 2 { return kept }
+  }
+
+  panic("no cell takes more than a quarter of a page")
+}
+
+fn set_key(edit parent: [u8], index: Int, key: [u8]) {
+  child = child_at(parent, index)
+  page.remove(edit parent, index)
+  page.insert(edit parent, index, key, child.le_bytes())
+}
