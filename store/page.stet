@@ -87,7 +87,7 @@ pub fn insert(edit page: [u8], index: Int, key: [u8], value: [u8]) {
 
 pub fn push(edit page: [u8], key: [u8], value: [u8]) { insert(edit page, count(page), key, value) }
 
-// Wipes the space that it frees, so that the names of disposed records don't linger.
+// Wipes the space that it frees.
 pub fn remove(edit page: [u8], index: Int) {
   cells = count(page)
   start = cell_start(page, index)

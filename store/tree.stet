@@ -158,3 +158,64 @@ fn set_key(edit parent: [u8], index: Int, key: [u8]) {
   page.remove(edit parent, index)
   page.insert(edit parent, index, key, child.le_bytes())
 }
+
+// Removes a key, if it's there. It never allocates a block, so it works on a full disk.
+pub fn remove(edit disk: Disk, root: Block, key: [u8]) {
+  remove_below(edit disk, root, key)
+  loop {
+    edit bytes = load(edit disk, root)
+    if page.level(bytes) == 0 or page.count(bytes) > 1 { return }
+    only_child = child_at(bytes, 0)
+    cells = load_copy(edit disk, only_child)
+    disk.write(root).copy_from(cells)
+    disk.free(only_child)
+  }
+}
+
+fn remove_below(edit disk: Disk, block: Block, key: [u8]) {
+  edit bytes = load(edit disk, block)
+  if page.level(bytes) == 0 {
+    (index, is_found) = page.search(bytes, key)
+    if is_found { page.remove(edit disk.write(block), index) }
+    return
+  }
+
+  index = route(bytes, key)
+  child = child_at(bytes, index)
+  children = page.count(bytes)
+  remove_below(edit disk, child, key)
+  used = page.used(load(edit disk, child))
+  if used == 0 {
+    drop_child(edit disk, block, index)
+  } else if used < page.room / 4 {
+    if index > 0 and merge(edit disk, block, index) { return }
+    if index + 1 < children { _ = merge(edit disk, block, index + 1) }
+  }
+}
+
+// Moves a child's cells into the child on its left. Returns false if they don't fit.
+fn merge(edit disk: Disk, parent: Block, index: Int) -> Bool {
+  edit bytes = load(edit disk, parent)
+  (left, right) = (child_at(bytes, index - 1), child_at(bytes, index))
+  separator = copy page.key_at(bytes, index)
+  used = page.used(load(edit disk, left)) + page.used(load(edit disk, right))
+  if used + separator.size > page.room { return false }
+
+  moved = load_copy(edit disk, right)
+  edit merged = disk.write(left)
+  for cell in 0..page.count(moved) {
+    key = if cell == 0 and page.level(moved) > 0 { separator[..] } else { page.key_at(moved, cell) }
+    page.push(edit merged, key, page.value_at(moved, cell))
+  }
+
+  drop_child(edit disk, parent, index)
+  true
+}
+
+fn drop_child(edit disk: Disk, parent: Block, index: Int) {
+  edit bytes = disk.write(parent)
+  child = child_at(bytes, index)
+  page.remove(edit bytes, index)
+  if index == 0 and page.count(bytes) > 0 { set_key(edit bytes, 0, "") }
+  disk.free(child)
+}
