@@ -1,11 +1,15 @@
 // Why a call was refused. A call that fails has changed nothing.
-pub type Problem = no_space | damaged
+pub table Problem | message: Str {
+  bad_path        | "a path is / or /name/name, and a name has 1 to 255 bytes and isn't . or .."
+  missing         | "there's no such file or folder"
+  exists          | "that name is taken"
+  not_a_folder    | "that's a file, and a folder is needed"
+  not_empty       | "the folder isn't empty"
+  is_root         | "the root folder can't be made, moved, replaced or removed"
+  no_space        | "the volume is full"
+  damaged         | "the volume is damaged"
+}
 
 Problem is Shown {
-  fn text(self) -> Text {
-    match self {
-      :no_space => "the volume is full"
-      :damaged => "the volume is damaged"
-    }
-  }
+  fn text(self) -> Text { @message }
 }

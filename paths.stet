@@ -1,0 +1,57 @@
+// Follows paths down from the root. There are no symbolic links, and each path has one spelling.
+
+import ./problem { Problem }
+import ./store/catalog { Id, Name, Node, root }
+import ./store/disk { Disk }
+
+// A name is part of a key, which has to fit in a block.
+pub const max_name_size = 255
+
+fn is_name(text: Str) -> Bool {
+  1 <= text.size <= max_name_size and text != "." and text != ".." and not text.has(0)
+}
+
+fn parts_of(path: Str) -> List<Str> {
+  rest = path.strip_prefix("/") else fail Problem.bad_path
+  if rest.is_empty() { return [] }
+  parts = rest.split('/').list()
+  if not parts.all(part => is_name(part)) { fail Problem.bad_path }
+  parts
+}
+
+fn walk(edit disk: Disk, parts: [Str]) -> Node {
+  var node = Node { id: root, kind: :folder }
+  for part in parts {
+    node = catalog.lookup(edit disk, as_folder(node), part) else fail Problem.missing
+  }
+
+  node
+}
+
+fn as_folder(node: Node) -> Id {
+  if node.kind is not :folder { fail Problem.not_a_folder }
+  node.id
+}
+
+pub fn find(edit disk: Disk, path: Str) -> Node { walk(edit disk, parts_of(path)) }
+
+pub fn find_folder(edit disk: Disk, path: Str) -> Id { as_folder(find(edit disk, path)) }
+
+// Returns the name that a path ends in, and what has that name now. Its folder has to exist.
+pub fn locate(edit disk: Disk, path: Str) -> (Name, Node?) {
+  parts = parts_of(path)
+  text = parts.last() else fail Problem.is_root
+  folder = as_folder(walk(edit disk, parts[..parts.size - 1]))
+  (Name { folder, text }, catalog.lookup(edit disk, folder, text))
+}
+
+pub fn locate_unused(edit disk: Disk, path: Str) -> Name {
+  (name, node) = locate(edit disk, path)
+  if node is not none { fail Problem.exists }
+  name
+}
+
+pub fn locate_used(edit disk: Disk, path: Str) -> (Name, Node) {
+  (name, node) = locate(edit disk, path)
+  (name, node else fail Problem.missing)
+}

@@ -1,0 +1,123 @@
+// The volume's indexes, and how their rows are laid out. It enforces no rules.
+//
+// Numbers in keys are big-endian, so that the order of the bytes is the order of the numbers.
+
+import ../problem { Problem }
+import ./disk { Block, Capacity, Disk, header, user_header_at }
+import ./tree
+
+// Identifies a file or a folder, whatever its names. It's never used again for another.
+pub type Id = distinct u64
+
+pub const root = Id(0)
+
+pub type Kind = folder | file
+
+// What a name leads to.
+pub data Node { id: Id, kind: Kind }
+
+// One name in one folder. A file has one or more, and a folder other than the root has one.
+pub data Name { folder: Id, text: Text }
+
+// Each index is a tree, and their roots follow the header in this order.
+type Index =
+  | entries  // folder, name => id, kind
+  | names    // id, folder, name => nothing
+
+fn Index.root(self) -> Block { u32(Int(self) + 1) }
+
+const last_id_at = user_header_at
+
+pub fn format(capacity: Capacity) -> Disk {
+  var disk = Disk.new(capacity)
+  disk.change((edit blank) => {
+    for _ in Index.all { _ = blank.allocate() }
+  }) catch _ {
+    panic("the smallest disk has room for the roots")
+  }
+
+  disk
+}
+
+pub fn new_id(edit disk: Disk) -> Id {
+  edit bytes = disk.write(header)
+  id = bytes.load_le64(last_id_at).checked_add(1) else fail Problem.damaged
+  bytes.store_le64(last_id_at, id)
+  Id(id)
+}
+
+fn key_of(id: Id, rest: [u8] = "") -> List<u8> { concat([u64(id).be_bytes(), rest]) }
+
+fn id_at(bytes: [u8], at: Int) -> Id { Id(bytes.be64(at) else fail Problem.damaged) }
+
+fn text_from(bytes: [u8], at: Int) -> Text {
+  bytes.slice(at, bytes.size)?.utf8() else fail Problem.damaged
+}
+
+// Decodes each row whose key starts with `prefix`, from the rest of its key and its value.
+fn rows<T: Owned>(
+  edit disk: Disk,
+  index: Index,
+  prefix: [u8],
+  decode: fn([u8], [u8]) -> T fails Problem,
+) -> List<T> {
+  var found = List<T>()
+  _ = tree.scan(edit disk, index.root(), prefix, (key, value) => {
+    rest = key.strip_prefix(prefix) else return false
+    found.push(decode(rest, value))
+    true
+  })
+
+  found
+}
+
+fn has_row(edit disk: Disk, index: Index, prefix: [u8]) -> Bool {
+  var is_found = false
+  _ = tree.scan(edit disk, index.root(), prefix, (key, _) => {
+    is_found = key.starts_with(prefix)
+    false
+  })
+
+  is_found
+}
+
+fn decode_node(value: [u8]) -> Node {
+  kind = Kind.all.get(value.get(8) else fail Problem.damaged) else fail Problem.damaged
+  Node { id: id_at(value, 0), kind }
+}
+
+pub fn lookup(edit disk: Disk, folder: Id, text: Str) -> Node? {
+  decode_node(try tree.get(edit disk, Index.entries.root(), key_of(folder, text)))
+}
+
+// What's in a folder, in the order of the names' bytes.
+pub fn children(edit disk: Disk, folder: Id) -> List<(Text, Node)> {
+  rows(
+    edit disk,
+    :entries,
+    key_of(folder),
+    (rest, value) => (text_from(rest, 0), decode_node(value)),
+  )
+}
+
+pub fn has_children(edit disk: Disk, folder: Id) -> Bool {
+  has_row(edit disk, :entries, key_of(folder))
+}
+
+pub fn names_of(edit disk: Disk, id: Id) -> List<Name> {
+  rows(edit disk, :names, key_of(id), (rest, _) => {
+    Name { folder: id_at(rest, 0), text: text_from(rest, 8) }
+  })
+}
+
+pub fn add_name(edit disk: Disk, name: Name, node: Node) {
+  key = key_of(name.folder, name.text)
+  tree.put(edit disk, Index.entries.root(), key, key_of(node.id, [u8(Int(node.kind))]))
+  tree.put(edit disk, Index.names.root(), key_of(node.id, key), "")
+}
+
+pub fn remove_name(edit disk: Disk, name: Name, id: Id) {
+  key = key_of(name.folder, name.text)
+  tree.remove(edit disk, Index.entries.root(), key)
+  tree.remove(edit disk, Index.names.root(), key_of(id, key))
+}
