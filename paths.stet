@@ -33,9 +33,16 @@ fn as_folder(node: Node) -> Id {
   node.id
 }
 
+pub fn as_file(node: Node) -> Id {
+  if node.kind is not :file { fail Problem.not_a_file }
+  node.id
+}
+
 pub fn find(edit disk: Disk, path: Str) -> Node { walk(edit disk, parts_of(path)) }
 
 pub fn find_folder(edit disk: Disk, path: Str) -> Id { as_folder(find(edit disk, path)) }
+
+pub fn find_file(edit disk: Disk, path: Str) -> Id { as_file(find(edit disk, path)) }
 
 // Returns the name that a path ends in, and what has that name now. Its folder has to exist.
 pub fn locate(edit disk: Disk, path: Str) -> (Name, Node?) {

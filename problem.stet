@@ -4,6 +4,7 @@ pub table Problem | message: Str {
   missing         | "there's no such file or folder"
   exists          | "that name is taken"
   not_a_folder    | "that's a file, and a folder is needed"
+  not_a_file      | "that's a folder, and a file is needed"
   not_empty       | "the folder isn't empty"
   is_root         | "the root folder can't be made, moved, replaced or removed"
   no_space        | "the volume is full"

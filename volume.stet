@@ -5,9 +5,11 @@
 
 pub module
 
+import ./files
 import ./paths
 import ./problem
 import ./store/catalog { Node }
+import ./store/contents
 import ./store/disk { Disk }
 
 pub type Problem = problem.Problem
@@ -45,11 +47,49 @@ pub fn Volume.list(edit self, path: Str) -> List<Entry> fails Problem {
   catalog.children(edit @disk, folder).map(((name, node)) => Entry { name, kind: node.kind })
 }
 
-// Removes an empty folder.
-pub fn Volume.remove(edit self, path: Str) fails Problem {
+// Makes a draft, under a name that isn't taken.
+pub fn Volume.create(edit self, path: Str, bytes: [u8] = "") fails Problem {
   @disk.change((edit disk) => {
-    (name, node) = paths.locate_used(edit disk, path)
-    if catalog.has_children(edit disk, node.id) { fail Problem.not_empty }
-    catalog.remove_name(edit disk, name, node.id)
+    name = paths.locate_unused(edit disk, path)
+    id = files.create(edit disk, name)
+    files.write(edit disk, id, 0, bytes)
+  })
+}
+
+// Returns up to `size` bytes from the offset `at`, or with neither, the whole file.
+pub fn Volume.read(edit self, path: Str, at: Size = 0, size: Size? = none) -> List<u8>
+    fails Problem {
+  id = paths.find_file(edit @disk, path)
+  file_size = catalog.record_of(edit @disk, id).size
+  end = min(at + (size else file_size), file_size)
+  if at >= end { [] } else { contents.read(edit @disk, id, at, end) }
+}
+
+// Writes at an offset. If that's past the end, the gap is filled with zeros.
+pub fn Volume.write(edit self, path: Str, at: Size, bytes: [u8]) fails Problem {
+  id = paths.find_file(edit @disk, path)
+  @disk.change((edit disk) => files.write(edit disk, id, at, bytes))
+}
+
+pub fn Volume.append(edit self, path: Str, bytes: [u8]) fails Problem {
+  id = paths.find_file(edit @disk, path)
+  @disk.change((edit disk) => files.write(edit disk, id, none, bytes))
+}
+
+// Cuts a draft to a size, or fills it out to that size with zeros.
+pub fn Volume.truncate(edit self, path: Str, size: Size) fails Problem {
+  id = paths.find_file(edit @disk, path)
+  @disk.change((edit disk) => files.resize(edit disk, id, size))
+}
+
+// Removes an empty folder or a file.
+pub fn Volume.remove(edit self, path: Str) fails Problem {
+  (name, node) = paths.locate_used(edit @disk, path)
+  @disk.change((edit disk) => match node.kind {
+    :file => files.remove_name(edit disk, name, node.id)
+    :folder => {
+      if catalog.has_children(edit disk, node.id) { fail Problem.not_empty }
+      catalog.remove_name(edit disk, name, node.id)
+    }
   })
 }

@@ -3,6 +3,7 @@
 // Numbers in keys are big-endian, so that the order of the bytes is the order of the numbers.
 
 import ../problem { Problem }
+import ../rules/record { Record }
 import ./disk { Block, Capacity, Disk, header, user_header_at }
 import ./tree
 
@@ -23,6 +24,8 @@ pub data Name { folder: Id, text: Text }
 type Index =
   | entries  // folder, name => id, kind
   | names    // id, folder, name => nothing
+  | records  // id => the record
+  | blocks   // id, position in the file => block
 
 fn Index.root(self) -> Block { u32(Int(self) + 1) }
 
@@ -120,4 +123,45 @@ pub fn remove_name(edit disk: Disk, name: Name, id: Id) {
   key = key_of(name.folder, name.text)
   tree.remove(edit disk, Index.entries.root(), key)
   tree.remove(edit disk, Index.names.root(), key_of(id, key))
+}
+
+pub fn record_of(edit disk: Disk, id: Id) -> Record {
+  value = tree.get(edit disk, Index.records.root(), key_of(id)) else fail Problem.damaged
+  decode_record(value) else fail Problem.damaged
+}
+
+pub fn save_record(edit disk: Disk, id: Id, record: Record) {
+  tree.put(edit disk, Index.records.root(), key_of(id), encode_record(record))
+}
+
+pub fn remove_record(edit disk: Disk, id: Id) {
+  tree.remove(edit disk, Index.records.root(), key_of(id))
+}
+
+fn encode_record(record: Record) -> List<u8> { copy u64(record.size).le_bytes() }
+
+fn decode_record(value: [u8]) -> Record? { Record { size: try Size.of(try value.le_i64(0)) } }
+
+fn block_key(id: Id, position: Int) -> List<u8> { key_of(id, u64(position).be_bytes()) }
+
+// The blocks of a file from position `first` up to `end`.
+pub fn blocks_of(edit disk: Disk, id: Id, first: Int, end: Int) -> List<Block> {
+  var blocks = List<Block>()
+  if first >= end { return blocks }
+  _ = tree.scan(edit disk, Index.blocks.root(), block_key(id, first), (key, value) => {
+    if id_at(key, 0) != id or key.be64(8) != u64(first + blocks.size) { return false }
+    blocks.push(value.le32(0) else fail Problem.damaged)
+    first + blocks.size < end
+  })
+
+  if first + blocks.size < end { fail Problem.damaged }
+  blocks
+}
+
+pub fn add_block(edit disk: Disk, id: Id, position: Int, block: Block) {
+  tree.put(edit disk, Index.blocks.root(), block_key(id, position), block.le_bytes())
+}
+
+pub fn remove_block(edit disk: Disk, id: Id, position: Int) {
+  tree.remove(edit disk, Index.blocks.root(), block_key(id, position))
 }
