@@ -41,9 +41,11 @@ pub fn resize(edit disk: Disk, id: Id, size: Size) {
   catalog.save_record(edit disk, id, record)
 }
 
+// The file goes with its last name.
 pub fn remove_name(edit disk: Disk, name: Name, id: Id) {
   record = catalog.record_of(edit disk, id)
   catalog.remove_name(edit disk, name, id)
+  if catalog.has_name(edit disk, id) { return }
   contents.shrink(edit disk, id, record.size, 0)
   catalog.remove_record(edit disk, id)
 }

@@ -62,3 +62,39 @@ pub fn locate_used(edit disk: Disk, path: Str) -> (Name, Node) {
   (name, node) = locate(edit disk, path)
   (name, node else fail Problem.missing)
 }
+
+// The root is the only folder with no name.
+pub fn folder_name(edit disk: Disk, folder: Id) -> Name? {
+  if folder == root { return none }
+  catalog.names_of(edit disk, folder).first() else fail Problem.damaged
+}
+
+// The names of a folder and of those above it, from the nearest up.
+fn trail(edit disk: Disk, folder: Id) -> List<Name> {
+  var names = List<Name>(), current = folder
+  while folder_name(edit disk, current) is some(name) {
+    current = name.folder
+    names.push(name)
+  }
+
+  names
+}
+
+// A folder and those above it, from the nearest up to the root.
+pub fn lineage(edit disk: Disk, folder: Id) -> List<Id> {
+  var folders: List<Id> = [folder]
+  for name in trail(edit disk, folder) { folders.push(name.folder) }
+  folders
+}
+
+// The path of each name of a file or a folder, in order.
+pub fn paths_of(edit disk: Disk, id: Id) -> List<Text> {
+  if id == root { return ["/"] }
+  catalog.names_of(edit disk, id)
+    .map(name => {
+      var path = ""
+      for above in reverse trail(edit disk, name.folder) { path.add("/{above.text}") }
+      path + "/{name.text}"
+    })
+    .sorted()
+}

@@ -6,6 +6,7 @@ pub table Problem | message: Str {
   not_a_folder    | "that's a file, and a folder is needed"
   not_a_file      | "that's a folder, and a file is needed"
   not_empty       | "the folder isn't empty"
+  into_itself     | "a folder can't be moved inside itself"
   is_root         | "the root folder can't be made, moved, replaced or removed"
   no_space        | "the volume is full"
   damaged         | "the volume is damaged"

@@ -16,10 +16,16 @@ pub type Problem = problem.Problem
 pub type Capacity = disk.Capacity
 pub type Kind = catalog.Kind
 
+// Identifies a file, whatever its names. It's never used again for another on the same volume.
+pub type FileId = catalog.Id
+
 pub const block_size = disk.block_size
 
 // One name in a folder.
 pub data Entry { name: Text, kind: Kind }
+
+// What's known of a file. It has a path for each of its hard links.
+pub data Info { id: FileId, paths: List<Text>, size: Size }
 
 // Calls that only read also take `edit self`, because the disk keeps track of what's been read.
 pub unique type Volume { disk: Disk }
@@ -82,7 +88,40 @@ pub fn Volume.truncate(edit self, path: Str, size: Size) fails Problem {
   @disk.change((edit disk) => files.resize(edit disk, id, size))
 }
 
-// Removes an empty folder or a file.
+pub fn Volume.info(edit self, path: Str) -> Info fails Problem {
+  id = paths.find_file(edit @disk, path)
+  record = catalog.record_of(edit @disk, id)
+  Info { id, paths: paths.paths_of(edit @disk, id), size: record.size }
+}
+
+// Gives a file another name, which is a hard link.
+pub fn Volume.link(edit self, path: Str, new_path: Str) fails Problem {
+  id = paths.find_file(edit @disk, path)
+  name = paths.locate_unused(edit @disk, new_path)
+  @disk.change((edit disk) => catalog.add_name(edit disk, name, Node { id, kind: :file }))
+}
+
+// Moves a file or a folder. A file can take a name from a draft, but nothing else is replaced.
+pub fn Volume.rename(edit self, path: Str, new_path: Str) fails Problem {
+  (name, node) = paths.locate_used(edit @disk, path)
+  (new_name, occupant) = paths.locate(edit @disk, new_path)
+  if new_name == name { return }
+  if node.kind is :folder and paths.lineage(edit @disk, new_name.folder).has(node.id) {
+    fail Problem.into_itself
+  }
+
+  @disk.change((edit disk) => {
+    if occupant is some(replaced) {
+      if node.kind is :folder or replaced.kind is :folder { fail Problem.exists }
+      files.remove_name(edit disk, new_name, replaced.id)
+    }
+
+    catalog.remove_name(edit disk, name, node.id)
+    catalog.add_name(edit disk, new_name, node)
+  })
+}
+
+// Removes an empty folder, or one name of a file. A draft goes with its last name.
 pub fn Volume.remove(edit self, path: Str) fails Problem {
   (name, node) = paths.locate_used(edit @disk, path)
   @disk.change((edit disk) => match node.kind {

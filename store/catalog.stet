@@ -113,6 +113,8 @@ pub fn names_of(edit disk: Disk, id: Id) -> List<Name> {
   })
 }
 
+pub fn has_name(edit disk: Disk, id: Id) -> Bool { has_row(edit disk, :names, key_of(id)) }
+
 pub fn add_name(edit disk: Disk, name: Name, node: Node) {
   key = key_of(name.folder, name.text)
   tree.put(edit disk, Index.entries.root(), key, key_of(node.id, [u8(Int(node.kind))]))
