@@ -8,6 +8,7 @@ pub table Problem | message: Str {
   not_empty       | "the folder isn't empty"
   into_itself     | "a folder can't be moved inside itself"
   is_root         | "the root folder can't be made, moved, replaced or removed"
+  append_only     | "the file can only be added to at its end"
   no_space        | "the volume is full"
   damaged         | "the volume is damaged"
 }

@@ -8,6 +8,7 @@ pub module
 import ./files
 import ./paths
 import ./problem
+import ./rules/record
 import ./store/catalog { Node }
 import ./store/contents
 import ./store/disk { Disk }
@@ -15,6 +16,7 @@ import ./store/disk { Disk }
 pub type Problem = problem.Problem
 pub type Capacity = disk.Capacity
 pub type Kind = catalog.Kind
+pub type Stage = record.Stage
 
 // Identifies a file, whatever its names. It's never used again for another on the same volume.
 pub type FileId = catalog.Id
@@ -25,7 +27,7 @@ pub const block_size = disk.block_size
 pub data Entry { name: Text, kind: Kind }
 
 // What's known of a file. It has a path for each of its hard links.
-pub data Info { id: FileId, paths: List<Text>, size: Size }
+pub data Info { id: FileId, paths: List<Text>, size: Size, stage: Stage }
 
 // Calls that only read also take `edit self`, because the disk keeps track of what's been read.
 pub unique type Volume { disk: Disk }
@@ -91,7 +93,7 @@ pub fn Volume.truncate(edit self, path: Str, size: Size) fails Problem {
 pub fn Volume.info(edit self, path: Str) -> Info fails Problem {
   id = paths.find_file(edit @disk, path)
   record = catalog.record_of(edit @disk, id)
-  Info { id, paths: paths.paths_of(edit @disk, id), size: record.size }
+  Info { id, paths: paths.paths_of(edit @disk, id), size: record.size, stage: record.stage }
 }
 
 // Gives a file another name, which is a hard link.
@@ -113,7 +115,7 @@ pub fn Volume.rename(edit self, path: Str, new_path: Str) fails Problem {
   @disk.change((edit disk) => {
     if occupant is some(replaced) {
       if node.kind is :folder or replaced.kind is :folder { fail Problem.exists }
-      files.remove_name(edit disk, new_name, replaced.id)
+      files.remove_name(edit disk, new_name, replaced.id, is_replaced: true)
     }
 
     catalog.remove_name(edit disk, name, node.id)
@@ -125,10 +127,16 @@ pub fn Volume.rename(edit self, path: Str, new_path: Str) fails Problem {
 pub fn Volume.remove(edit self, path: Str) fails Problem {
   (name, node) = paths.locate_used(edit @disk, path)
   @disk.change((edit disk) => match node.kind {
-    :file => files.remove_name(edit disk, name, node.id)
+    :file => files.remove_name(edit disk, name, node.id, is_replaced: false)
     :folder => {
       if catalog.has_children(edit disk, node.id) { fail Problem.not_empty }
       catalog.remove_name(edit disk, name, node.id)
     }
   })
+}
+
+// From now on the file can only grow at its end. This can't be undone.
+pub fn Volume.make_append_only(edit self, path: Str) fails Problem {
+  id = paths.find_file(edit @disk, path)
+  @disk.change((edit disk) => files.make_append_only(edit disk, id))
 }

@@ -3,7 +3,7 @@
 // Numbers in keys are big-endian, so that the order of the bytes is the order of the numbers.
 
 import ../problem { Problem }
-import ../rules/record { Record }
+import ../rules/record { Record, Stage }
 import ./disk { Block, Capacity, Disk, header, user_header_at }
 import ./tree
 
@@ -74,14 +74,16 @@ fn rows<T: Owned>(
   found
 }
 
-fn has_row(edit disk: Disk, index: Index, prefix: [u8]) -> Bool {
-  var is_found = false
+// Counts the rows whose keys start with `prefix`, but stops at `enough`.
+fn count_rows(edit disk: Disk, index: Index, prefix: [u8], enough: Int) -> Int {
+  var count = 0
   _ = tree.scan(edit disk, index.root(), prefix, (key, _) => {
-    is_found = key.starts_with(prefix)
-    false
+    if not key.starts_with(prefix) { return false }
+    count += 1
+    count < enough
   })
 
-  is_found
+  count
 }
 
 fn decode_node(value: [u8]) -> Node {
@@ -104,7 +106,7 @@ pub fn children(edit disk: Disk, folder: Id) -> List<(Text, Node)> {
 }
 
 pub fn has_children(edit disk: Disk, folder: Id) -> Bool {
-  has_row(edit disk, :entries, key_of(folder))
+  count_rows(edit disk, :entries, key_of(folder), 1) == 1
 }
 
 pub fn names_of(edit disk: Disk, id: Id) -> List<Name> {
@@ -113,7 +115,9 @@ pub fn names_of(edit disk: Disk, id: Id) -> List<Name> {
   })
 }
 
-pub fn has_name(edit disk: Disk, id: Id) -> Bool { has_row(edit disk, :names, key_of(id)) }
+pub fn has_several_names(edit disk: Disk, id: Id) -> Bool {
+  count_rows(edit disk, :names, key_of(id), 2) == 2
+}
 
 pub fn add_name(edit disk: Disk, name: Name, node: Node) {
   key = key_of(name.folder, name.text)
@@ -140,9 +144,13 @@ pub fn remove_record(edit disk: Disk, id: Id) {
   tree.remove(edit disk, Index.records.root(), key_of(id))
 }
 
-fn encode_record(record: Record) -> List<u8> { copy u64(record.size).le_bytes() }
+fn encode_record(record: Record) -> List<u8> {
+  concat([u64(record.size).le_bytes(), [u8(Int(record.stage))]])
+}
 
-fn decode_record(value: [u8]) -> Record? { Record { size: try Size.of(try value.le_i64(0)) } }
+fn decode_record(value: [u8]) -> Record? {
+  Record { size: try Size.of(try value.le_i64(0)), stage: try Stage.all.get(try value.get(8)) }
+}
 
 fn block_key(id: Id, position: Int) -> List<u8> { key_of(id, u64(position).be_bytes()) }
 
