@@ -9,6 +9,8 @@ import ./files
 import ./paths
 import ./problem
 import ./rules/record
+import ./rules/retention
+import ./schedule
 import ./store/catalog { Node }
 import ./store/contents
 import ./store/disk { Disk }
@@ -17,6 +19,7 @@ pub type Problem = problem.Problem
 pub type Capacity = disk.Capacity
 pub type Kind = catalog.Kind
 pub type Stage = record.Stage
+pub type Period = retention.Period
 
 // Identifies a file, whatever its names. It's never used again for another on the same volume.
 pub type FileId = catalog.Id
@@ -130,6 +133,7 @@ pub fn Volume.remove(edit self, path: Str) fails Problem {
     :file => files.remove_name(edit disk, name, node.id, is_replaced: false)
     :folder => {
       if catalog.has_children(edit disk, node.id) { fail Problem.not_empty }
+      catalog.set_period(edit disk, node.id, none)
       catalog.remove_name(edit disk, name, node.id)
     }
   })
@@ -139,4 +143,17 @@ pub fn Volume.remove(edit self, path: Str) fails Problem {
 pub fn Volume.make_append_only(edit self, path: Str) fails Problem {
   id = paths.find_file(edit @disk, path)
   @disk.change((edit disk) => files.make_append_only(edit disk, id))
+}
+
+// Sets the period for a folder and all below it, down to any folder that has its own. With none,
+// the folder inherits again.
+pub fn Volume.set_period(edit self, path: Str, period: Period?) fails Problem {
+  folder = paths.find_folder(edit @disk, path)
+  @disk.change((edit disk) => catalog.set_period(edit disk, folder, period))
+}
+
+// Returns the period that applies in a folder, whether its own or inherited.
+pub fn Volume.period(edit self, path: Str) -> Period? fails Problem {
+  folder = paths.find_folder(edit @disk, path)
+  schedule.period_in(edit @disk, folder)
 }

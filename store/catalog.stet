@@ -4,6 +4,7 @@
 
 import ../problem { Problem }
 import ../rules/record { Record, Stage }
+import ../rules/retention { Period }
 import ./disk { Block, Capacity, Disk, header, user_header_at }
 import ./tree
 
@@ -26,6 +27,7 @@ type Index =
   | names    // id, folder, name => nothing
   | records  // id => the record
   | blocks   // id, position in the file => block
+  | periods  // folder => the period that was set on it
 
 fn Index.root(self) -> Block { u32(Int(self) + 1) }
 
@@ -174,4 +176,28 @@ pub fn add_block(edit disk: Disk, id: Id, position: Int, block: Block) {
 
 pub fn remove_block(edit disk: Disk, id: Id, position: Int) {
   tree.remove(edit disk, Index.blocks.root(), block_key(id, position))
+}
+
+pub fn period_of(edit disk: Disk, folder: Id) -> Period? {
+  value = try tree.get(edit disk, Index.periods.root(), key_of(folder))
+  count = value.le32(1) else fail Problem.damaged
+  match value[0] {
+    'd' => :days(count)
+    'm' => :months(count)
+    'y' => :years(count)
+    'p' => :permanent
+    else => fail Problem.damaged
+  }
+}
+
+pub fn set_period(edit disk: Disk, folder: Id, period: Period?) {
+  chosen = period else return tree.remove(edit disk, Index.periods.root(), key_of(folder))
+  (unit, count): (u8, u32) = match chosen {
+    :days(days) => ('d', days)
+    :months(months) => ('m', months)
+    :years(years) => ('y', years)
+    :permanent => ('p', 0)
+  }
+
+  tree.put(edit disk, Index.periods.root(), key_of(folder), concat([[unit], count.le_bytes()]))
 }

@@ -1,0 +1,35 @@
+// Retention periods, and the dates that they end on.
+
+import time { Date }
+
+// A period as a schedule states it.
+pub type Period = days(u32) | months(u32) | years(u32) | permanent
+
+// The date of a permanent record. The calendar has no later day, so it never passes.
+pub const never_due = Date { year: 9999, month: 12, day: 31 }
+
+// Periods that all have to run out. Both units are kept, because which is the longer of 30 days and
+// a month depends on when they start.
+pub data Term { days: u32, months: u32 }
+
+// Any count that's this large runs past the end of the calendar.
+const endless: u32 = 0xffff_ffff
+
+pub fn term_of(period: Period) -> Term {
+  match period {
+    :days(days) => Term { days, months: 0 }
+    :months(months) => Term { days: 0, months }
+    :years(years) => Term { days: 0, months: years.checked_mul(12) else endless }
+    :permanent => Term { days: 0, months: endless }
+  }
+}
+
+pub fn Term.with(self, other: Term) -> Term {
+  Term { days: max(@days, other.days), months: max(@months, other.months) }
+}
+
+// The last day on which a record that was sealed on `start` has to be kept. A term that runs past
+// the end of the calendar is permanent.
+pub fn Term.end(self, start: Date) -> Date {
+  max(start.plus_days(@days) else never_due, start.plus_months(@months) else never_due)
+}
