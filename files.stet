@@ -1,7 +1,9 @@
 // Every change to a file's bytes or its record is made here.
 
+import time { Date }
 import ./problem { Problem }
 import ./rules/record { Alteration, Record, refusal }
+import ./schedule
 import ./store/catalog { Id, Name, Node }
 import ./store/contents
 import ./store/disk { Disk }
@@ -62,5 +64,25 @@ pub fn remove_name(edit disk: Disk, name: Name, id: Id, is_replaced: Bool) {
 
 pub fn make_append_only(edit disk: Disk, id: Id) {
   record = catalog.record_of(edit disk, id)
-  catalog.save_record(edit disk, id, Record { ..record, stage: :append_only })
+  catalog.save_record(edit disk, id, filed(edit disk, id, record))
+}
+
+pub fn seal(edit disk: Disk, id: Id) -> Date {
+  record = catalog.record_of(edit disk, id)
+  today = catalog.today(edit disk)
+  sealed = filed(edit disk, id, record).sealed(today)
+  catalog.save_record(edit disk, id, sealed)
+  sealed.seal?.until else panic("a sealed record has a date")
+}
+
+// The record once it's append-only, and so bound by the periods of all its names.
+fn filed(edit disk: Disk, id: Id, record: Record) -> Record {
+  append_only = record.made_append_only()
+  term = schedule.term_for(edit disk, id) else return append_only
+  append_only.inheriting(term)
+}
+
+pub fn retain_until(edit disk: Disk, id: Id, date: Date) {
+  record = catalog.record_of(edit disk, id)
+  catalog.save_record(edit disk, id, record.retained_until(date))
 }

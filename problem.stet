@@ -9,6 +9,10 @@ pub table Problem | message: Str {
   into_itself     | "a folder can't be moved inside itself"
   is_root         | "the root folder can't be made, moved, replaced or removed"
   append_only     | "the file can only be added to at its end"
+  sealed          | "the file is sealed"
+  not_sealed      | "the file isn't sealed, so it has no retention date"
+  no_period       | "no folder above the file has a retention period"
+  earlier_date    | "that date is earlier than the one that it would replace"
   no_space        | "the volume is full"
   damaged         | "the volume is damaged"
 }

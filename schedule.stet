@@ -1,7 +1,7 @@
 // Works out which retention period applies where.
 
 import ./paths
-import ./rules/retention { Period }
+import ./rules/retention { Period, Term, term_of }
 import ./store/catalog { Id }
 import ./store/disk { Disk }
 
@@ -12,4 +12,15 @@ pub fn period_in(edit disk: Disk, folder: Id) -> Period? {
   }
 
   none
+}
+
+// The periods that apply to all of a file's names.
+pub fn term_for(edit disk: Disk, file: Id) -> Term? {
+  var term: Term? = none
+  for name in catalog.names_of(edit disk, file) {
+    inherited = term_of(period_in(edit disk, name.folder) else continue)
+    term = inherited.with(term else inherited)
+  }
+
+  term
 }

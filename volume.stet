@@ -5,6 +5,7 @@
 
 pub module
 
+import time { Date }
 import ./files
 import ./paths
 import ./problem
@@ -26,17 +27,37 @@ pub type FileId = catalog.Id
 
 pub const block_size = disk.block_size
 
+// The retention date of a permanent record, 9999-12-31, which never passes.
+pub const never_due: Date = retention.never_due
+
 // One name in a folder.
 pub data Entry { name: Text, kind: Kind }
 
 // What's known of a file. It has a path for each of its hard links.
-pub data Info { id: FileId, paths: List<Text>, size: Size, stage: Stage }
+pub data Info {
+  id: FileId,
+  paths: List<Text>,
+  size: Size,
+  stage: Stage,
+  sealed_on: Date?,
+  retained_until: Date?,  // The last day that it has to be kept.
+}
 
 // Calls that only read also take `edit self`, because the disk keeps track of what's been read.
 pub unique type Volume { disk: Disk }
 
 // Makes an empty volume of that many blocks. A block takes no memory until it's used.
-pub fn Volume.new(blocks: Capacity) -> Volume { Volume { disk: catalog.format(blocks) } }
+pub fn Volume.new(blocks: Capacity, today: Date) -> Volume {
+  Volume { disk: catalog.format(blocks, today) }
+}
+
+pub fn Volume.today(edit self) -> Date fails Problem { catalog.today(edit @disk) }
+
+// Tells the volume what day it is. Its date never goes back, so a seal can't be backdated.
+pub fn Volume.advance_to(edit self, date: Date) fails Problem {
+  if date < @today() { fail Problem.earlier_date }
+  @disk.change((edit disk) => catalog.set_today(edit disk, date))
+}
 
 pub fn Volume.free_blocks(self) -> Int { @disk.free_blocks() }
 
@@ -96,7 +117,14 @@ pub fn Volume.truncate(edit self, path: Str, size: Size) fails Problem {
 pub fn Volume.info(edit self, path: Str) -> Info fails Problem {
   id = paths.find_file(edit @disk, path)
   record = catalog.record_of(edit @disk, id)
-  Info { id, paths: paths.paths_of(edit @disk, id), size: record.size, stage: record.stage }
+  Info {
+    id,
+    paths: paths.paths_of(edit @disk, id),
+    size: record.size,
+    stage: record.stage,
+    sealed_on: record.seal?.on,
+    retained_until: record.seal?.until,
+  }
 }
 
 // Gives a file another name, which is a hard link.
@@ -143,6 +171,19 @@ pub fn Volume.remove(edit self, path: Str) fails Problem {
 pub fn Volume.make_append_only(edit self, path: Str) fails Problem {
   id = paths.find_file(edit @disk, path)
   @disk.change((edit disk) => files.make_append_only(edit disk, id))
+}
+
+// Fixes the bytes of a draft or an append-only file for good. Returns its retention date, which is
+// today plus the longest period that it has inherited.
+pub fn Volume.seal(edit self, path: Str) -> Date fails Problem {
+  id = paths.find_file(edit @disk, path)
+  @disk.change((edit disk) => files.seal(edit disk, id))
+}
+
+// Moves a sealed file's retention date later.
+pub fn Volume.retain_until(edit self, path: Str, date: Date) fails Problem {
+  id = paths.find_file(edit @disk, path)
+  @disk.change((edit disk) => files.retain_until(edit disk, id, date))
 }
 
 // Sets the period for a folder and all below it, down to any folder that has its own. With none,

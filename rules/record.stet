@@ -1,10 +1,18 @@
 // What the volume keeps about each file, and what may be done to a file at each stage.
 
+import time { Date }
 import ../problem { Problem }
+import ./retention { Term }
 
-pub type Stage = draft | append_only
+pub type Stage = draft | append_only | sealed
 
-pub data Record { size: Size = 0, stage: Stage = :draft }
+// `until` is the retention date, which is the last day that the file has to be kept.
+pub data Seal { on: Date, until: Date }
+
+// `term` has every period that the file has inherited since it stopped being a draft, so that
+// moving it to a folder with a shorter one, even before it's sealed, can't hasten its disposal.
+pub data Record { size: Size = 0, stage: Stage = :draft, term: Term? = none, seal: Seal? = none }
+  where (stage is :sealed) == (seal is not none) and (seal is none or term is not none)
 
 // Every route to altering a file, or losing it.
 pub type Alteration =
@@ -20,4 +28,32 @@ pub table refusal(stage: Stage, alteration: Alteration) -> Problem? {
   _            | :remove_spare_name => none
   :append_only | :write_at_end      => none
   :append_only | _                  => :append_only
+  :sealed      | _                  => :sealed
+}
+
+pub fn Record.made_append_only(self) -> Record {
+  if @stage is :sealed { fail Problem.sealed }
+  Record { ..self, stage: :append_only }
+}
+
+pub fn Record.sealed(self, today: Date) -> Record {
+  if @stage is :sealed { fail Problem.sealed }
+
+  // A guess could never be put right, as a date can't move back and a disposal can't be undone.
+  term = @term else fail Problem.no_period
+  Record { ..self, stage: :sealed, seal: Seal { on: today, until: term.end(today) } }
+}
+
+// Adds a folder's period to those that the file has. A draft isn't bound by any.
+pub fn Record.inheriting(self, inherited: Term) -> Record {
+  if @stage is :draft { return self }
+  term = if @term is some(own) { own.with(inherited) } else { inherited }
+  seal = @seal.map(seal => Seal { ..seal, until: max(seal.until, inherited.end(seal.on)) })
+  Record { ..self, term, seal }
+}
+
+pub fn Record.retained_until(self, date: Date) -> Record {
+  seal = @seal else fail Problem.not_sealed
+  if date < seal.until { fail Problem.earlier_date }
+  Record { ..self, seal: Seal { ..seal, until: date } }
 }

@@ -2,9 +2,10 @@
 //
 // Numbers in keys are big-endian, so that the order of the bytes is the order of the numbers.
 
+import time { Date, DayNumber }
 import ../problem { Problem }
-import ../rules/record { Record, Stage }
-import ../rules/retention { Period }
+import ../rules/record { Record, Seal, Stage }
+import ../rules/retention { Period, Term }
 import ./disk { Block, Capacity, Disk, header, user_header_at }
 import ./tree
 
@@ -32,11 +33,13 @@ type Index =
 fn Index.root(self) -> Block { u32(Int(self) + 1) }
 
 const last_id_at = user_header_at
+const today_at = user_header_at + 8
 
-pub fn format(capacity: Capacity) -> Disk {
+pub fn format(capacity: Capacity, date: Date) -> Disk {
   var disk = Disk.new(capacity)
   disk.change((edit blank) => {
     for _ in Index.all { _ = blank.allocate() }
+    set_today(edit blank, date)
   }) catch _ {
     panic("the smallest disk has room for the roots")
   }
@@ -49,6 +52,23 @@ pub fn new_id(edit disk: Disk) -> Id {
   id = bytes.load_le64(last_id_at).checked_add(1) else fail Problem.damaged
   bytes.store_le64(last_id_at, id)
   Id(id)
+}
+
+pub fn today(edit disk: Disk) -> Date {
+  date_at(disk.read(header), today_at) else fail Problem.damaged
+}
+
+pub fn set_today(edit disk: Disk, date: Date) {
+  disk.write(header)[today_at..today_at + 4].copy_from(date_bytes(date))
+}
+
+// A date is stored as the days since 0000-01-01.
+const first_day_number = -719_528
+
+fn date_bytes(date: Date) -> [u8; 4] { u32(date.day_number() - first_day_number).be_bytes() }
+
+fn date_at(bytes: [u8], at: Int) -> Date? {
+  Date.from_day_number(try DayNumber.of(Int(try bytes.be32(at)) + first_day_number))
 }
 
 fn key_of(id: Id, rest: [u8] = "") -> List<u8> { concat([u64(id).be_bytes(), rest]) }
@@ -146,12 +166,35 @@ pub fn remove_record(edit disk: Disk, id: Id) {
   tree.remove(edit disk, Index.records.root(), key_of(id))
 }
 
+// size: u64 | stage: u8 | days: u32, months: u32, if it has a term | on, until, if it's sealed
 fn encode_record(record: Record) -> List<u8> {
-  concat([u64(record.size).le_bytes(), [u8(Int(record.stage))]])
+  var value = List<u8>()
+  value.put_le_i64(record.size)
+  value.push(u8(Int(record.stage)))
+  if record.term is some(term) {
+    value.put_le32(term.days)
+    value.put_le32(term.months)
+  }
+
+  if record.seal is some(seal) {
+    value.extend(date_bytes(seal.on))
+    value.extend(date_bytes(seal.until))
+  }
+
+  value
 }
 
 fn decode_record(value: [u8]) -> Record? {
-  Record { size: try Size.of(try value.le_i64(0)), stage: try Stage.all.get(try value.get(8)) }
+  size = try Size.of(try value.le_i64(0))
+  stage = try Stage.all.get(try value.get(8))
+  var term: Term? = none
+  if value.size > 9 {
+    term = Term { days: try value.le32(9), months: try value.le32(13) }
+  }
+
+  if stage is not :sealed { return Record { size, stage, term } }
+  seal = Seal { on: try date_at(value, 17), until: try date_at(value, 21) }
+  Record { size, stage, term: try term, seal }
 }
 
 fn block_key(id: Id, position: Int) -> List<u8> { key_of(id, u64(position).be_bytes()) }

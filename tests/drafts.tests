@@ -1,4 +1,5 @@
 import volume { Volume, block_size }
+import ./helpers { empty }
 
 // A place within a few bytes of the edge of a block.
 data Offset { block: u8, nudge: u8 }
@@ -13,7 +14,7 @@ fn pattern(size: Size, salt: Int) -> List<u8> {
 }
 
 test "a draft holds the same bytes as a list" (steps: Steps) {
-  var v = Volume.new(100), model = List<u8>()
+  var v = empty(), model = List<u8>()
   free_at_first = v.free_blocks()
   v.create("/draft")
   for salt, step in steps {
@@ -50,7 +51,7 @@ test "a draft holds the same bytes as a list" (steps: Steps) {
 }
 
 test "a write that doesn't fit changes nothing" {
-  var v = Volume.new(16)
+  var v = empty(16)
   v.create("/draft", "agenda")
   expect v.write("/draft", 0, pattern(16 * block_size, 0)) fails :no_space
   expect v.write("/draft", 1 << 56, "x") fails :no_space
@@ -60,7 +61,7 @@ test "a write that doesn't fit changes nothing" {
 }
 
 test "files and folders can't stand in for each other" {
-  var v = Volume.new(16)
+  var v = empty(16)
   v.create("/draft")
   v.make_folder("/folder")
   expect v.create("/draft") fails :exists

@@ -1,7 +1,8 @@
 import volume { Entry, Volume }
+import ./helpers { empty }
 
 test "a folder lists what's in it by name, and goes only when it's empty" {
-  var v = Volume.new(100)
+  var v = empty()
   for path in ["/minutes", "/minutes/2027", "/minutes/2026", "/permits"] { v.make_folder(path) }
   expect v.list("/minutes").map(entry => entry.name) == ["2026", "2027"]
   expect v.make_folder("/minutes") fails :exists
@@ -14,14 +15,14 @@ test "a folder lists what's in it by name, and goes only when it's empty" {
 }
 
 test "a path has only one spelling" {
-  var v = Volume.new(100)
+  var v = empty()
   v.make_folder("/a")
   path = each("", "a", "//a", "/a/", "/a/.", "/a/../b", "/a\u{0}", "/{"n".repeat(256)}")
   expect v.make_folder(path) fails :bad_path
 }
 
 test "a full volume refuses a name, keeps the others, and can be emptied" {
-  var v = Volume.new(16), made = List<Text>()
+  var v = empty(16), made = List<Text>()
   free_at_first = v.free_blocks()
   loop {
     name = made.size.zero_pad(255)

@@ -1,7 +1,7 @@
-import volume { Volume }
+import ./helpers { empty }
 
 test "hard links share one file, which goes with its last name" {
-  var v = Volume.new(100)
+  var v = empty()
   v.make_folder("/web")
   free_at_first = v.free_blocks()
   v.create("/notes", "one")
@@ -17,7 +17,7 @@ test "hard links share one file, which goes with its last name" {
 }
 
 test "a file takes a draft's name, and the draft keeps its others" {
-  var v = Volume.new(100)
+  var v = empty()
   v.create("/old", "old")
   v.link("/old", "/spare")
   v.create("/new", "new")
@@ -27,7 +27,7 @@ test "a file takes a draft's name, and the draft keeps its others" {
 }
 
 test "renaming a file onto itself doesn't lose it" {
-  var v = Volume.new(100)
+  var v = empty()
   v.create("/a", "kept")
   v.link("/a", "/b")
   v.rename("/a", "/a")
@@ -37,7 +37,7 @@ test "renaming a file onto itself doesn't lose it" {
 }
 
 test "a folder moves with what's in it, but not into itself or over anything" {
-  var v = Volume.new(100)
+  var v = empty()
   for path in ["/a", "/a/b", "/c"] { v.make_folder(path) }
   v.create("/a/b/file", "kept")
   expect v.rename("/a", each("/a/a", "/a/b/a")) fails :into_itself

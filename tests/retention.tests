@@ -1,7 +1,8 @@
-import volume { Period, Volume }
+import volume { Period, Volume, never_due }
+import ./helpers { day, empty }
 
 test "a folder has its own period, or that of the nearest one above" (own: Period) {
-  var v = Volume.new(100)
+  var v = empty()
   for path in ["/clerk", "/clerk/agendas", "/clerk/agendas/2027"] { v.make_folder(path) }
   expect v.period("/clerk/agendas/2027") is none
   v.set_period("/clerk", :years(7))
@@ -9,4 +10,50 @@ test "a folder has its own period, or that of the nearest one above" (own: Perio
   expect v.period("/clerk/agendas/2027") == own and v.period("/") is none
   v.set_period("/clerk/agendas", none)
   expect v.period("/clerk/agendas/2027") == :years(7)
+}
+
+fn volume_with_schedule() -> Volume {
+  var v = empty()
+  for path in ["/short", "/long", "/loose"] { v.make_folder(path) }
+  v.set_period("/short", :days(30))
+  v.set_period("/long", :years(7))
+  v
+}
+
+test "a period runs from the day of sealing, and the longest of a file's names counts" {
+  var v = volume_with_schedule()
+  for path in ["/short/a", "/short/b"] { v.create(path) }
+  v.link("/short/b", "/long/b")
+  v.advance_to(day("2027-03-01"))
+  expect v.seal("/short/a") == day("2027-03-31") and v.seal("/short/b") == day("2034-03-01")
+  expect v.info("/long/b").sealed_on == day("2027-03-01")
+}
+
+test "a file with no period isn't sealed" {
+  var v = volume_with_schedule()
+  v.create("/loose/a")
+  expect v.seal("/loose/a") fails :no_period
+  expect v.info("/loose/a").stage == :draft
+  v.set_period("/", :permanent)
+  expect v.seal("/loose/a") == never_due
+}
+
+test "an append-only file keeps its period when it's moved, but a draft doesn't" {
+  var v = volume_with_schedule()
+  for path in ["/long/draft", "/long/log"] { v.create(path) }
+  v.make_append_only("/long/log")
+  for name in ["draft", "log"] { v.rename("/long/{name}", "/short/{name}") }
+  expect v.seal("/short/draft") == day("2027-02-06") and v.seal("/short/log") == day("2034-01-07")
+}
+
+test "neither a retention date nor the volume's date moves back" {
+  var v = volume_with_schedule()
+  v.create("/short/a")
+  expect v.retain_until("/short/a", day("2030-01-01")) fails :not_sealed
+  _ = v.seal("/short/a")
+  v.retain_until("/short/a", day("2030-01-01"))
+  expect v.retain_until("/short/a", day("2029-12-31")) fails :earlier_date
+  expect v.info("/short/a").retained_until == day("2030-01-01")
+  expect v.advance_to(day("2027-01-06")) fails :earlier_date
+  expect v.today() == day("2027-01-07")
 }
