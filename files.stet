@@ -3,6 +3,7 @@
 import time { Date }
 import ./problem { Problem }
 import ./rules/record { Alteration, Record, refusal }
+import ./rules/retention { Period, term_of }
 import ./schedule
 import ./store/catalog { Id, Name, Node }
 import ./store/contents
@@ -85,4 +86,14 @@ fn filed(edit disk: Disk, id: Id, record: Record) -> Record {
 pub fn retain_until(edit disk: Disk, id: Id, date: Date) {
   record = catalog.record_of(edit disk, id)
   catalog.save_record(edit disk, id, record.retained_until(date))
+}
+
+// Binds a file, or the files below a folder, by a period that has just come to apply to them.
+pub fn pass_down(edit disk: Disk, node: Node, period: Period?) {
+  term = term_of(period else return)
+  for id in schedule.heirs_of(edit disk, node) {
+    record = catalog.record_of(edit disk, id)
+    bound = record.inheriting(term)
+    if bound != record { catalog.save_record(edit disk, id, bound) }
+  }
 }

@@ -2,7 +2,7 @@
 
 import ./paths
 import ./rules/retention { Period, Term, term_of }
-import ./store/catalog { Id }
+import ./store/catalog { Id, Name, Node }
 import ./store/disk { Disk }
 
 // A folder's own period, or else that of the nearest folder above it that has one.
@@ -14,6 +14,11 @@ pub fn period_in(edit disk: Disk, folder: Id) -> Period? {
   none
 }
 
+// The period that applies to a file or a folder under this name.
+pub fn period_at(edit disk: Disk, name: Name, node: Node) -> Period? {
+  catalog.period_of(edit disk, node.id) else period_in(edit disk, name.folder)
+}
+
 // The periods that apply to all of a file's names.
 pub fn term_for(edit disk: Disk, file: Id) -> Term? {
   var term: Term? = none
@@ -23,4 +28,21 @@ pub fn term_for(edit disk: Disk, file: Id) -> Term? {
   }
 
   term
+}
+
+// The files that take their period from a node: itself if it's a file, and otherwise those below it
+// that have no nearer folder with a period.
+pub fn heirs_of(edit disk: Disk, node: Node) -> List<Id> {
+  if node.kind is :file { return [node.id] }
+  var heirs = List<Id>(), waiting: List<Id> = [node.id]
+  while waiting.pop() is some(folder) {
+    for (_, child) in catalog.children(edit disk, folder) {
+      match child.kind {
+        :file => heirs.push(child.id)
+        :folder => if catalog.period_of(edit disk, child.id) is none { waiting.push(child.id) }
+      }
+    }
+  }
+
+  heirs
 }

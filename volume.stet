@@ -131,7 +131,12 @@ pub fn Volume.info(edit self, path: Str) -> Info fails Problem {
 pub fn Volume.link(edit self, path: Str, new_path: Str) fails Problem {
   id = paths.find_file(edit @disk, path)
   name = paths.locate_unused(edit @disk, new_path)
-  @disk.change((edit disk) => catalog.add_name(edit disk, name, Node { id, kind: :file }))
+  node = Node { id, kind: :file }
+  period = schedule.period_in(edit @disk, name.folder)
+  @disk.change((edit disk) => {
+    catalog.add_name(edit disk, name, node)
+    files.pass_down(edit disk, node, period)
+  })
 }
 
 // Moves a file or a folder. A file can take a name from a draft, but nothing else is replaced.
@@ -149,8 +154,11 @@ pub fn Volume.rename(edit self, path: Str, new_path: Str) fails Problem {
       files.remove_name(edit disk, new_name, replaced.id, is_replaced: true)
     }
 
+    old_period = schedule.period_at(edit disk, name, node)
     catalog.remove_name(edit disk, name, node.id)
     catalog.add_name(edit disk, new_name, node)
+    period = schedule.period_at(edit disk, new_name, node)
+    if period != old_period { files.pass_down(edit disk, node, period) }
   })
 }
 
@@ -187,10 +195,18 @@ pub fn Volume.retain_until(edit self, path: Str, date: Date) fails Problem {
 }
 
 // Sets the period for a folder and all below it, down to any folder that has its own. With none,
-// the folder inherits again.
+// the folder inherits again. Records that are there already gain a longer period, and ignore a
+// shorter one.
 pub fn Volume.set_period(edit self, path: Str, period: Period?) fails Problem {
   folder = paths.find_folder(edit @disk, path)
-  @disk.change((edit disk) => catalog.set_period(edit disk, folder, period))
+  old_period = schedule.period_in(edit @disk, folder)
+  @disk.change((edit disk) => {
+    catalog.set_period(edit disk, folder, period)
+    new_period = schedule.period_in(edit disk, folder)
+    if new_period != old_period {
+      files.pass_down(edit disk, Node { id: folder, kind: :folder }, new_period)
+    }
+  })
 }
 
 // Returns the period that applies in a folder, whether its own or inherited.

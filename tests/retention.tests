@@ -57,3 +57,50 @@ test "neither a retention date nor the volume's date moves back" {
   expect v.advance_to(day("2027-01-06")) fails :earlier_date
   expect v.today() == day("2027-01-07")
 }
+
+type Route = move_file | move_folder | link | set_period | unset_period
+
+test "a record gains a longer period however it comes under one, and never loses it" {
+  var v = volume_with_schedule()
+  for path in ["/short/box", "/short/box/inner"] { v.make_folder(path) }
+  for name in ["sealed", "log"] { v.create("/short/box/inner/{name}") }
+  v.make_append_only("/short/box/inner/log")
+  expect v.seal("/short/box/inner/sealed") == day("2027-02-06")
+  v.advance_to(day("2027-06-01"))
+  match each(Route.all) {
+    :move_file => for name in ["sealed", "log"] {
+      v.rename("/short/box/inner/{name}", "/long/{name}")
+      v.rename("/long/{name}", "/short/box/inner/{name}")
+    }
+    :move_folder => {
+      v.rename("/short/box", "/long/box")
+      v.rename("/long/box", "/short/box")
+    }
+    :link => for name in ["sealed", "log"] {
+      v.link("/short/box/inner/{name}", "/long/{name}")
+      v.remove("/long/{name}")
+    }
+    :set_period => {
+      v.set_period("/short", :years(7))
+      v.set_period("/short", :days(1))
+    }
+    :unset_period => {
+      v.set_period("/", :years(7))
+      v.set_period("/short", none)
+      v.set_period("/", none)
+    }
+  }
+
+  expect v.info("/short/box/inner/sealed").retained_until == day("2034-01-07")
+  expect v.seal("/short/box/inner/log") == day("2034-06-01")
+}
+
+test "a folder with its own period shields its records from those above" {
+  var v = volume_with_schedule()
+  v.create("/short/a")
+  _ = v.seal("/short/a")
+  v.set_period("/", :permanent)
+  v.rename("/short", "/long/short")
+  v.set_period("/long", :years(50))
+  expect v.info("/long/short/a").retained_until == day("2027-02-06")
+}
