@@ -2,7 +2,7 @@
 
 import time { Date }
 import ./problem { Problem }
-import ./rules/record { Alteration, Record, refusal }
+import ./rules/record { Alteration, Record, has_passed, refusal }
 import ./rules/retention { Period, term_of }
 import ./schedule
 import ./store/catalog { Id, Name, Node }
@@ -16,30 +16,28 @@ fn check(record: Record, alteration: Alteration) {
 
 // Makes an empty draft.
 pub fn create(edit disk: Disk, name: Name) -> Id {
-  id = catalog.new_id(edit disk)
+  id = catalog.add_record(edit disk)
   catalog.add_name(edit disk, name, Node { id, kind: :file })
-  catalog.save_record(edit disk, id, Record {})
   id
 }
 
 // With no offset, this writes at the end.
 pub fn write(edit disk: Disk, id: Id, offset: Size?, bytes: [u8]) {
-  var record = catalog.record_of(edit disk, id)
+  record = catalog.record_of(edit disk, id)
   at = offset else record.size
   check(record, if at == record.size { :write_at_end } else { :write_within })
   if bytes.is_empty() { return }
   end = Size.of(at + bytes.size) else fail Problem.no_space
   if end > record.size {
     contents.grow(edit disk, id, record.size, end)
-    record.size = end
-    catalog.save_record(edit disk, id, record)
+    catalog.replace_record(edit disk, id, record, Record { ..record, size: end })
   }
 
   contents.overwrite(edit disk, id, at, bytes)
 }
 
 pub fn resize(edit disk: Disk, id: Id, size: Size) {
-  var record = catalog.record_of(edit disk, id)
+  record = catalog.record_of(edit disk, id)
   check(record, :resize)
   if size < record.size {
     contents.shrink(edit disk, id, record.size, size)
@@ -47,8 +45,7 @@ pub fn resize(edit disk: Disk, id: Id, size: Size) {
     contents.grow(edit disk, id, record.size, size)
   }
 
-  record.size = size
-  catalog.save_record(edit disk, id, record)
+  catalog.replace_record(edit disk, id, record, Record { ..record, size })
 }
 
 // A draft goes with its last name. `is_replaced` says that another file is about to take the name.
@@ -58,21 +55,33 @@ pub fn remove_name(edit disk: Disk, name: Name, id: Id, is_replaced: Bool) {
   if is_replaced { check(record, :rename_over) }
   check(record, if is_spare { :remove_spare_name } else { :remove_last_name })
   catalog.remove_name(edit disk, name, id)
-  if is_spare { return }
+  if not is_spare { destroy(edit disk, id, record) }
+}
+
+// Removes all the names of a file that's due, and wipes its bytes.
+pub fn dispose(edit disk: Disk, id: Id) {
+  record = catalog.find_record(edit disk, id) else fail Problem.missing
+  date = record.seal?.until else fail Problem.not_sealed
+  if not has_passed(date, catalog.today(edit disk)) { fail Problem.not_due }
+  for name in catalog.names_of(edit disk, id) { catalog.remove_name(edit disk, name, id) }
+  destroy(edit disk, id, record)
+}
+
+fn destroy(edit disk: Disk, id: Id, record: Record) {
   contents.shrink(edit disk, id, record.size, 0)
-  catalog.remove_record(edit disk, id)
+  catalog.remove_record(edit disk, id, record)
 }
 
 pub fn make_append_only(edit disk: Disk, id: Id) {
   record = catalog.record_of(edit disk, id)
-  catalog.save_record(edit disk, id, filed(edit disk, id, record))
+  catalog.replace_record(edit disk, id, record, filed(edit disk, id, record))
 }
 
 pub fn seal(edit disk: Disk, id: Id) -> Date {
   record = catalog.record_of(edit disk, id)
   today = catalog.today(edit disk)
   sealed = filed(edit disk, id, record).sealed(today)
-  catalog.save_record(edit disk, id, sealed)
+  catalog.replace_record(edit disk, id, record, sealed)
   sealed.seal?.until else panic("a sealed record has a date")
 }
 
@@ -85,7 +94,7 @@ fn filed(edit disk: Disk, id: Id, record: Record) -> Record {
 
 pub fn retain_until(edit disk: Disk, id: Id, date: Date) {
   record = catalog.record_of(edit disk, id)
-  catalog.save_record(edit disk, id, record.retained_until(date))
+  catalog.replace_record(edit disk, id, record, record.retained_until(date))
 }
 
 // Binds a file, or the files below a folder, by a period that has just come to apply to them.
@@ -94,6 +103,6 @@ pub fn pass_down(edit disk: Disk, node: Node, period: Period?) {
   for id in schedule.heirs_of(edit disk, node) {
     record = catalog.record_of(edit disk, id)
     bound = record.inheriting(term)
-    if bound != record { catalog.save_record(edit disk, id, bound) }
+    if bound != record { catalog.replace_record(edit disk, id, record, bound) }
   }
 }

@@ -13,6 +13,7 @@ pub table Problem | message: Str {
   not_sealed      | "the file isn't sealed, so it has no retention date"
   no_period       | "no folder above the file has a retention period"
   earlier_date    | "that date is earlier than the one that it would replace"
+  not_due         | "the file's retention date hasn't passed"
   no_space        | "the volume is full"
   damaged         | "the volume is damaged"
 }

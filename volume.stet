@@ -6,13 +6,14 @@
 pub module
 
 import time { Date }
+import ./disposal
 import ./files
 import ./paths
 import ./problem
 import ./rules/record
 import ./rules/retention
 import ./schedule
-import ./store/catalog { Node }
+import ./store/catalog { Expiry, Node }
 import ./store/contents
 import ./store/disk { Disk }
 
@@ -20,6 +21,7 @@ pub type Problem = problem.Problem
 pub type Capacity = disk.Capacity
 pub type Kind = catalog.Kind
 pub type Stage = record.Stage
+pub type Due = disposal.Due
 pub type Period = retention.Period
 
 // Identifies a file, whatever its names. It's never used again for another on the same volume.
@@ -213,4 +215,18 @@ pub fn Volume.set_period(edit self, path: Str, period: Period?) fails Problem {
 pub fn Volume.period(edit self, path: Str) -> Period? fails Problem {
   folder = paths.find_folder(edit @disk, path)
   schedule.period_in(edit @disk, folder)
+}
+
+// Returns the files whose retention dates have passed, earliest first. To go through them a page
+// at a time, give a limit, and pass the last of one page as `after` for the next.
+pub fn Volume.due(edit self, limit: Size? = none, after: Due? = none) -> List<Due> fails Problem {
+  today = @today()
+  last = after.map(due => Expiry { date: due.retained_until, id: due.id })
+  disposal.list(edit @disk, today, limit, last)
+}
+
+// Destroys a file that's due, under all of its names. It takes an id and checks the rules again, so
+// a list that has gone out of date can't destroy the wrong file.
+pub fn Volume.dispose(edit self, id: FileId) fails Problem {
+  @disk.change((edit disk) => files.dispose(edit disk, id))
 }

@@ -31,6 +31,9 @@ pub table refusal(stage: Stage, alteration: Alteration) -> Problem? {
   :sealed      | _                  => :sealed
 }
 
+// A file is kept through the whole of its retention date.
+pub fn has_passed(date: Date, today: Date) -> Bool { date < today }
+
 pub fn Record.made_append_only(self) -> Record {
   if @stage is :sealed { fail Problem.sealed }
   Record { ..self, stage: :append_only }

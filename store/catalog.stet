@@ -22,13 +22,17 @@ pub data Node { id: Id, kind: Kind }
 // One name in one folder. A file has one or more, and a folder other than the root has one.
 pub data Name { folder: Id, text: Text }
 
+// A row of the expiry index: a sealed file and its retention date.
+pub data Expiry { date: Date, id: Id }
+
 // Each index is a tree, and their roots follow the header in this order.
 type Index =
-  | entries  // folder, name => id, kind
-  | names    // id, folder, name => nothing
-  | records  // id => the record
-  | blocks   // id, position in the file => block
-  | periods  // folder => the period that was set on it
+  | entries   // folder, name => id, kind
+  | names     // id, folder, name => nothing
+  | records   // id => the record
+  | blocks    // id, position in the file => block
+  | periods   // folder => the period that was set on it
+  | expiries  // retention date, id => nothing
 
 fn Index.root(self) -> Block { u32(Int(self) + 1) }
 
@@ -153,17 +157,56 @@ pub fn remove_name(edit disk: Disk, name: Name, id: Id) {
   tree.remove(edit disk, Index.names.root(), key_of(id, key))
 }
 
-pub fn record_of(edit disk: Disk, id: Id) -> Record {
-  value = tree.get(edit disk, Index.records.root(), key_of(id)) else fail Problem.damaged
+pub fn find_record(edit disk: Disk, id: Id) -> Record? {
+  value = try tree.get(edit disk, Index.records.root(), key_of(id))
   decode_record(value) else fail Problem.damaged
 }
 
-pub fn save_record(edit disk: Disk, id: Id, record: Record) {
-  tree.put(edit disk, Index.records.root(), key_of(id), encode_record(record))
+// For an id that came from the disk, and so has to have a record.
+pub fn record_of(edit disk: Disk, id: Id) -> Record {
+  find_record(edit disk, id) else fail Problem.damaged
 }
 
-pub fn remove_record(edit disk: Disk, id: Id) {
+// Adds a file, which is an empty draft.
+pub fn add_record(edit disk: Disk) -> Id {
+  id = new_id(edit disk)
+  tree.put(edit disk, Index.records.root(), key_of(id), encode_record(Record {}))
+  id
+}
+
+// Keeps the expiry index in step with the record.
+pub fn replace_record(edit disk: Disk, id: Id, was: Record, now: Record) {
+  tree.put(edit disk, Index.records.root(), key_of(id), encode_record(now))
+  if now.seal == was.seal { return }
+  remove_expiry(edit disk, id, was)
+  if now.seal is some(seal) {
+    tree.put(edit disk, Index.expiries.root(), expiry_key(seal.until, id), "")
+  }
+}
+
+pub fn remove_record(edit disk: Disk, id: Id, record: Record) {
   tree.remove(edit disk, Index.records.root(), key_of(id))
+  remove_expiry(edit disk, id, record)
+}
+
+fn expiry_key(date: Date, id: Id) -> List<u8> { concat([date_bytes(date), u64(id).be_bytes()]) }
+
+fn remove_expiry(edit disk: Disk, id: Id, record: Record) {
+  seal = record.seal else return
+  tree.remove(edit disk, Index.expiries.root(), expiry_key(seal.until, id))
+}
+
+// The next `limit` rows of the expiry index, or with none, its first.
+pub fn expiries_after(edit disk: Disk, last: Expiry?, limit: Size) -> List<Expiry> {
+  first = if last is some(expiry) { expiry_key(expiry.date, expiry.id) + [0] } else { [] }
+  var found = List<Expiry>()
+  _ = tree.scan(edit disk, Index.expiries.root(), first, (key, _) => {
+    if found.size == limit { return false }
+    found.push(Expiry { date: date_at(key, 0) else fail Problem.damaged, id: id_at(key, 4) })
+    true
+  })
+
+  found
 }
 
 // size: u64 | stage: u8 | days: u32, months: u32, if it has a term | on, until, if it's sealed

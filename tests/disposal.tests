@@ -1,0 +1,96 @@
+import volume { Due, Volume, never_due }
+import ./helpers { day, empty }
+
+fn volume_with_memo() -> Volume {
+  var v = empty()
+  v.set_period("/", :days(30))
+  v.create("/memo", "Salt the roads.")
+  _ = v.seal("/memo")
+  v
+}
+
+test "a file is due from the day after its date, and goes under all of its names" {
+  var v = volume_with_memo()
+  v.link("/memo", "/copy")
+  id = v.info("/memo").id
+  v.advance_to(day("2027-02-06"))
+  expect v.due().is_empty()
+  expect v.dispose(id) fails :not_due
+  v.advance_to(day("2027-02-07"))
+  expect v.due() == [Due { id, paths: ["/copy", "/memo"], retained_until: day("2027-02-06") }]
+  expect v.truncate("/memo", 0) fails :sealed
+  v.dispose(id)
+  expect v.due().is_empty() and v.list("/").is_empty() and v.free_blocks() == empty().free_blocks()
+}
+
+test "drafts, append-only files and permanent records are never due" {
+  var v = volume_with_memo()
+  v.retain_until("/memo", never_due)
+  for path in ["/draft", "/log"] { v.create(path) }
+  v.make_append_only("/log")
+  v.advance_to(never_due)
+  expect v.due().is_empty()
+  expect v.dispose(v.info("/memo").id) fails :not_due
+  expect v.dispose(v.info(each("/draft", "/log")).id) fails :not_sealed
+}
+
+test "an old list can't dispose of a file whose date has moved, or of a newer one in its place" {
+  var v = volume_with_memo()
+  v.advance_to(day("2028-01-01"))
+  id = v.due()[0].id
+  v.retain_until("/memo", day("2028-01-01"))
+  expect v.dispose(id) fails :not_due
+  v.advance_to(day("2028-01-02"))
+  v.dispose(id)
+  v.create("/memo")
+  _ = v.seal("/memo")
+  v.advance_to(day("2030-01-01"))
+  expect v.dispose(id) fails :missing
+}
+
+test "pages of the list add up to the whole, in the order of the dates, either side of 1970" {
+  var v = Volume.new(1000, day("1969-01-01"))
+  v.set_period("/", :days(0))
+  for n in 0..600 {
+    v.create("/{n}")
+    v.retain_until("/{n}", try v.seal("/{n}").plus_days(n * 7 % 100 * 10))
+  }
+
+  v.advance_to(day("1980-01-01"))
+  whole = v.due()
+  expect whole.size == 600 and whole.is_sorted_by(due => due.retained_until)
+  expect v.due(0).is_empty()
+  limit = each(7, 256, 300)
+  is_disposing = each(false, true)
+  var paged = List<Due>()
+  loop {
+    page = v.due(limit, paged.last())
+    expect page.size == min(limit, 600 - paged.size)
+    if page.is_empty() { break }
+    if is_disposing {
+      for due in page { v.dispose(due.id) }
+    }
+
+    paged.extend(page)
+  }
+
+  expect paged == whole
+}
+
+test "a list reads a few blocks, however many files aren't due" {
+  var v = empty(10_000)
+  v.set_period("/", :days(30))
+  v.create("/memo")
+  _ = v.seal("/memo")
+  v.make_folder("/minutes")
+  v.set_period("/minutes", :years(30))
+  for n in 0..3000 {
+    v.create("/minutes/{n}", "Motion carried.")
+    _ = v.seal("/minutes/{n}")
+  }
+
+  v.advance_to(day("2028-01-01"))
+  before = v.blocks_read()
+  expect v.due().map(due => due.paths[0]) == ["/memo"]
+  expect v.blocks_read() - before <= 12
+}
