@@ -1,6 +1,7 @@
 // Finds the files that are due for disposal, from the expiry index.
 
 import time { Date }
+import ./holds
 import ./paths
 import ./rules/record { has_passed }
 import ./store/catalog { Expiry, Id }
@@ -19,6 +20,7 @@ pub fn list(edit disk: Disk, today: Date, limit: Size?, after: Expiry?) -> List<
     batch = catalog.expiries_after(edit disk, last, batch_size)
     for expiry in batch {
       if found.size == limit or not has_passed(expiry.date, today) { return found }
+      if not holds.covering(edit disk, expiry.id).is_empty() { continue }
       names = paths.paths_of(edit disk, expiry.id)
       found.push(Due { id: expiry.id, paths: names, retained_until: expiry.date })
     }

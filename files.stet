@@ -1,6 +1,7 @@
 // Every change to a file's bytes or its record is made here.
 
 import time { Date }
+import ./holds
 import ./problem { Problem }
 import ./rules/record { Alteration, Record, has_passed, refusal }
 import ./rules/retention { Period, term_of }
@@ -14,11 +15,11 @@ fn check(record: Record, alteration: Alteration) {
   if refusal(record.stage, alteration) is some(problem) { fail problem }
 }
 
-// Makes an empty draft.
-pub fn create(edit disk: Disk, name: Name) -> Id {
+// The draft gets its bytes before its name, since a hold on its folder freezes it from then on.
+pub fn create(edit disk: Disk, name: Name, bytes: [u8]) {
   id = catalog.add_record(edit disk)
+  write(edit disk, id, 0, bytes)
   catalog.add_name(edit disk, name, Node { id, kind: :file })
-  id
 }
 
 // With no offset, this writes at the end.
@@ -26,6 +27,7 @@ pub fn write(edit disk: Disk, id: Id, offset: Size?, bytes: [u8]) {
   record = catalog.record_of(edit disk, id)
   at = offset else record.size
   check(record, if at == record.size { :write_at_end } else { :write_within })
+  holds.check_not_held(edit disk, id)
   if bytes.is_empty() { return }
   end = Size.of(at + bytes.size) else fail Problem.no_space
   if end > record.size {
@@ -39,6 +41,7 @@ pub fn write(edit disk: Disk, id: Id, offset: Size?, bytes: [u8]) {
 pub fn resize(edit disk: Disk, id: Id, size: Size) {
   record = catalog.record_of(edit disk, id)
   check(record, :resize)
+  holds.check_not_held(edit disk, id)
   if size < record.size {
     contents.shrink(edit disk, id, record.size, size)
   } else {
@@ -54,6 +57,7 @@ pub fn remove_name(edit disk: Disk, name: Name, id: Id, is_replaced: Bool) {
   is_spare = catalog.has_several_names(edit disk, id)
   if is_replaced { check(record, :rename_over) }
   check(record, if is_spare { :remove_spare_name } else { :remove_last_name })
+  holds.check_not_held(edit disk, id)
   catalog.remove_name(edit disk, name, id)
   if not is_spare { destroy(edit disk, id, record) }
 }
@@ -63,6 +67,7 @@ pub fn dispose(edit disk: Disk, id: Id) {
   record = catalog.find_record(edit disk, id) else fail Problem.missing
   date = record.seal?.until else fail Problem.not_sealed
   if not has_passed(date, catalog.today(edit disk)) { fail Problem.not_due }
+  holds.check_not_held(edit disk, id)
   for name in catalog.names_of(edit disk, id) { catalog.remove_name(edit disk, name, id) }
   destroy(edit disk, id, record)
 }

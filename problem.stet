@@ -14,6 +14,9 @@ pub table Problem | message: Str {
   no_period       | "no folder above the file has a retention period"
   earlier_date    | "that date is earlier than the one that it would replace"
   not_due         | "the file's retention date hasn't passed"
+  held            | "it's under a hold"
+  no_such_hold    | "there's no hold of that name"
+  bad_hold_name   | "a hold's name has 1 to 255 bytes, none of them zero"
   no_space        | "the volume is full"
   damaged         | "the volume is damaged"
 }

@@ -8,6 +8,7 @@ pub module
 import time { Date }
 import ./disposal
 import ./files
+import ./holds
 import ./paths
 import ./problem
 import ./rules/record
@@ -22,6 +23,7 @@ pub type Capacity = disk.Capacity
 pub type Kind = catalog.Kind
 pub type Stage = record.Stage
 pub type Due = disposal.Due
+pub type Hold = holds.Hold
 pub type Period = retention.Period
 
 // Identifies a file, whatever its names. It's never used again for another on the same volume.
@@ -43,6 +45,7 @@ pub data Info {
   stage: Stage,
   sealed_on: Date?,
   retained_until: Date?,  // The last day that it has to be kept.
+  holds: List<Text>,
 }
 
 // Calls that only read also take `edit self`, because the disk keeps track of what's been read.
@@ -85,8 +88,7 @@ pub fn Volume.list(edit self, path: Str) -> List<Entry> fails Problem {
 pub fn Volume.create(edit self, path: Str, bytes: [u8] = "") fails Problem {
   @disk.change((edit disk) => {
     name = paths.locate_unused(edit disk, path)
-    id = files.create(edit disk, name)
-    files.write(edit disk, id, 0, bytes)
+    files.create(edit disk, name, bytes)
   })
 }
 
@@ -126,6 +128,7 @@ pub fn Volume.info(edit self, path: Str) -> Info fails Problem {
     stage: record.stage,
     sealed_on: record.seal?.on,
     retained_until: record.seal?.until,
+    holds: holds.covering(edit @disk, id),
   }
 }
 
@@ -142,6 +145,7 @@ pub fn Volume.link(edit self, path: Str, new_path: Str) fails Problem {
 }
 
 // Moves a file or a folder. A file can take a name from a draft, but nothing else is replaced.
+// What's moved stays under every hold that it was under.
 pub fn Volume.rename(edit self, path: Str, new_path: Str) fails Problem {
   (name, node) = paths.locate_used(edit @disk, path)
   (new_name, occupant) = paths.locate(edit @disk, new_path)
@@ -157,8 +161,7 @@ pub fn Volume.rename(edit self, path: Str, new_path: Str) fails Problem {
     }
 
     old_period = schedule.period_at(edit disk, name, node)
-    catalog.remove_name(edit disk, name, node.id)
-    catalog.add_name(edit disk, new_name, node)
+    holds.move_keeping_holds(edit disk, node, name, new_name)
     period = schedule.period_at(edit disk, new_name, node)
     if period != old_period { files.pass_down(edit disk, node, period) }
   })
@@ -171,6 +174,7 @@ pub fn Volume.remove(edit self, path: Str) fails Problem {
     :file => files.remove_name(edit disk, name, node.id, is_replaced: false)
     :folder => {
       if catalog.has_children(edit disk, node.id) { fail Problem.not_empty }
+      holds.check_not_held(edit disk, node.id)
       catalog.set_period(edit disk, node.id, none)
       catalog.remove_name(edit disk, name, node.id)
     }
@@ -217,8 +221,24 @@ pub fn Volume.period(edit self, path: Str) -> Period? fails Problem {
   schedule.period_in(edit @disk, folder)
 }
 
-// Returns the files whose retention dates have passed, earliest first. To go through them a page
-// at a time, give a limit, and pass the last of one page as `after` for the next.
+// Freezes a file, or a folder and all below it, until the hold is released. One hold can be placed
+// on many paths, and one path can be under many holds.
+pub fn Volume.place_hold(edit self, name: Str, path: Str) fails Problem {
+  id = paths.find(edit @disk, path).id
+  @disk.change((edit disk) => holds.place(edit disk, name, id))
+}
+
+// Lifts a hold from everything that it covers.
+pub fn Volume.release_hold(edit self, name: Str) fails Problem {
+  @disk.change((edit disk) => holds.release(edit disk, name))
+}
+
+// Returns each hold, with the paths that it was placed on and those that it has followed a move to.
+pub fn Volume.holds(edit self) -> List<Hold> fails Problem { holds.list(edit @disk) }
+
+// Returns the files whose retention dates have passed and that no hold covers, earliest first. To
+// go through them a page at a time, give a limit, and pass the last of one page as `after` for the
+// next.
 pub fn Volume.due(edit self, limit: Size? = none, after: Due? = none) -> List<Due> fails Problem {
   today = @today()
   last = after.map(due => Expiry { date: due.retained_until, id: due.id })

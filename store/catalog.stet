@@ -33,6 +33,8 @@ type Index =
   | blocks    // id, position in the file => block
   | periods   // folder => the period that was set on it
   | expiries  // retention date, id => nothing
+  | pins      // id, hold => nothing
+  | holds     // hold, 0, id => nothing
 
 fn Index.root(self) -> Block { u32(Int(self) + 1) }
 
@@ -286,4 +288,35 @@ pub fn set_period(edit disk: Disk, folder: Id, period: Period?) {
   }
 
   tree.put(edit disk, Index.periods.root(), key_of(folder), concat([[unit], count.le_bytes()]))
+}
+
+fn hold_prefix(hold: Str) -> List<u8> { concat([hold, [0]]) }
+
+fn hold_key(hold: Str, id: Id) -> List<u8> { concat([hold_prefix(hold), key_of(id)]) }
+
+pub fn pin(edit disk: Disk, hold: Str, id: Id) {
+  tree.put(edit disk, Index.pins.root(), key_of(id, hold), "")
+  tree.put(edit disk, Index.holds.root(), hold_key(hold, id), "")
+}
+
+pub fn unpin(edit disk: Disk, hold: Str, id: Id) {
+  tree.remove(edit disk, Index.pins.root(), key_of(id, hold))
+  tree.remove(edit disk, Index.holds.root(), hold_key(hold, id))
+}
+
+pub fn has_pins(edit disk: Disk) -> Bool { count_rows(edit disk, :pins, "", 1) == 1 }
+
+pub fn pins_on(edit disk: Disk, id: Id) -> List<Text> {
+  rows(edit disk, :pins, key_of(id), (rest, _) => text_from(rest, 0))
+}
+
+pub fn pinned_by(edit disk: Disk, hold: Str) -> List<Id> {
+  // A zero would run on into the ids of another hold.
+  if hold.has(0) { return [] }
+  rows(edit disk, :holds, hold_prefix(hold), (rest, _) => id_at(rest, 0))
+}
+
+// In the order of the holds' names.
+pub fn hold_of_each_pin(edit disk: Disk) -> List<Text> {
+  rows(edit disk, :holds, "", (key, _) => text_from(key.cut(0).0, 0))
 }

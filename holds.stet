@@ -1,0 +1,59 @@
+// Named holds. A hold is pinned to files and folders, and covers those and all that's below them.
+
+import ./paths
+import ./problem { Problem }
+import ./store/catalog { Id, Name, Node }
+import ./store/disk { Disk }
+
+// A hold, and the files and folders that it's pinned to.
+pub data Hold { name: Text, paths: List<Text> }
+
+pub fn place(edit disk: Disk, hold: Str, id: Id) {
+  if not 1 <= hold.size <= paths.max_name_size or hold.has(0) { fail Problem.bad_hold_name }
+  catalog.pin(edit disk, hold, id)
+}
+
+pub fn release(edit disk: Disk, hold: Str) {
+  pinned = catalog.pinned_by(edit disk, hold)
+  if pinned.is_empty() { fail Problem.no_such_hold }
+  for id in pinned { catalog.unpin(edit disk, hold, id) }
+}
+
+pub fn list(edit disk: Disk) -> List<Hold> {
+  var names = catalog.hold_of_each_pin(edit disk)
+  names.dedup()
+  names.map(name => {
+    pinned = catalog.pinned_by(edit disk, name)
+    Hold { name, paths: pinned.flat_map(id => paths.paths_of(edit disk, id)).sorted() }
+  })
+}
+
+// The holds on a file or a folder, or on any folder above any of its names, in order.
+pub fn covering(edit disk: Disk, id: Id) -> List<Text> {
+  if not catalog.has_pins(edit disk) { return [] }
+  var holds = catalog.pins_on(edit disk, id)
+  for name in catalog.names_of(edit disk, id) {
+    for folder in paths.lineage(edit disk, name.folder) {
+      holds.append(catalog.pins_on(edit disk, folder))
+    }
+  }
+
+  holds.sort()
+  holds.dedup()
+  holds
+}
+
+pub fn check_not_held(edit disk: Disk, id: Id) {
+  if not covering(edit disk, id).is_empty() { fail Problem.held }
+}
+
+// Changes a name, and pins to the file or folder each hold that it would otherwise leave behind.
+pub fn move_keeping_holds(edit disk: Disk, node: Node, name: Name, new_name: Name) {
+  had = covering(edit disk, node.id)
+  catalog.remove_name(edit disk, name, node.id)
+  catalog.add_name(edit disk, new_name, node)
+  kept = covering(edit disk, node.id)
+  for hold in had {
+    if not kept.has(hold) { catalog.pin(edit disk, hold, node.id) }
+  }
+}

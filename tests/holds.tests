@@ -1,0 +1,77 @@
+import volume { Hold, Volume }
+import ./helpers { day, empty }
+
+// /roads/bids has a draft, and a sealed file whose date has passed. Each has a second name outside.
+fn volume_with_bids() -> Volume {
+  var v = empty()
+  v.set_period("/", :days(30))
+  for path in ["/roads", "/roads/bids", "/roads/unused", "/web"] { v.make_folder(path) }
+  for name in ["draft", "sealed"] {
+    v.create("/roads/bids/{name}", "Lowest bid wins.")
+    v.link("/roads/bids/{name}", "/web/{name}")
+  }
+
+  _ = v.seal("/roads/bids/sealed")
+  v.advance_to(day("2028-01-01"))
+  v
+}
+
+test "a hold freezes a subtree, even through names outside it, until it's released" {
+  var v = volume_with_bids()
+  v.create("/forgery")
+  v.place_hold("audit", "/roads")
+  folder = each("/roads/bids", "/web")
+  expect v.write("{folder}/draft", 0, "Highest") fails :held
+  expect v.append("{folder}/draft", " Or not.") fails :held
+  expect v.truncate("{folder}/draft", 0) fails :held
+  expect v.rename("/forgery", "{folder}/draft") fails :held
+  expect v.remove("{folder}/{each("draft", "sealed")}") fails :held
+  expect v.remove("/roads/unused") fails :held
+  expect v.dispose(v.info("{folder}/sealed").id) fails :held
+  expect v.due().is_empty()
+  v.release_hold("audit")
+  v.truncate("{folder}/draft", 0)
+  expect v.due().size == 1 and v.holds().is_empty()
+}
+
+test "a file is due only when its last hold is released" {
+  var v = volume_with_bids()
+  v.place_hold("case 1", "/web/sealed")
+  v.place_hold("case 12", "/")
+  v.release_hold("case 1")
+  expect v.due().is_empty() and v.info("/web/sealed").holds == ["case 12"]
+  expect v.release_hold(each("case 1", "case", "case 12\u{0}", "")) fails :no_such_hold
+  v.release_hold("case 12")
+  expect v.due().size == 1
+}
+
+test "a hold follows a file or a folder that's moved out from under it" {
+  var v = volume_with_bids()
+  v.remove("/web/sealed")
+  v.place_hold("audit", "/roads")
+  (path, file) = each(("/roads/bids/sealed", "/moved"), ("/roads/bids", "/moved/sealed"))
+  v.rename(path, "/moved")
+  expect v.info(file).holds == ["audit"] and v.due().is_empty()
+  expect v.holds() == [Hold { name: "audit", paths: ["/moved", "/roads"] }]
+  v.rename(file, "/moved again")
+  expect v.info("/moved again").holds == ["audit"] and v.due().is_empty()
+  v.release_hold("audit")
+  expect v.due().size == 1
+}
+
+test "a held folder still takes in files and seals them, and they're held at once" {
+  var v = volume_with_bids()
+  v.place_hold("audit", "/roads")
+  v.create("/roads/new", "Late bid.")
+  expect v.append("/roads/new", "!") fails :held
+  _ = v.seal("/roads/new")
+  v.retain_until("/roads/new", day("2040-01-01"))
+  expect v.read("/roads/new") == "Late bid."
+}
+
+test "a hold needs a name that fits" {
+  var v = empty()
+  expect v.place_hold(each("", "a\u{0}", "n".repeat(256)), "/") fails :bad_hold_name
+  v.place_hold("n".repeat(255), "/")
+  expect v.release_hold("n".repeat(9000)) fails :no_such_hold
+}
