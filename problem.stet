@@ -18,6 +18,7 @@ pub table Problem | message: Str {
   no_such_hold    | "there's no hold of that name"
   bad_hold_name   | "a hold's name has 1 to 255 bytes, none of them zero"
   no_space        | "the volume is full"
+  not_a_volume    | "that isn't the image of a volume in this format"
   damaged         | "the volume is damaged"
 }
 

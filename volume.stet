@@ -56,6 +56,18 @@ pub fn Volume.new(blocks: Capacity, today: Date) -> Volume {
   Volume { disk: catalog.format(blocks, today) }
 }
 
+// Opens the bytes that `image` returned. It reads only the header and the table of checksums, and
+// each other block is checked when a call first needs it.
+pub fn Volume.mount(take image: List<u8>) -> Volume fails Problem {
+  Volume { disk: Disk.mount(image) }
+}
+
+// Returns the whole volume as bytes, for the caller to save.
+pub fn Volume.image(self) -> List<u8> { @disk.image() }
+
+// Checks every block of a mounted image against its checksum now, and not when it's needed.
+pub fn Volume.verify(edit self) fails Problem { @disk.check_all() }
+
 pub fn Volume.today(edit self) -> Date fails Problem { catalog.today(edit @disk) }
 
 // Tells the volume what day it is. Its date never goes back, so a seal can't be backdated.

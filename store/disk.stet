@@ -1,5 +1,10 @@
 // A simulated disk: numbered blocks in memory, an allocator, and changes that are all or nothing.
+//
+// Its image is the blocks that have been allocated, then a CRC-32 for each, then a CRC-32 of those.
+// A block of a mounted image is checked when it's first used, so mounting doesn't scan the disk,
+// and damage to one file doesn't put the others out of reach.
 
+import crc
 import ../problem { Problem }
 
 pub const block_size = 4096
@@ -12,6 +17,7 @@ pub type Capacity = Int where 16 <= it <= 0xffff_ffff
 // Block 0 is the header. It's never free, so 0 also ends the chain of free blocks.
 pub const header: Block = 0
 
+const magic = "SEALVOL1"
 const capacity_at = 8
 const first_free_at = 12
 const free_count_at = 16
@@ -23,23 +29,63 @@ pub const user_header_at = 32
 pub type Disk {
   bytes: List<u8>,
   states: List<State>,
+  checksums: List<u32> = [],  // From the image that was mounted.
   undo: Undo = Undo {},
   pub readonly reads: Int = 0,
 }
 
 // A dirty block has been written by the change in progress, which knows how to put it back.
-type State = clean | dirty
+type State = unchecked | clean | dirty
 
 // What the change in progress has overwritten, and how many blocks there were before it.
 type Undo { blocks: List<(Block, State)> = [], bytes: List<u8> = [], extent: Size = 0 }
 
 pub fn Disk.new(capacity: Capacity) -> Disk {
   var bytes = List.filled(block_size, u8(0))
+  bytes[..magic.size].copy_from(magic)
   bytes.store_le32(capacity_at, u32(capacity))
   Disk { bytes, states: [:clean] }
 }
 
-fn start_of(block: Block) -> Int { Int(block) * block_size }
+pub fn Disk.mount(take image: List<u8>) -> Disk {
+  if not image.starts_with(magic) { fail Problem.not_a_volume }
+  extent = (image.size - 4) / (block_size + 4)
+  if image.size != extent * (block_size + 4) + 4 { fail Problem.damaged }
+  table = image[extent * block_size..image.size - 4]
+  if crc.crc32(0, table) != image.load_le32(image.size - 4) { fail Problem.damaged }
+  checksums = table.load_le32s(checksum => checksum)
+  image.truncate(extent * block_size)
+  var disk = Disk { bytes: image, states: List.filled(extent, State.unchecked), checksums }
+  disk.check(header)
+  if disk.capacity() < extent { fail Problem.damaged }
+  disk
+}
+
+pub fn Disk.image(self) -> List<u8> {
+  var image = List<u8>()
+  image.reserve_exact(@states.size * (block_size + 4) + 4)
+  image.extend(@bytes)
+  for block, state in @states {
+    // A new checksum for a block that was never checked would hide any damage to it.
+    image.put_le32(if state is :unchecked { @checksums[block] } else { @checksum(block) })
+  }
+
+  image.put_le32(crc.crc32(0, image[@bytes.size..]))
+  image
+}
+
+fn Disk.checksum(self, block: Int) -> u32 { crc.crc32(0, @bytes.chunk(block, block_size)) }
+
+fn Disk.check(edit self, block: Block) {
+  if block >= @states.size { fail Problem.damaged }
+  if @states[block] is not :unchecked { return }
+  if @checksum(block) != @checksums[block] { fail Problem.damaged }
+  @states[block] = :clean
+}
+
+pub fn Disk.check_all(edit self) {
+  for block in 0..@states.size { @check(u32(block)) }
+}
 
 pub fn Disk.capacity(self) -> Int { @bytes.load_le32(capacity_at) }
 
@@ -49,16 +95,16 @@ pub fn Disk.free_blocks(self) -> Int {
 
 // The result is only for reading, since an edit of it couldn't be rolled back.
 pub fn Disk.read(edit self, block: Block) -> edit [u8] fails Problem {
-  if block >= @states.size { fail Problem.damaged }
+  @check(block)
   @reads += 1
-  @bytes[start_of(block)..start_of(block) + block_size]
+  @bytes.chunk(block, block_size)
 }
 
 // Lends a block to be edited in place. Only call this inside `change`.
 pub fn Disk.write(edit self, block: Block) -> edit [u8] fails Problem {
-  if block >= @states.size { fail Problem.damaged }
+  @check(block)
   @remember(block)
-  @bytes[start_of(block)..start_of(block) + block_size]
+  @bytes.chunk(block, block_size)
 }
 
 // Returns a block that's all zeros.
@@ -79,11 +125,14 @@ pub fn Disk.allocate(edit self) -> Block {
   block
 }
 
-// Wipes the block too, so that nothing of a disposed record stays on the disk.
+// Wipes the block too, so that nothing of a disposed record stays on the disk. It needn't be
+// readable, so a damaged record can still be disposed of.
 pub fn Disk.free(edit self, block: Block) {
+  if block >= @states.size { fail Problem.damaged }
   next = @bytes.load_le32(first_free_at)
   count = u32.of(Int(@bytes.load_le32(free_count_at)) + 1) else fail Problem.damaged
-  edit bytes = @write(block)
+  @remember(block)
+  edit bytes = @bytes.chunk(block, block_size)
   bytes.fill(0)
   bytes.store_le32(0, next)
   @set_free_chain(block, count)
@@ -110,7 +159,7 @@ pub fn Disk.change<R>(edit self, work: fn(edit Disk) -> R fails Problem) -> R fa
 fn Disk.remember(edit self, block: Block) {
   if @states[block] is :dirty { return }
   @undo.blocks.push((block, @states[block]))
-  @undo.bytes.extend(@bytes[start_of(block)..start_of(block) + block_size])
+  @undo.bytes.extend(@bytes.chunk(block, block_size))
   @states[block] = :dirty
 }
 
@@ -123,7 +172,7 @@ fn Disk.commit(edit self) {
 fn Disk.roll_back(edit self) {
   for index, (block, state) in @undo.blocks {
     saved = @undo.bytes.chunk(index, block_size)
-    @bytes[start_of(block)..start_of(block) + block_size].copy_from(saved)
+    @bytes.chunk(block, block_size).copy_from(saved)
     @states[block] = state
   }
 

@@ -1,0 +1,63 @@
+import volume { Volume, block_size }
+import ./helpers { day, empty }
+
+fn sample() -> Volume {
+  var v = empty()
+  v.set_period("/", :days(30))
+  for (path, text) in [("/minutes", "Motion carried."), ("/bid", "Lowest bid wins.")] {
+    v.create(path, text)
+    _ = v.seal(path)
+  }
+
+  v.place_hold("audit", "/bid")
+  v.advance_to(day("2028-01-01"))
+  v
+}
+
+test "a mounted image has the same files, dates and holds" {
+  var v = sample(), mounted = Volume.mount(v.image())
+  expect mounted.image() == v.image() and mounted.free_blocks() == v.free_blocks()
+  mounted.verify()
+  expect mounted.today() == day("2028-01-01") and mounted.due() == v.due()
+  expect mounted.info("/bid") == v.info("/bid") and mounted.read("/minutes") == "Motion carried."
+  expect mounted.append("/minutes", "!") fails :sealed
+  expect mounted.dispose(v.info("/bid").id) fails :held
+}
+
+test "nothing of a disposed file's bytes is left in the image" {
+  var v = sample()
+  expect v.image().contains("Motion")
+  v.dispose(v.due()[0].id)
+  expect not v.image().contains("Motion")
+}
+
+test "a changed byte of a record is never served, even after the image is saved again" {
+  var image = sample().image()
+  image[try image.find_bytes("carried")] = 'm'
+  var v = Volume.mount(Volume.mount(image).image())
+  expect v.read("/minutes") fails :damaged
+  expect v.verify() fails :damaged
+  expect v.read("/bid") == "Lowest bid wins."
+  v.dispose(v.due()[0].id)
+  v.verify()
+}
+
+test "a change to any byte of an image is noticed" (place: u32, flipped: u8) {
+  var image = sample().image()
+  at = each(Int(place) % image.size, image.size - 1 - Int(place) % 60)
+  image[at] ^= max(flipped, 1)
+  if at < 8 {
+    expect Volume.mount(image) fails :not_a_volume
+  } else if at < block_size or at >= image.size / block_size * block_size {
+    expect Volume.mount(image) fails :damaged
+  } else {
+    var v = Volume.mount(image)
+    expect v.verify() fails :damaged
+  }
+}
+
+test "an image that's cut short is refused" {
+  image = sample().image()
+  expect Volume.mount([]) fails :not_a_volume
+  expect Volume.mount(image[..each(8, block_size + 8, image.size - 1)]) fails :damaged
+}
