@@ -9,7 +9,7 @@ import ./store/disk { Disk }
 pub data Hold { name: Text, paths: List<Text> }
 
 pub fn place(edit disk: Disk, hold: Str, id: Id) {
-  if not 1 <= hold.size <= paths.max_name_size or hold.has(0) { fail Problem.bad_hold_name }
+  if not 1 <= hold.size <= catalog.max_name_size or hold.has(0) { fail Problem.bad_hold_name }
   catalog.pin(edit disk, hold, id)
 }
 

@@ -1,11 +1,8 @@
 // Follows paths down from the root. There are no symbolic links, and each path has one spelling.
 
 import ./problem { Problem }
-import ./store/catalog { Id, Name, Node, root }
+import ./store/catalog { Id, Name, Node, max_name_size, root }
 import ./store/disk { Disk }
-
-// A name is part of a key, which has to fit in a block.
-pub const max_name_size = 255
 
 fn is_name(text: Str) -> Bool {
   1 <= text.size <= max_name_size and text != "." and text != ".." and not text.has(0)
@@ -71,10 +68,14 @@ pub fn folder_name(edit disk: Disk, folder: Id) -> Name? {
 
 // The names of a folder and of those above it, from the nearest up.
 fn trail(edit disk: Disk, folder: Id) -> List<Name> {
-  var names = List<Name>(), current = folder
+  var names = List<Name>(), current = folder, landmark = folder
   while folder_name(edit disk, current) is some(name) {
     current = name.folder
     names.push(name)
+
+    // A forged image can put a folder inside itself. This is Brent's way to find such a loop.
+    if current == landmark { fail Problem.damaged }
+    if names.size.is_power_of_two() { landmark = current }
   }
 
   names

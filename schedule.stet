@@ -1,6 +1,7 @@
 // Works out which retention period applies where.
 
 import ./paths
+import ./problem { Problem }
 import ./rules/retention { Period, Term, term_of }
 import ./store/catalog { Id, Name, Node }
 import ./store/disk { Disk }
@@ -34,8 +35,11 @@ pub fn term_for(edit disk: Disk, file: Id) -> Term? {
 // that have no nearer folder with a period.
 pub fn heirs_of(edit disk: Disk, node: Node) -> List<Id> {
   if node.kind is :file { return [node.id] }
-  var heirs = List<Id>(), waiting: List<Id> = [node.id]
+  var heirs = List<Id>(), waiting: List<Id> = [node.id], seen = Set<Id>()
   while waiting.pop() is some(folder) {
+    // A folder has one name, except in a forged image.
+    if seen.has(folder) { fail Problem.damaged }
+    seen.add(folder)
     for (_, child) in catalog.children(edit disk, folder) {
       match child.kind {
         :file => heirs.push(child.id)

@@ -14,6 +14,9 @@ pub type Id = distinct u64
 
 pub const root = Id(0)
 
+// A name is part of a key, which has to fit in a block.
+pub const max_name_size = 255
+
 pub type Kind = folder | file
 
 // What a name leads to.
@@ -82,6 +85,7 @@ fn key_of(id: Id, rest: [u8] = "") -> List<u8> { concat([u64(id).be_bytes(), res
 fn id_at(bytes: [u8], at: Int) -> Id { Id(bytes.be64(at) else fail Problem.damaged) }
 
 fn text_from(bytes: [u8], at: Int) -> Text {
+  if bytes.size - at > max_name_size { fail Problem.damaged }
   bytes.slice(at, bytes.size)?.utf8() else fail Problem.damaged
 }
 
@@ -93,7 +97,7 @@ fn rows<T: Owned>(
   decode: fn([u8], [u8]) -> T fails Problem,
 ) -> List<T> {
   var found = List<T>()
-  _ = tree.scan(edit disk, index.root(), prefix, (key, value) => {
+  tree.scan(edit disk, index.root(), prefix, (key, value) => {
     rest = key.strip_prefix(prefix) else return false
     found.push(decode(rest, value))
     true
@@ -105,7 +109,7 @@ fn rows<T: Owned>(
 // Counts the rows whose keys start with `prefix`, but stops at `enough`.
 fn count_rows(edit disk: Disk, index: Index, prefix: [u8], enough: Int) -> Int {
   var count = 0
-  _ = tree.scan(edit disk, index.root(), prefix, (key, _) => {
+  tree.scan(edit disk, index.root(), prefix, (key, _) => {
     if not key.starts_with(prefix) { return false }
     count += 1
     count < enough
@@ -202,8 +206,9 @@ fn remove_expiry(edit disk: Disk, id: Id, record: Record) {
 pub fn expiries_after(edit disk: Disk, last: Expiry?, limit: Size) -> List<Expiry> {
   first = if last is some(expiry) { expiry_key(expiry.date, expiry.id) + [0] } else { [] }
   var found = List<Expiry>()
-  _ = tree.scan(edit disk, Index.expiries.root(), first, (key, _) => {
+  tree.scan(edit disk, Index.expiries.root(), first, (key, _) => {
     if found.size == limit { return false }
+    if key.size != 12 { fail Problem.damaged }
     found.push(Expiry { date: date_at(key, 0) else fail Problem.damaged, id: id_at(key, 4) })
     true
   })
@@ -248,7 +253,7 @@ fn block_key(id: Id, position: Int) -> List<u8> { key_of(id, u64(position).be_by
 pub fn blocks_of(edit disk: Disk, id: Id, first: Int, end: Int) -> List<Block> {
   var blocks = List<Block>()
   if first >= end { return blocks }
-  _ = tree.scan(edit disk, Index.blocks.root(), block_key(id, first), (key, value) => {
+  tree.scan(edit disk, Index.blocks.root(), block_key(id, first), (key, value) => {
     if id_at(key, 0) != id or key.be64(8) != u64(first + blocks.size) { return false }
     blocks.push(value.le32(0) else fail Problem.damaged)
     first + blocks.size < end

@@ -30,6 +30,7 @@ pub type Disk {
   bytes: List<u8>,
   states: List<State>,
   checksums: List<u32> = [],  // From the image that was mounted.
+  is_vetted: List<Bool>,      // Which blocks have passed `vet` since they were last overwritten.
   undo: Undo = Undo {},
   pub readonly reads: Int = 0,
 }
@@ -44,7 +45,7 @@ pub fn Disk.new(capacity: Capacity) -> Disk {
   var bytes = List.filled(block_size, u8(0))
   bytes[..magic.size].copy_from(magic)
   bytes.store_le32(capacity_at, u32(capacity))
-  Disk { bytes, states: [:clean] }
+  Disk { bytes, states: [:clean], is_vetted: [false] }
 }
 
 pub fn Disk.mount(take image: List<u8>) -> Disk {
@@ -55,7 +56,8 @@ pub fn Disk.mount(take image: List<u8>) -> Disk {
   if crc.crc32(0, table) != image.load_le32(image.size - 4) { fail Problem.damaged }
   checksums = table.load_le32s(checksum => checksum)
   image.truncate(extent * block_size)
-  var disk = Disk { bytes: image, states: List.filled(extent, State.unchecked), checksums }
+  states = List.filled(extent, State.unchecked)
+  var disk = Disk { bytes: image, states, checksums, is_vetted: List.filled(extent, false) }
   disk.check(header)
   if disk.capacity() < extent { fail Problem.damaged }
   disk
@@ -89,6 +91,9 @@ pub fn Disk.check_all(edit self) {
 
 pub fn Disk.capacity(self) -> Int { @bytes.load_le32(capacity_at) }
 
+// The number of blocks that have ever been allocated.
+pub fn Disk.extent(self) -> Size { @states.size }
+
 pub fn Disk.free_blocks(self) -> Int {
   @capacity() - @states.size + @bytes.load_le32(free_count_at)
 }
@@ -104,6 +109,22 @@ pub fn Disk.read(edit self, block: Block) -> edit [u8] fails Problem {
 pub fn Disk.write(edit self, block: Block) -> edit [u8] fails Problem {
   @check(block)
   @remember(block)
+  @is_vetted[block] = false
+  @bytes.chunk(block, block_size)
+}
+
+// Checks a block's layout, since a forger can mend a checksum. The answer is remembered.
+pub fn Disk.vet(edit self, block: Block, is_well_formed: fn([u8]) -> Bool) {
+  @check(block)
+  if @is_vetted[block] { return }
+  if block == header or not is_well_formed(@bytes.chunk(block, block_size)) { fail Problem.damaged }
+  @is_vetted[block] = true
+}
+
+// Like `write`, for an edit that keeps the block well formed, so that it needn't be vetted again.
+pub fn Disk.write_keeping_form(edit self, block: Block) -> edit [u8] fails Problem {
+  @check(block)
+  @remember(block)
   @bytes.chunk(block, block_size)
 }
 
@@ -114,13 +135,15 @@ pub fn Disk.allocate(edit self) -> Block {
     if @states.size >= @capacity() { fail Problem.no_space }
     @bytes.grow_by(block_size, 0)
     @states.push(:dirty)
+    @is_vetted.push(false)
     return u32(@states.size - 1)
   }
 
   count = u32.of(Int(@bytes.load_le32(free_count_at)) - 1) else fail Problem.damaged
   edit bytes = @write(block)
   next = bytes.load_le32(0)
-  bytes.fill(0)
+  bytes.store_le32(0, 0)
+  if bytes != [u8(0); block_size] { fail Problem.damaged }
   @set_free_chain(next, count)
   block
 }
@@ -128,10 +151,11 @@ pub fn Disk.allocate(edit self) -> Block {
 // Wipes the block too, so that nothing of a disposed record stays on the disk. It needn't be
 // readable, so a damaged record can still be disposed of.
 pub fn Disk.free(edit self, block: Block) {
-  if block >= @states.size { fail Problem.damaged }
+  if block == header or block >= @states.size { fail Problem.damaged }
   next = @bytes.load_le32(first_free_at)
   count = u32.of(Int(@bytes.load_le32(free_count_at)) + 1) else fail Problem.damaged
   @remember(block)
+  @is_vetted[block] = false
   edit bytes = @bytes.chunk(block, block_size)
   bytes.fill(0)
   bytes.store_le32(0, next)
@@ -174,9 +198,11 @@ fn Disk.roll_back(edit self) {
     saved = @undo.bytes.chunk(index, block_size)
     @bytes.chunk(block, block_size).copy_from(saved)
     @states[block] = state
+    @is_vetted[block] = false
   }
 
   @states.truncate(@undo.extent)
+  @is_vetted.truncate(@undo.extent)
   @bytes.truncate(@undo.extent * block_size)
   @undo.clear()
 }

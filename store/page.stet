@@ -16,6 +16,9 @@ pub const room = block_size - offsets_at
 pub const max_key_size = 500
 pub const max_value_size = 500
 
+// Each level takes at least twice the inserts of the one below, so no tree gets this tall.
+const max_level = 64
+
 // The bytes of `room` that a cell takes.
 pub fn cost(key: [u8], value: [u8]) -> Int { 4 + key.size + value.size }
 
@@ -23,6 +26,24 @@ pub fn cost(key: [u8], value: [u8]) -> Int { 4 + key.size + value.size }
 pub fn level(page: [u8]) -> u16 { page.load_le16(0) }
 
 pub fn count(page: [u8]) -> Int { page.load_le16(2) }
+
+// Whether bytes from an image are laid out as the rest of this module takes for granted.
+pub fn is_well_formed(page: [u8]) -> Bool {
+  cells = count(page)
+  offsets_end = offsets_at + 2 * cells
+  if offsets_end > block_size or level(page) > max_level { return false }
+  for index in 0..cells {
+    (start, end) = (cell_start(page, index), cell_end(page, index))
+    if not offsets_end <= start <= end - 2 { return false }
+    key_size = Int(page.load_le16(start))
+    value_size = end - start - 2 - key_size
+    if key_size > max_key_size or not 0 <= value_size <= max_value_size { return false }
+    if level(page) > 0 and (value_size != 4 or (index == 0 and key_size > 0)) { return false }
+    if index > 0 and not key_at(page, index - 1).less(key_at(page, index)) { return false }
+  }
+
+  cells > 0 or level(page) == 0
+}
 
 pub fn clear(edit page: [u8], new_level: u16) {
   page.fill(0)

@@ -11,16 +11,27 @@ import ./page
 // A page that has been split off to the right of another, and that their parent has to take in.
 data Split { key: List<u8>, block: Block }
 
-fn load(edit disk: Disk, block: Block) -> edit [u8] fails Problem { disk.read(block) }
+// A block that has to hold a page, and the level that the page's parent calls for. Levels that fall
+// with each step rule out a loop in a forged image.
+data Link { block: Block, level: Int? = none }
 
-// A copy, for when other blocks are needed at the same time.
-fn load_copy(edit disk: Disk, block: Block) -> [u8; block_size] {
-  var bytes = [u8(0); block_size]
-  bytes.copy_from(load(edit disk, block))
+fn load(edit disk: Disk, link: Link) -> edit [u8] fails Problem {
+  disk.vet(link.block, bytes => page.is_well_formed(bytes))
+  edit bytes = disk.read(link.block)
+  if link.level is some(level) and page.level(bytes) != level { fail Problem.damaged }
   bytes
 }
 
-fn child_at(parent: [u8], index: Int) -> Block { page.value_at(parent, index).load_le32(0) }
+// A copy, for when other blocks are needed at the same time.
+fn load_copy(edit disk: Disk, link: Link) -> [u8; block_size] {
+  var bytes = [u8(0); block_size]
+  bytes.copy_from(load(edit disk, link))
+  bytes
+}
+
+fn child_at(parent: [u8], index: Int) -> Link {
+  Link { block: page.value_at(parent, index).load_le32(0), level: Int(page.level(parent)) - 1 }
+}
 
 // Returns the position of the child that would hold the key.
 fn route(parent: [u8], key: [u8]) -> Int {
@@ -29,27 +40,41 @@ fn route(parent: [u8], key: [u8]) -> Int {
 }
 
 pub fn get(edit disk: Disk, root: Block, key: [u8]) -> List<u8>? {
-  var block = root
+  var link = Link { block: root }
   loop {
-    edit bytes = load(edit disk, block)
+    edit bytes = load(edit disk, link)
     if page.level(bytes) == 0 {
       (index, is_found) = page.search(bytes, key)
       return if is_found { copy page.value_at(bytes, index) } else { none }
     }
 
-    block = child_at(bytes, route(bytes, key))
+    link = child_at(bytes, route(bytes, key))
   }
 }
 
-// Visits each key from `first` on, with its value, for as long as `visit` returns true. Returns
-// false if it was stopped.
+// Visits each key from `first` on, with its value, for as long as `visit` returns true.
 pub fn scan(
   edit disk: Disk,
-  block: Block,
+  root: Block,
   first: [u8],
   visit: fn([u8], [u8]) -> Bool fails Problem,
+) {
+  var pages_left = Int(disk.extent())
+  _ = scan_below(edit disk, Link { block: root }, first, edit pages_left, visit)
+}
+
+// Returns false if it was stopped.
+fn scan_below(
+  edit disk: Disk,
+  link: Link,
+  first: [u8],
+  edit pages_left: Int,
+  visit: fn([u8], [u8]) -> Bool fails Problem,
 ) -> Bool fails Problem {
-  edit bytes = load(edit disk, block)
+  // Forged pages that share their children could make a scan last for years.
+  if pages_left == 0 { fail Problem.damaged }
+  pages_left -= 1
+  edit bytes = load(edit disk, link)
   cells = page.count(bytes)
   if page.level(bytes) == 0 {
     for index in page.search(bytes, first).0..cells {
@@ -62,8 +87,8 @@ pub fn scan(
   start = route(bytes, first)
   var child = child_at(bytes, start)
   for next in start + 1..=cells {
-    if not scan(edit disk, child, first, visit) { return false }
-    if next < cells { child = child_at(load(edit disk, block), next) }
+    if not scan_below(edit disk, child, first, edit pages_left, visit) { return false }
+    if next < cells { child = child_at(load(edit disk, link), next) }
   }
 
   true
@@ -71,10 +96,10 @@ pub fn scan(
 
 // Adds a key, or replaces its value.
 pub fn put(edit disk: Disk, root: Block, key: [u8], value: [u8]) {
-  split = put_below(edit disk, root, key, value, true) else return
+  split = put_below(edit disk, Link { block: root }, key, value, true) else return
 
   // The root's left half moves down, so that the root can stay where it is.
-  left_half = load_copy(edit disk, root)
+  left_half = load_copy(edit disk, Link { block: root })
   left = disk.allocate()
   disk.write(left).copy_from(left_half)
   edit bytes = disk.write(root)
@@ -83,19 +108,19 @@ pub fn put(edit disk: Disk, root: Block, key: [u8], value: [u8]) {
   page.push(edit bytes, split.key, split.block.le_bytes())
 }
 
-fn put_below(edit disk: Disk, block: Block, key: [u8], value: [u8], is_last: Bool) -> Split? {
-  edit bytes = load(edit disk, block)
+fn put_below(edit disk: Disk, link: Link, key: [u8], value: [u8], is_last: Bool) -> Split? {
+  edit bytes = load(edit disk, link)
   if page.level(bytes) > 0 {
     index = route(bytes, key)
     child = child_at(bytes, index)
     is_child_last = is_last and index == page.count(bytes) - 1
     split = try put_below(edit disk, child, key, value, is_child_last)
-    return insert(edit disk, block, index + 1, split.key, split.block.le_bytes(), is_last)
+    return insert(edit disk, link.block, index + 1, split.key, split.block.le_bytes(), is_last)
   }
 
   (index, is_found) = page.search(bytes, key)
   if is_found {
-    edit leaf = disk.write(block)
+    edit leaf = disk.write_keeping_form(link.block)
     if page.value_at(leaf, index).size == value.size {
       page.value_at(edit leaf, index).copy_from(value)
       return none
@@ -104,7 +129,7 @@ fn put_below(edit disk: Disk, block: Block, key: [u8], value: [u8], is_last: Boo
     page.remove(edit leaf, index)
   }
 
-  insert(edit disk, block, index, key, value, is_last)
+  insert(edit disk, link.block, index, key, value, is_last)
 }
 
 // Inserts a cell, and splits the page if it's full. `is_last` says that no page is to its right.
@@ -116,7 +141,7 @@ fn insert(
   value: [u8],
   is_last: Bool,
 ) -> Split? {
-  edit bytes = disk.write(block)
+  edit bytes = disk.write_keeping_form(block)
   if page.used(bytes) + page.cost(key, value) <= page.room {
     page.insert(edit bytes, index, key, value)
     return none
@@ -154,29 +179,29 @@ fn halfway(bytes: [u8]) -> Int {
 }
 
 fn set_key(edit parent: [u8], index: Int, key: [u8]) {
-  child = child_at(parent, index)
+  child = child_at(parent, index).block
   page.remove(edit parent, index)
   page.insert(edit parent, index, key, child.le_bytes())
 }
 
 // Removes a key, if it's there. It never allocates a block, so it works on a full disk.
 pub fn remove(edit disk: Disk, root: Block, key: [u8]) {
-  remove_below(edit disk, root, key)
+  remove_below(edit disk, Link { block: root }, key)
   loop {
-    edit bytes = load(edit disk, root)
+    edit bytes = load(edit disk, Link { block: root })
     if page.level(bytes) == 0 or page.count(bytes) > 1 { return }
     only_child = child_at(bytes, 0)
     cells = load_copy(edit disk, only_child)
     disk.write(root).copy_from(cells)
-    disk.free(only_child)
+    disk.free(only_child.block)
   }
 }
 
-fn remove_below(edit disk: Disk, block: Block, key: [u8]) {
-  edit bytes = load(edit disk, block)
+fn remove_below(edit disk: Disk, link: Link, key: [u8]) {
+  edit bytes = load(edit disk, link)
   if page.level(bytes) == 0 {
     (index, is_found) = page.search(bytes, key)
-    if is_found { page.remove(edit disk.write(block), index) }
+    if is_found { page.remove(edit disk.write_keeping_form(link.block), index) }
     return
   }
 
@@ -186,15 +211,15 @@ fn remove_below(edit disk: Disk, block: Block, key: [u8]) {
   remove_below(edit disk, child, key)
   used = page.used(load(edit disk, child))
   if used == 0 {
-    drop_child(edit disk, block, index)
+    drop_child(edit disk, link.block, index)
   } else if used < page.room / 4 {
-    if index > 0 and merge(edit disk, block, index) { return }
-    if index + 1 < children { _ = merge(edit disk, block, index + 1) }
+    if index > 0 and merge(edit disk, link, index) { return }
+    if index + 1 < children { _ = merge(edit disk, link, index + 1) }
   }
 }
 
 // Moves a child's cells into the child on its left. Returns false if they don't fit.
-fn merge(edit disk: Disk, parent: Block, index: Int) -> Bool {
+fn merge(edit disk: Disk, parent: Link, index: Int) -> Bool {
   edit bytes = load(edit disk, parent)
   (left, right) = (child_at(bytes, index - 1), child_at(bytes, index))
   separator = copy page.key_at(bytes, index)
@@ -202,20 +227,20 @@ fn merge(edit disk: Disk, parent: Block, index: Int) -> Bool {
   if used + separator.size > page.room { return false }
 
   moved = load_copy(edit disk, right)
-  edit merged = disk.write(left)
+  edit merged = disk.write(left.block)
   for cell in 0..page.count(moved) {
     key = if cell == 0 and page.level(moved) > 0 { separator[..] } else { page.key_at(moved, cell) }
     page.push(edit merged, key, page.value_at(moved, cell))
   }
 
-  drop_child(edit disk, parent, index)
+  drop_child(edit disk, parent.block, index)
   true
 }
 
 fn drop_child(edit disk: Disk, parent: Block, index: Int) {
-  edit bytes = disk.write(parent)
+  edit bytes = disk.write_keeping_form(parent)
   child = child_at(bytes, index)
   page.remove(edit bytes, index)
   if index == 0 and page.count(bytes) > 0 { set_key(edit bytes, 0, "") }
-  disk.free(child)
+  disk.free(child.block)
 }

@@ -15,7 +15,7 @@ fn sample_key(n: Int) -> List<u8> {
 
 fn expect_same(edit disk: Disk, root: Block, model: Model, first: [u8]) {
   var found = List<(List<u8>, List<u8>)>()
-  _ = scan(edit disk, root, first, (key, value) => {
+  scan(edit disk, root, first, (key, value) => {
     found.push((copy key, copy value))
     true
   })

@@ -1,0 +1,73 @@
+// Anyone who can edit an image can also mend its checksums. Such a volume may say anything, but it
+// mustn't crash or hang the program that mounts it.
+
+import crc
+import random
+import volume { Volume, block_size }
+import ./helpers { empty }
+import ./model { Model }
+import ./random_calls { make, some_call, spelled }
+
+fn mend_checksums(edit image: [u8]) {
+  blocks = image.size / (block_size + 4)
+  table_at = blocks * block_size
+  for block in 0..blocks {
+    image.store_le32(table_at + 4 * block, crc.crc32(0, image.chunk(block, block_size)))
+  }
+
+  image.store_le32(image.size - 4, crc.crc32(0, image[table_at..image.size - 4]))
+}
+
+// Most of an image is zeros, so this aims at the bytes that are in use, and at small ids and
+// blocks.
+fn forge(edit rng: random.Rng, edit image: [u8]) {
+  var places = List<Int>()
+  for at in 8..image.size / (block_size + 4) * block_size {
+    if at % block_size < 4 or 0 < image[at] < '0' { places.push(at) }
+  }
+
+  for _ in 0..=rng.below(12) {
+    at = places[rng.below(places.size)]
+    image[at] = u8(rng.below(if rng.below(4) == 0 { 256 } else { 30 }))
+  }
+
+  mend_checksums(edit image)
+}
+
+fn use_everything(edit rng: random.Rng, edit v: Volume, model: Model) {
+  _ = v.due() catch _ { [] }
+  _ = v.holds() catch _ { [] }
+  for path, _ in model.names {
+    _ = (v.info(path), v.read(path)) catch _ { continue }
+  }
+
+  for path, _ in model.folders {
+    v.set_period(spelled(path), :years(3)) catch _ {}
+  }
+
+  for _ in 0..40 {
+    make(edit v, some_call(edit rng, model)) catch _ {}
+  }
+
+  for path, _ in model.names {
+    v.remove(path) catch _ {}
+  }
+}
+
+test "a forged image is used without a panic or a hang" (seed: u32) {
+  set_time_limit(120s)
+  var rng = random.new(seed), v = empty(1000), model = Model { today: v.today() }
+  for _ in 0..200 {
+    call = some_call(edit rng, model)
+    make(edit v, call) catch _ { continue }
+    model.apply(call)
+  }
+
+  for _ in 0..8 {
+    var image = v.image()
+    forge(edit rng, edit image)
+    var forged = Volume.mount(image) catch _ { continue }
+    use_everything(edit rng, edit forged, model)
+    expect Volume.mount(forged.image()) succeeds
+  }
+}
