@@ -24,12 +24,23 @@ pub fn term_of(period: Period) -> Term {
   }
 }
 
+pub spec fn Term.covers(self, other: Term) -> Bool {
+  @days >= other.days and @months >= other.months
+}
+
 pub fn Term.with(self, other: Term) -> Term {
+  claim result.covers(self) and result.covers(other)
+
   Term { days: max(@days, other.days), months: max(@months, other.months) }
 }
 
 // The last day on which a record that was sealed on `start` has to be kept. A term that runs past
 // the end of the calendar is permanent.
 pub fn Term.end(self, start: Date) -> Date {
+  claim result == never_due or (start.plus_days(@days) is some(date) and result >= date)
+  claim result == never_due or (start.plus_months(@months) is some(date) and result >= date)
+  claim result == (start.plus_days(@days) else never_due)
+    or result == (start.plus_months(@months) else never_due)
+
   max(start.plus_days(@days) else never_due, start.plus_months(@months) else never_due)
 }

@@ -87,6 +87,7 @@ fn scan_below(
   start = route(bytes, first)
   var child = child_at(bytes, start)
   for next in start + 1..=cells {
+    // allow(may-not-terminate): each call is a level lower, and `load` accepts at most 64 levels.
     if not scan_below(edit disk, child, first, edit pages_left, visit) { return false }
     if next < cells { child = child_at(load(edit disk, link), next) }
   }
@@ -114,6 +115,8 @@ fn put_below(edit disk: Disk, link: Link, key: [u8], value: [u8], is_last: Bool)
     index = route(bytes, key)
     child = child_at(bytes, index)
     is_child_last = is_last and index == page.count(bytes) - 1
+
+    // allow(may-not-terminate): each call is a level lower, and `load` accepts at most 64 levels.
     split = try put_below(edit disk, child, key, value, is_child_last)
     return insert(edit disk, link.block, index + 1, split.key, split.block.le_bytes(), is_last)
   }
@@ -208,6 +211,8 @@ fn remove_below(edit disk: Disk, link: Link, key: [u8]) {
   index = route(bytes, key)
   child = child_at(bytes, index)
   children = page.count(bytes)
+
+  // allow(may-not-terminate): each call is a level lower, and `load` accepts at most 64 levels.
   remove_below(edit disk, child, key)
   used = page.used(load(edit disk, child))
   if used == 0 {
