@@ -15,6 +15,17 @@ const batch_size = 256
 
 // The index is in the order of the dates, so the search ends at the first that hasn't passed.
 pub fn list(edit disk: Disk, today: Date, limit: Size?, after: Expiry?) -> List<Due> {
+  claim if succeeds {
+    every due in result {
+      today > due.retained_until and holds.covering(_, due.id) returned []
+    }
+  }
+
+  // It never looks into a folder, or at a file's record or bytes.
+  claim never uses catalog.children
+  claim never uses catalog.find_record
+  claim never uses catalog.blocks_of
+
   var found = List<Due>(), last = after
   loop {
     batch = catalog.expiries_after(edit disk, last, batch_size)

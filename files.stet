@@ -1,4 +1,4 @@
-// Every change to a file's bytes or its record is made here.
+// Every change to a file's bytes or its record, and every removal, is checked and made here.
 
 import time { Date }
 import ./holds
@@ -9,6 +9,33 @@ import ./schedule
 import ./store/catalog { Id, Name, Node }
 import ./store/contents
 import ./store/disk { Disk }
+
+// The claims below are about what was last read from the disk for the same file.
+
+spec fn is_unheld(id: Id) -> Bool {
+  last holds.covering(_, id) returned found and found.is_empty()
+}
+
+spec fn is_draft(id: Id) -> Bool {
+  last catalog.find_record(_, id) returned some(record) and record.stage is :draft
+}
+
+// The bytes from this offset on are no part of a record.
+spec fn is_open_from(id: Id, at: Int) -> Bool {
+  last catalog.find_record(_, id) returned some(record)
+    and (record.stage is :draft or (record.stage is :append_only and at >= record.size))
+}
+
+spec fn has_expired(id: Id) -> Bool {
+  last catalog.find_record(_, id) returned some(record)
+    and record.seal is some(seal)
+    and last catalog.today returned today
+    and today > seal.until
+}
+
+spec fn only_advances(id: Id, was: Record, now: Record) -> Bool {
+  last catalog.find_record(_, id) returned some(stored) and stored == was and was.may_become(now)
+}
 
 // Rules are checked against the file and not its name, so they're the same through every hard link.
 fn check(record: Record, alteration: Alteration) {
@@ -24,6 +51,13 @@ pub fn create(edit disk: Disk, name: Name, bytes: [u8]) {
 
 // With no offset, this writes at the end.
 pub fn write(edit disk: Disk, id: Id, offset: Size?, bytes: [u8]) {
+  claim before contents.overwrite(_, file, start, _) {
+    is_open_from(file, start) and is_unheld(file)
+  }
+
+  claim before contents.grow(_, file, start, _) { is_open_from(file, start) and is_unheld(file) }
+  claim before catalog.replace_record(_, file, was, now) { only_advances(file, was, now) }
+
   record = catalog.record_of(edit disk, id)
   at = offset else record.size
   check(record, if at == record.size { :write_at_end } else { :write_within })
@@ -39,6 +73,10 @@ pub fn write(edit disk: Disk, id: Id, offset: Size?, bytes: [u8]) {
 }
 
 pub fn resize(edit disk: Disk, id: Id, size: Size) {
+  claim before contents.shrink(_, file, _, _) { is_draft(file) and is_unheld(file) }
+  claim before contents.grow(_, file, _, _) { is_draft(file) and is_unheld(file) }
+  claim before catalog.replace_record(_, file, was, now) { only_advances(file, was, now) }
+
   record = catalog.record_of(edit disk, id)
   check(record, :resize)
   holds.check_not_held(edit disk, id)
@@ -53,6 +91,12 @@ pub fn resize(edit disk: Disk, id: Id, size: Size) {
 
 // A draft goes with its last name. `is_replaced` says that another file is about to take the name.
 pub fn remove_name(edit disk: Disk, name: Name, id: Id, is_replaced: Bool) {
+  claim before destroy(_, file, _) { is_draft(file) and is_unheld(file) }
+  claim before catalog.remove_name(_, _, file) {
+    is_unheld(file)
+      and (is_draft(file) or (not is_replaced and catalog.has_several_names(_, file) returned true))
+  }
+
   record = catalog.record_of(edit disk, id)
   is_spare = catalog.has_several_names(edit disk, id)
   if is_replaced { check(record, :rename_over) }
@@ -62,8 +106,22 @@ pub fn remove_name(edit disk: Disk, name: Name, id: Id, is_replaced: Bool) {
   if not is_spare { destroy(edit disk, id, record) }
 }
 
+pub fn remove_folder(edit disk: Disk, name: Name, id: Id) {
+  claim before catalog.remove_name(_, _, folder) {
+    is_unheld(folder) and catalog.has_children(_, folder) returned false
+  }
+
+  if catalog.has_children(edit disk, id) { fail Problem.not_empty }
+  holds.check_not_held(edit disk, id)
+  catalog.set_period(edit disk, id, none)
+  catalog.remove_name(edit disk, name, id)
+}
+
 // Removes all the names of a file that's due, and wipes its bytes.
 pub fn dispose(edit disk: Disk, id: Id) {
+  claim before destroy(_, file, _) { has_expired(file) and is_unheld(file) }
+  claim before catalog.remove_name(_, _, file) { has_expired(file) and is_unheld(file) }
+
   record = catalog.find_record(edit disk, id) else fail Problem.missing
   date = record.seal?.until else fail Problem.not_sealed
   if not has_passed(date, catalog.today(edit disk)) { fail Problem.not_due }
@@ -78,11 +136,15 @@ fn destroy(edit disk: Disk, id: Id, record: Record) {
 }
 
 pub fn make_append_only(edit disk: Disk, id: Id) {
+  claim before catalog.replace_record(_, file, was, now) { only_advances(file, was, now) }
+
   record = catalog.record_of(edit disk, id)
   catalog.replace_record(edit disk, id, record, filed(edit disk, id, record))
 }
 
 pub fn seal(edit disk: Disk, id: Id) -> Date {
+  claim before catalog.replace_record(_, file, was, now) { only_advances(file, was, now) }
+
   record = catalog.record_of(edit disk, id)
   today = catalog.today(edit disk)
   sealed = filed(edit disk, id, record).sealed(today)
@@ -98,12 +160,16 @@ fn filed(edit disk: Disk, id: Id, record: Record) -> Record {
 }
 
 pub fn retain_until(edit disk: Disk, id: Id, date: Date) {
+  claim before catalog.replace_record(_, file, was, now) { only_advances(file, was, now) }
+
   record = catalog.record_of(edit disk, id)
   catalog.replace_record(edit disk, id, record, record.retained_until(date))
 }
 
 // Binds a file, or the files below a folder, by a period that has just come to apply to them.
 pub fn pass_down(edit disk: Disk, node: Node, period: Period?) {
+  claim before catalog.replace_record(_, file, was, now) { only_advances(file, was, now) }
+
   term = term_of(period else return)
   for id in schedule.heirs_of(edit disk, node) {
     record = catalog.record_of(edit disk, id)

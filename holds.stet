@@ -47,8 +47,25 @@ pub fn check_not_held(edit disk: Disk, id: Id) {
   if not covering(edit disk, id).is_empty() { fail Problem.held }
 }
 
+spec fn is_shed(hold: Text, id: Id) -> Bool {
+  not (last covering(_, id) returned found and found.has(hold))
+    and catalog.pin(_, hold, id) never returned _
+}
+
 // Changes a name, and pins to the file or folder each hold that it would otherwise leave behind.
 pub fn move_keeping_holds(edit disk: Disk, node: Node, name: Name, new_name: Name) {
+  // The holds are looked up before the move and after it, and none of the first goes missing.
+  claim before catalog.remove_name { covering(_, node.id) returned _ }
+  claim if succeeds {
+    after catalog.add_name returned _ { covering(_, node.id) returned _ }
+  }
+
+  claim if succeeds {
+    not any covering(_, _) returned found {
+      any hold in found { is_shed(hold, node.id) }
+    }
+  }
+
   had = covering(edit disk, node.id)
   catalog.remove_name(edit disk, name, node.id)
   catalog.add_name(edit disk, new_name, node)

@@ -18,6 +18,33 @@ import ./store/catalog { Expiry, Node }
 import ./store/contents
 import ./store/disk { Disk }
 
+// These are the only routes to each kind of alteration, and each has its own claims about when it
+// may be taken. So a call that's added later can't go around the rules.
+claim never uses contents.overwrite except [files.write, contents.shrink]
+claim never uses contents.grow except [files.write, files.resize]
+claim never uses contents.shrink except [files.resize, files.destroy]
+claim never uses catalog.remove_record except [files.destroy]
+claim never uses files.destroy except [files.remove_name, files.dispose]
+
+claim never uses catalog.replace_record except [
+  files.write,
+  files.resize,
+  files.make_append_only,
+  files.seal,
+  files.retain_until,
+  files.pass_down,
+]
+
+claim never uses catalog.remove_name except [
+  files.remove_name,
+  files.dispose,
+  holds.move_keeping_holds,
+  files.remove_folder,
+]
+
+claim never uses catalog.unpin except [Volume.release_hold]
+claim never uses catalog.set_today except [Volume.new, Volume.advance_to]
+
 pub type Problem = problem.Problem
 pub type Capacity = disk.Capacity
 pub type Kind = catalog.Kind
@@ -72,6 +99,8 @@ pub fn Volume.today(edit self) -> Date fails Problem { catalog.today(edit @disk)
 
 // Tells the volume what day it is. Its date never goes back, so a seal can't be backdated.
 pub fn Volume.advance_to(edit self, date: Date) fails Problem {
+  claim before catalog.set_today(_, next) { last catalog.today returned today and next >= today }
+
   if date < @today() { fail Problem.earlier_date }
   @disk.change((edit disk) => catalog.set_today(edit disk, date))
 }
@@ -159,6 +188,13 @@ pub fn Volume.link(edit self, path: Str, new_path: Str) fails Problem {
 // Moves a file or a folder. A file can take a name from a draft, but nothing else is replaced.
 // What's moved stays under every hold that it was under.
 pub fn Volume.rename(edit self, path: Str, new_path: Str) fails Problem {
+  // A name that's taken is only reused once the rules have let its file be replaced.
+  claim before holds.move_keeping_holds(_, _, _, target) {
+    last paths.locate returned (found, holder)
+      and found == target
+      and if holder is some(file) { files.remove_name(_, target, file.id, true) returned _ }
+  }
+
   (name, node) = paths.locate_used(edit @disk, path)
   (new_name, occupant) = paths.locate(edit @disk, new_path)
   if new_name == name { return }
@@ -184,12 +220,7 @@ pub fn Volume.remove(edit self, path: Str) fails Problem {
   (name, node) = paths.locate_used(edit @disk, path)
   @disk.change((edit disk) => match node.kind {
     :file => files.remove_name(edit disk, name, node.id, is_replaced: false)
-    :folder => {
-      if catalog.has_children(edit disk, node.id) { fail Problem.not_empty }
-      holds.check_not_held(edit disk, node.id)
-      catalog.set_period(edit disk, node.id, none)
-      catalog.remove_name(edit disk, name, node.id)
-    }
+    :folder => files.remove_folder(edit disk, name, node.id)
   })
 }
 
