@@ -4,31 +4,34 @@
 //
 // A cell is its key's size as a u16, its key and its value. The cells have no gaps between them, so
 // each ends where the one before it starts. A block of zeros is an empty leaf.
+//
+// These functions trust their page, so they're only for the tree, which vets each one that it
+// loads.
 
 import ./disk { block_size }
 
 const offsets_at = 4
 
 // The bytes that a page has for its cells and their offsets.
-pub const room = block_size - offsets_at
+internal const room = block_size - offsets_at
 
 // Four of the largest cells fit in a page, so each half of a split page has room for one more.
-pub const max_key_size = 500
-pub const max_value_size = 500
+internal const max_key_size = 500
+internal const max_value_size = 500
 
 // Each level takes at least twice the inserts of the one below, so no tree gets this tall.
 const max_level = 64
 
 // The bytes of `room` that a cell takes.
-pub fn cost(key: [u8], value: [u8]) -> Int { 4 + key.size + value.size }
+internal fn cost(key: [u8], value: [u8]) -> Int { 4 + key.size + value.size }
 
 // A leaf is at level 0, and any other page is one level above its children.
-pub fn level(page: [u8]) -> u16 { page.load_le16(0) }
+internal fn level(page: [u8]) -> u16 { page.load_le16(0) }
 
-pub fn count(page: [u8]) -> Int { page.load_le16(2) }
+internal fn count(page: [u8]) -> Int { page.load_le16(2) }
 
 // Whether bytes from an image are laid out as the rest of this module takes for granted.
-pub fn is_well_formed(page: [u8]) -> Bool {
+internal fn is_well_formed(page: [u8]) -> Bool {
   cells = count(page)
   offsets_end = offsets_at + 2 * cells
   if offsets_end > block_size or level(page) > max_level { return false }
@@ -45,7 +48,7 @@ pub fn is_well_formed(page: [u8]) -> Bool {
   cells > 0 or level(page) == 0
 }
 
-pub fn clear(edit page: [u8], new_level: u16) {
+internal fn clear(edit page: [u8], new_level: u16) {
   page.fill(0)
   page.store_le16(0, new_level)
 }
@@ -57,23 +60,42 @@ fn cell_end(page: [u8], index: Int) -> Int {
 }
 
 // The bytes of `room` that the cells before `index` take.
-pub fn used_before(page: [u8], index: Int) -> Int { 2 * index + block_size - cell_end(page, index) }
+internal fn used_before(page: [u8], index: Int) -> Int {
+  2 * index + block_size - cell_end(page, index)
+}
 
-pub fn used(page: [u8]) -> Int { used_before(page, count(page)) }
+internal fn used(page: [u8]) -> Int {
+  require has_offsets(page)
 
-pub fn key_at(page: [u8], index: Int) -> [u8] {
+  used_before(page, count(page))
+}
+
+fn has_offsets(page: [u8]) -> Bool { page.size == block_size and 2 * count(page) <= room }
+
+// Whether the page has such a cell, and it lies within the page.
+fn has_cell(page: [u8], index: Int) -> Bool {
+  if not has_offsets(page) or not 0 <= index < count(page) { return false }
+  (start, end) = (cell_start(page, index), cell_end(page, index))
+  start + 2 <= end <= block_size and start + 2 + page.load_le16(start) <= end
+}
+
+internal fn key_at(page: [u8], index: Int) -> [u8] {
+  require has_cell(page, index)
+
   start = cell_start(page, index)
   page[start + 2..start + 2 + page.load_le16(start)]
 }
 
-pub fn value_at(page: [u8], index: Int) -> edit [u8] {
+internal fn value_at(page: [u8], index: Int) -> edit [u8] {
+  require has_cell(page, index)
+
   start = cell_start(page, index)
   page[start + 2 + page.load_le16(start)..cell_end(page, index)]
 }
 
 // Returns the first position from `first` on whose key isn't less than `key`, and whether it's
 // equal.
-pub fn search(page: [u8], key: [u8], first: Int = 0) -> (Int, Bool) {
+internal fn search(page: [u8], key: [u8], first: Int = 0) -> (Int, Bool) {
   var low = first, high = count(page)
   while low < high {
     decreases high - low
@@ -85,9 +107,9 @@ pub fn search(page: [u8], key: [u8], first: Int = 0) -> (Int, Bool) {
   (low, low < count(page) and key_at(page, low) == key)
 }
 
-pub fn insert(edit page: [u8], index: Int, key: [u8], value: [u8]) {
+internal fn insert(edit page: [u8], index: Int, key: [u8], value: [u8]) {
   require key.size <= max_key_size, value.size <= max_value_size
-  require used(page) + cost(key, value) <= room
+  require has_offsets(page), used(page) + cost(key, value) <= room
 
   cells = count(page)
   size = 2 + key.size + value.size
@@ -106,10 +128,15 @@ pub fn insert(edit page: [u8], index: Int, key: [u8], value: [u8]) {
   page.store_le16(2, u16(cells + 1))
 }
 
-pub fn push(edit page: [u8], key: [u8], value: [u8]) { insert(edit page, count(page), key, value) }
+internal fn push(edit page: [u8], key: [u8], value: [u8]) {
+  require key.size <= max_key_size, value.size <= max_value_size
+  require has_offsets(page), used(page) + cost(key, value) <= room
+
+  insert(edit page, count(page), key, value)
+}
 
 // Wipes the space that it frees.
-pub fn remove(edit page: [u8], index: Int) {
+internal fn remove(edit page: [u8], index: Int) {
   cells = count(page)
   start = cell_start(page, index)
   size = cell_end(page, index) - start
@@ -125,7 +152,7 @@ pub fn remove(edit page: [u8], index: Int) {
 }
 
 // Keeps the first `kept` cells, and wipes the rest.
-pub fn truncate(edit page: [u8], kept: Int) {
+internal fn truncate(edit page: [u8], kept: Int) {
   end = cell_end(page, kept)
   page[offsets_at + 2 * kept..end].fill(0)
   page.store_le16(2, u16(kept))

@@ -39,7 +39,7 @@ fn route(parent: [u8], key: [u8]) -> Int {
   if is_equal { index } else { index - 1 }
 }
 
-pub fn get(edit disk: Disk, root: Block, key: [u8]) -> List<u8>? {
+internal fn get(edit disk: Disk, root: Block, key: [u8]) -> List<u8>? {
   var link = Link { block: root }
   loop {
     edit bytes = load(edit disk, link)
@@ -53,7 +53,7 @@ pub fn get(edit disk: Disk, root: Block, key: [u8]) -> List<u8>? {
 }
 
 // Visits each key from `first` on, with its value, for as long as `visit` returns true.
-pub fn scan(
+internal fn scan(
   edit disk: Disk,
   root: Block,
   first: [u8],
@@ -96,7 +96,7 @@ fn scan_below(
 }
 
 // Adds a key, or replaces its value.
-pub fn put(edit disk: Disk, root: Block, key: [u8], value: [u8]) {
+internal fn put(edit disk: Disk, root: Block, key: [u8], value: [u8]) {
   split = put_below(edit disk, Link { block: root }, key, value, true) else return
 
   // The root's left half moves down, so that the root can stay where it is.
@@ -188,7 +188,7 @@ fn set_key(edit parent: [u8], index: Int, key: [u8]) {
 }
 
 // Removes a key, if it's there. It never allocates a block, so it works on a full disk.
-pub fn remove(edit disk: Disk, root: Block, key: [u8]) {
+internal fn remove(edit disk: Disk, root: Block, key: [u8]) {
   remove_below(edit disk, Link { block: root }, key)
   loop {
     edit bytes = load(edit disk, Link { block: root })
