@@ -97,6 +97,8 @@ fn scan_below(
 
 // Adds a key, or replaces its value.
 internal fn put(edit disk: Disk, root: Block, key: [u8], value: [u8]) {
+  require key.size <= page.max_key_size, value.size <= page.max_value_size
+
   split = put_below(edit disk, Link { block: root }, key, value, true) else return
 
   // The root's left half moves down, so that the root can stay where it is.
