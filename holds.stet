@@ -28,12 +28,60 @@ pub fn list(edit disk: Disk) -> List<Hold> {
   })
 }
 
+// The pins on this file or folder were looked up, and each is among `holds`.
+spec fn includes_pins_on(holds: [Text], id: Id) -> Bool {
+  any catalog.pins_on(_, pinned) returned pins {
+    pinned == id and every hold in pins { holds.has(hold) }
+  }
+}
+
+// The same, of a folder and each one above it.
+spec fn includes_pins_over(holds: [Text], folder: Id) -> Bool {
+  any paths.lineage(_, lowest) returned folders {
+    lowest == folder and every above in folders { includes_pins_on(holds, above) }
+  }
+}
+
+spec fn were_all_pinned(holds: [Text]) -> Bool {
+  every hold in holds {
+    any catalog.pins_on(_, _) returned pins { pins.has(hold) }
+  }
+}
+
 // The holds on a file or a folder, or on any folder above any of its names, in order.
 pub fn covering(edit disk: Disk, id: Id) -> List<Text> {
+  // No hold is missed, whichever name it's over and however far above.
+  claim if succeeds and catalog.has_pins never returned false {
+    includes_pins_on(result, id) and any catalog.names_of(_, named) returned names {
+      named == id and every name in names { includes_pins_over(result, name.folder) }
+    }
+  }
+
+  // Nor is one made up, or taken from elsewhere, which would keep a file from being offered.
+  claim if succeeds { were_all_pinned(result) }
+  claim before catalog.pins_on(_, pinned) {
+    pinned == id or (last paths.lineage returned folders and folders.has(pinned))
+  }
+
+  claim before paths.lineage(_, folder) {
+    any catalog.names_of(_, named) returned names {
+      named == id and names.any(name => name.folder == folder)
+    }
+  }
+
   if not catalog.has_pins(edit disk) { return [] }
   var holds = catalog.pins_on(edit disk, id)
-  for name in catalog.names_of(edit disk, id) {
-    for folder in paths.lineage(edit disk, name.folder) {
+  names = catalog.names_of(edit disk, id)
+  for done, name in names {
+    invariant includes_pins_on(holds, id) and were_all_pinned(holds)
+    invariant every earlier in names[..done] { includes_pins_over(holds, earlier.folder) }
+
+    folders = paths.lineage(edit disk, name.folder)
+    for height, folder in folders {
+      invariant includes_pins_on(holds, id) and were_all_pinned(holds)
+      invariant every earlier in names[..done] { includes_pins_over(holds, earlier.folder) }
+      invariant every lower in folders[..height] { includes_pins_on(holds, lower) }
+
       holds.append(catalog.pins_on(edit disk, folder))
     }
   }

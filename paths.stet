@@ -66,10 +66,26 @@ pub fn folder_name(edit disk: Disk, folder: Id) -> Name? {
   catalog.names_of(edit disk, folder).first() else fail Problem.damaged
 }
 
+// The catalog gave the folder a name in `parent`.
+spec fn is_inside(folder: Id, parent: Id) -> Bool {
+  any catalog.names_of(_, id) returned names { id == folder and names.first()?.folder == parent }
+}
+
 // The names of a folder and of those above it, from the nearest up.
 fn trail(edit disk: Disk, folder: Id) -> List<Name> {
+  claim if succeeds {
+    (result.last()?.folder else folder) == root and every i, name in result {
+      is_inside(if i == 0 { folder } else { result[i - 1].folder }, name.folder)
+    }
+  }
+
   var names = List<Name>(), current = folder, landmark = folder
   while folder_name(edit disk, current) is some(name) {
+    invariant current == (names.last()?.folder else folder)
+    invariant every i, step in names {
+      is_inside(if i == 0 { folder } else { names[i - 1].folder }, step.folder)
+    }
+
     current = name.folder
     names.push(name)
 
@@ -83,6 +99,13 @@ fn trail(edit disk: Disk, folder: Id) -> List<Name> {
 
 // A folder and those above it, from the nearest up to the root.
 pub fn lineage(edit disk: Disk, folder: Id) -> List<Id> {
+  // It leaves out no folder on the way, however deep the first one is.
+  claim if succeeds {
+    result.first() == folder
+      and result.last() == root
+      and every i in 1..result.size { is_inside(result[i - 1], result[i]) }
+  }
+
   var folders: List<Id> = [folder]
   for name in trail(edit disk, folder) { folders.push(name.folder) }
   folders

@@ -1,5 +1,5 @@
 import volume { Hold, Volume }
-import ./helpers { day, empty }
+import ./helpers { day, empty, nest }
 
 // /roads/bids has a draft, and a sealed file whose date has passed. Each has a second name outside.
 fn volume_with_bids() -> Volume {
@@ -74,4 +74,66 @@ test "a hold needs a name that fits" {
   expect v.place_hold(each("", "a\u{0}", "n".repeat(256)), "/") fails :bad_hold_name
   v.place_hold("n".repeat(255), "/")
   expect v.release_hold("n".repeat(9000)) fails :no_such_hold
+}
+
+// Seals a new file at this path, and lets its date pass.
+fn add_expired(edit v: Volume, path: Str) {
+  v.set_period("/", :days(30))
+  v.create(path, "Lowest bid wins.")
+  _ = v.seal(path)
+  v.advance_to(day("2028-01-01"))
+}
+
+fn expect_held_until_released(edit v: Volume, path: Str) {
+  info = v.info(path)
+  expect info.holds == ["audit"] and v.due().is_empty()
+  expect v.dispose(info.id) fails :held
+  v.release_hold("audit")
+  expect v.due().map(due => due.id) == [info.id]
+}
+
+test "a hold covers a record however far below it lies, and follows it out" {
+  var v = empty()
+  folders = ["/"] + nest(edit v, 300)
+  path = "{folders[300]}/bid"
+  add_expired(edit v, path)
+  for folder in folders {
+    v.place_hold("audit", folder)
+    expect_held_until_released(edit v, path)
+  }
+
+  v.place_hold("audit", "/f")
+  v.rename(path, "/bid")
+  expect_held_until_released(edit v, "/bid")
+}
+
+test "a hold over any one of a file's many names covers it" {
+  var v = empty()
+  add_expired(edit v, "/bid")
+
+  // Names this long fill several pages of the index.
+  for n in 0..70 {
+    v.make_folder("/{n}")
+    v.link("/bid", "/{n}/{"n".repeat(255)}")
+  }
+
+  for n in 0..70 {
+    v.place_hold("audit", "/{n}")
+    expect_held_until_released(edit v, "/bid")
+  }
+}
+
+test "each of many holds follows a move, and has to be released" {
+  var v = empty(1000)
+  v.make_folder("/roads")
+  add_expired(edit v, "/roads/bid")
+  names = List.filled_by(300, n => n.zero_pad(100))
+  for name in names { v.place_hold(name, "/roads") }
+  v.rename("/roads/bid", "/bid")
+  for released, name in names {
+    expect v.info("/bid").holds == names[released..] and v.due().is_empty()
+    v.release_hold(name)
+  }
+
+  expect v.due().size == 1
 }
