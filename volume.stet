@@ -283,6 +283,17 @@ pub fn Volume.holds(edit self) -> List<Hold> fails Problem { holds.list(edit @di
 // go through them a page at a time, give a limit, and pass the last of one page as `after` for the
 // next.
 pub fn Volume.due(edit self, limit: Size? = none, after: Due? = none) -> List<Due> fails Problem {
+  // The list is made for the volume's own date and the page that was asked for, and is passed on
+  // whole.
+  claim before disposal.list(_, day, size, start) {
+    last catalog.today returned stored
+      and day == stored
+      and size == limit
+      and start == after.map(due => disposal.row_of(due))
+  }
+
+  claim if succeeds { last disposal.list returned listed and result == listed }
+
   today = @today()
   last = after.map(due => Expiry { date: due.retained_until, id: due.id })
   disposal.list(edit @disk, today, limit, last)

@@ -28,6 +28,13 @@ pub data Name { folder: Id, text: Text }
 // A row of the expiry index: a sealed file and its retention date.
 pub data Expiry { date: Date, id: Id }
 
+// The order of the expiry index. Every row comes after none.
+pub spec fn Expiry.is_after(self, other: Expiry?) -> Bool {
+  if other is some(row) {
+    @date > row.date or (@date == row.date and u64(@id) > u64(row.id))
+  }
+}
+
 // Each index is a tree, and their roots follow the header in this order.
 type Index =
   | entries   // folder, name => id, kind

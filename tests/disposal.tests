@@ -94,3 +94,38 @@ test "a list reads a few blocks, however many files aren't due" {
   expect v.due().map(due => due.paths[0]) == ["/memo"]
   expect v.blocks_read() - before <= 12
 }
+
+type Held = oldest | middle | newest | all_but_the_last | every_other
+
+fn Held.has(self, n: Int) -> Bool {
+  match self {
+    :oldest => n < 600
+    :middle => 100 <= n < 800
+    :newest => n >= 256
+    :all_but_the_last => n < 1099
+    :every_other => n % 2 == 0
+  }
+}
+
+test "a large hold hides none of the files that are due around it, on any page" {
+  var v = empty(1000), expected = List<Text>()
+  v.set_period("/", :days(0))
+  for folder in ["/held", "/free"] { v.make_folder(folder) }
+  held = each(Held.all)
+  for n in 0..1100 {
+    path = if held.has(n) { "/held/{n}" } else { "/free/{n}" }
+    v.create(path)
+    v.retain_until(path, try v.seal(path).plus_days(n / 300))
+    if not held.has(n) { expected.push(path) }
+  }
+
+  v.place_hold("audit", "/held")
+  v.advance_to(day("2028-01-01"))
+  whole = v.due()
+  expect whole.map(due => due.paths[0]) == expected
+  for limit in [1, 100, 256] {
+    for start in 0..=whole.size by limit {
+      expect v.due(limit, whole[..start].last()) == whole[start..].first_items(limit)
+    }
+  }
+}
