@@ -102,6 +102,10 @@ spec fn is_shed(hold: Text, id: Id) -> Bool {
 
 // Changes a name, and pins to the file or folder each hold that it would otherwise leave behind.
 pub fn move_keeping_holds(edit disk: Disk, node: Node, name: Name, new_name: Name) {
+  // What loses its name gets the new one, so a move can't be a way to remove a record.
+  claim before catalog.remove_name(_, _, id) { id == node.id }
+  claim if succeeds { catalog.add_name(_, new_name, node) returned _ }
+
   // The holds are looked up before the move and after it, and none of the first goes missing.
   claim before catalog.remove_name { covering(_, node.id) returned _ }
   claim if succeeds {

@@ -17,8 +17,12 @@ fn parts_of(path: Str) -> List<Str> {
 }
 
 fn walk(edit disk: Disk, parts: [Str]) -> Node {
+  claim if succeeds and result.kind is :file { catalog.lookup returned some(result) }
+
   var node = Node { id: root, kind: :folder }
   for part in parts {
+    invariant if node.kind is :file { catalog.lookup returned some(node) }
+
     node = catalog.lookup(edit disk, as_folder(node), part) else fail Problem.missing
   }
 
@@ -40,6 +44,34 @@ pub fn find(edit disk: Disk, path: Str) -> Node { walk(edit disk, parts_of(path)
 pub fn find_folder(edit disk: Disk, path: Str) -> Id { as_folder(find(edit disk, path)) }
 
 pub fn find_file(edit disk: Disk, path: Str) -> Id { as_file(find(edit disk, path)) }
+
+// Nothing has this name: it was looked up, and whatever had it then has since given it up.
+pub spec fn is_vacant(name: Name) -> Bool {
+  catalog.add_name(_, name) never called and any catalog.lookup(_, folder, text) returned found {
+    folder == name.folder
+      and text == name.text
+      and if found is some(node) { catalog.remove_name(_, name, node.id) returned _ }
+  }
+}
+
+// The catalog gave this as one of the names of the file or the folder.
+pub spec fn is_name_of(name: Name, id: Id) -> Bool {
+  (any catalog.lookup(_, folder, text) returned found {
+    folder == name.folder and text == name.text and found?.id == id
+  }) or any catalog.names_of(_, named) returned names { named == id and names.has(name) }
+}
+
+// A folder has to give up its old name first, since the search for holds follows only one. Inside
+// itself, it would put its records out of reach.
+pub spec fn may_take(node: Node, name: Name) -> Bool {
+  catalog.new_id returned node.id
+    or (catalog.lookup returned some(node)
+      and if node.kind is :folder {
+        catalog.remove_name(_, _, node.id) returned _ and any lineage(_, folder) returned above {
+          folder == name.folder and not above.has(node.id)
+        }
+      })
+}
 
 // Returns the name that a path ends in, and what has that name now. Its folder has to exist.
 pub fn locate(edit disk: Disk, path: Str) -> (Name, Node?) {

@@ -77,6 +77,20 @@ pub data Info {
 
 // Calls that only read also take `edit self`, because the disk keeps track of what's been read.
 pub unique type Volume { disk: Disk }
+  // No call takes a name that's in use, which would put other bytes in a record's place.
+  claim every pub method {
+    before catalog.add_name(_, name, _) { paths.is_vacant(name) }
+  }
+
+  // A name that's removed is a name of the file that was checked, and not of some other.
+  claim every pub method {
+    before catalog.remove_name(_, name, id) { paths.is_name_of(name, id) }
+  }
+
+  // Only a file has several names, and no folder is put inside itself.
+  claim every pub method {
+    before catalog.add_name(_, name, node) { paths.may_take(node, name) }
+  }
 
 // Makes an empty volume of that many blocks. A block takes no memory until it's used.
 pub fn Volume.new(blocks: Capacity, today: Date) -> Volume {

@@ -18,6 +18,8 @@ test "an append-only file only grows at its end, through any of its names" {
   expect v.truncate(path, each(0, 15, 99)) fails :append_only
   expect v.rename("/forgery", path) fails :append_only
   expect v.create(path, "Motion failed.") fails :exists
+  expect v.link("/forgery", path) fails :exists
+  expect v.make_folder(path) fails :exists
   v.append(path, " Meeting")
   v.write(path, 23, " closed.")
   expect v.read("/minutes") == "Motion carried. Meeting closed."
@@ -43,6 +45,8 @@ test "a sealed file can't be altered by any route, through any of its names" {
   expect v.truncate(path, each(0, 99)) fails :sealed
   expect v.rename("/forgery", path) fails :sealed
   expect v.create(path, "Motion failed.") fails :exists
+  expect v.link("/forgery", path) fails :exists
+  expect v.make_folder(path) fails :exists
   expect v.make_append_only(path) fails :sealed
   expect v.seal(path) fails :sealed
   v.remove("/later link")
