@@ -17,6 +17,7 @@ import ./schedule
 import ./store/catalog { Expiry, Node }
 import ./store/contents
 import ./store/disk { Disk }
+import ./store/tree
 
 // These are the only routes to each kind of alteration, and each has its own claims about when it
 // may be taken. So a call that's added later can't go around the rules.
@@ -42,8 +43,72 @@ claim never uses catalog.remove_name except [
   files.remove_folder,
 ]
 
+claim never uses catalog.add_name except [
+  Volume.make_folder,
+  Volume.create,
+  Volume.link,
+  Volume.rename,
+]
+
+claim never uses files.remove_name except [Volume.remove, Volume.rename]
+claim never uses files.remove_folder except [Volume.remove]
+claim never uses catalog.set_period except [Volume.set_period, files.remove_folder]
 claim never uses catalog.unpin except [Volume.release_hold]
 claim never uses catalog.set_today except [Volume.new, Volume.advance_to]
+
+// Nor can it go underneath them, to a file's list of blocks, the rows of an index or the disk.
+claim never uses catalog.add_block except [contents.grow]
+claim never uses catalog.remove_block except [contents.shrink]
+
+claim never uses tree.put except [
+  catalog.add_name,
+  catalog.add_record,
+  catalog.replace_record,
+  catalog.add_block,
+  catalog.set_period,
+  catalog.pin,
+]
+
+claim never uses tree.remove except [
+  catalog.remove_name,
+  catalog.remove_record,
+  catalog.replace_record,
+  catalog.remove_block,
+  catalog.set_period,
+  catalog.unpin,
+]
+
+// A claim can't name `Disk.write` or `Disk.read`, since they lend a block. But every write starts
+// with `Disk.remember`, and every loan with `Disk.check`.
+claim never uses Disk.remember except [
+  contents.overwrite,
+  tree.put,
+  tree.remove,
+  catalog.new_id,
+  catalog.set_today,
+  Disk.allocate,
+  Disk.free,
+]
+
+claim never uses Disk.check except [
+  contents.read,
+  contents.overwrite,
+  tree.get,
+  tree.scan,
+  tree.put,
+  tree.remove,
+  catalog.new_id,
+  catalog.today,
+  catalog.set_today,
+  Disk.allocate,
+  Disk.mount,
+  Disk.check_all,
+]
+
+claim never uses Disk.allocate except [contents.grow, tree.put, catalog.format]
+claim never uses Disk.free except [contents.shrink, tree.remove]
+claim never uses Disk.new except [Volume.new]
+claim never uses Disk.mount except [Volume.mount]
 
 pub type Problem = problem.Problem
 pub type Capacity = disk.Capacity
@@ -87,6 +152,10 @@ pub unique type Volume { disk: Disk }
     before catalog.remove_name(_, name, id) { paths.is_name_of(name, id) }
   }
 
+  // No other call lifts a hold or moves the date, even by way of these two.
+  claim every pub method except [release_hold] { catalog.unpin never called }
+  claim every pub method except [advance_to] { catalog.set_today never called }
+
   // Only a file has several names, and no folder is put inside itself.
   claim every pub method {
     before catalog.add_name(_, name, node) { paths.may_take(node, name) }
@@ -114,6 +183,7 @@ pub fn Volume.today(edit self) -> Date fails Problem { catalog.today(edit @disk)
 // Tells the volume what day it is. Its date never goes back, so a seal can't be backdated.
 pub fn Volume.advance_to(edit self, date: Date) fails Problem {
   claim before catalog.set_today(_, next) { last catalog.today returned today and next >= today }
+  claim before catalog.set_today(_, next) { next == date }
 
   if date < @today() { fail Problem.earlier_date }
   @disk.change((edit disk) => catalog.set_today(edit disk, date))
@@ -287,6 +357,8 @@ pub fn Volume.place_hold(edit self, name: Str, path: Str) fails Problem {
 
 // Lifts a hold from everything that it covers.
 pub fn Volume.release_hold(edit self, name: Str) fails Problem {
+  claim before catalog.unpin(_, hold, _) { hold == name }
+
   @disk.change((edit disk) => holds.release(edit disk, name))
 }
 
