@@ -78,8 +78,7 @@ claim never uses tree.remove except [
   catalog.unpin,
 ]
 
-// A claim can't name `Disk.write` or `Disk.read`, since they lend a block. But every write starts
-// with `Disk.remember`, and every loan with `Disk.check`.
+// A claim can't name `Disk.write`, which lends a block. But every write starts with this.
 claim never uses Disk.remember except [
   contents.overwrite,
   tree.put,
@@ -88,21 +87,6 @@ claim never uses Disk.remember except [
   catalog.set_today,
   Disk.allocate,
   Disk.free,
-]
-
-claim never uses Disk.check except [
-  contents.read,
-  contents.overwrite,
-  tree.get,
-  tree.scan,
-  tree.put,
-  tree.remove,
-  catalog.new_id,
-  catalog.today,
-  catalog.set_today,
-  Disk.allocate,
-  Disk.mount,
-  Disk.check_all,
 ]
 
 claim never uses Disk.allocate except [contents.grow, tree.put, catalog.format]

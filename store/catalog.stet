@@ -71,6 +71,7 @@ pub fn new_id(edit disk: Disk) -> Id {
 }
 
 pub fn today(edit disk: Disk) -> Date {
+  disk.load(header)
   date_at(disk.read(header), today_at) else fail Problem.damaged
 }
 

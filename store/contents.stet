@@ -10,6 +10,7 @@ pub fn read(edit disk: Disk, id: Id, start: Int, end: Int) -> List<u8> {
   for block in catalog.blocks_of(edit disk, id, start / block_size, end.ceil_div(block_size)) {
     at = start + bytes.size
     within = at % block_size
+    disk.load(block)
     bytes.extend(disk.read(block)[within..min(block_size, within + end - at)])
   }
 

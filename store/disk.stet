@@ -98,10 +98,16 @@ pub fn Disk.free_blocks(self) -> Int {
   @capacity() - @states.size + @bytes.load_le32(free_count_at)
 }
 
-// The result is only for reading, since an edit of it couldn't be rolled back.
-pub fn Disk.read(edit self, block: Block) -> edit [u8] fails Problem {
+// Gets a block ready for `read`. They're two calls because one that edits the disk could only lend
+// the block for editing, and such an edit couldn't be rolled back.
+pub fn Disk.load(edit self, block: Block) {
   @check(block)
   @reads += 1
+}
+
+pub fn Disk.read(self, block: Block) -> [u8] {
+  require block < @states.size and @states[block] is not :unchecked
+
   @bytes.chunk(block, block_size)
 }
 

@@ -36,5 +36,5 @@ test "a change that fails puts back what it wrote, freed and allocated" {
 
 test "a block that was never allocated can't be read" {
   var disk = Disk.new(16)
-  expect disk.read(1) fails :damaged
+  expect disk.load(1) fails :damaged
 }

@@ -15,17 +15,26 @@ data Split { key: List<u8>, block: Block }
 // with each step rule out a loop in a forged image.
 data Link { block: Block, level: Int? = none }
 
-fn load(edit disk: Disk, link: Link) -> edit [u8] fails Problem {
+// Gets a page ready for `disk.read`.
+fn load(edit disk: Disk, link: Link) {
   disk.vet(link.block, bytes => page.is_well_formed(bytes))
-  edit bytes = disk.read(link.block)
-  if link.level is some(level) and page.level(bytes) != level { fail Problem.damaged }
-  bytes
+  disk.load(link.block)
+  if link.level is some(level) and page.level(disk.read(link.block)) != level {
+    fail Problem.damaged
+  }
+}
+
+// The bytes that a page's cells take.
+fn used_in(edit disk: Disk, link: Link) -> Int {
+  load(edit disk, link)
+  page.used(disk.read(link.block))
 }
 
 // A copy, for when other blocks are needed at the same time.
 fn load_copy(edit disk: Disk, link: Link) -> [u8; block_size] {
   var bytes = [u8(0); block_size]
-  bytes.copy_from(load(edit disk, link))
+  load(edit disk, link)
+  bytes.copy_from(disk.read(link.block))
   bytes
 }
 
@@ -42,7 +51,8 @@ fn route(parent: [u8], key: [u8]) -> Int {
 internal fn get(edit disk: Disk, root: Block, key: [u8]) -> List<u8>? {
   var link = Link { block: root }
   loop {
-    edit bytes = load(edit disk, link)
+    load(edit disk, link)
+    bytes = disk.read(link.block)
     if page.level(bytes) == 0 {
       (index, is_found) = page.search(bytes, key)
       return if is_found { copy page.value_at(bytes, index) } else { none }
@@ -74,7 +84,8 @@ fn scan_below(
   // Forged pages that share their children could make a scan last for years.
   if pages_left == 0 { fail Problem.damaged }
   pages_left -= 1
-  edit bytes = load(edit disk, link)
+  load(edit disk, link)
+  bytes = disk.read(link.block)
   cells = page.count(bytes)
   if page.level(bytes) == 0 {
     for index in page.search(bytes, first).0..cells {
@@ -89,7 +100,10 @@ fn scan_below(
   for next in start + 1..=cells {
     // allow(may-not-terminate): each call is a level lower, and `load` accepts at most 64 levels.
     if not scan_below(edit disk, child, first, edit pages_left, visit) { return false }
-    if next < cells { child = child_at(load(edit disk, link), next) }
+    if next < cells {
+      load(edit disk, link)
+      child = child_at(disk.read(link.block), next)
+    }
   }
 
   true
@@ -112,7 +126,8 @@ internal fn put(edit disk: Disk, root: Block, key: [u8], value: [u8]) {
 }
 
 fn put_below(edit disk: Disk, link: Link, key: [u8], value: [u8], is_last: Bool) -> Split? {
-  edit bytes = load(edit disk, link)
+  load(edit disk, link)
+  bytes = disk.read(link.block)
   if page.level(bytes) > 0 {
     index = route(bytes, key)
     child = child_at(bytes, index)
@@ -193,7 +208,8 @@ fn set_key(edit parent: [u8], index: Int, key: [u8]) {
 internal fn remove(edit disk: Disk, root: Block, key: [u8]) {
   remove_below(edit disk, Link { block: root }, key)
   loop {
-    edit bytes = load(edit disk, Link { block: root })
+    load(edit disk, Link { block: root })
+    bytes = disk.read(root)
     if page.level(bytes) == 0 or page.count(bytes) > 1 { return }
     only_child = child_at(bytes, 0)
     cells = load_copy(edit disk, only_child)
@@ -203,7 +219,8 @@ internal fn remove(edit disk: Disk, root: Block, key: [u8]) {
 }
 
 fn remove_below(edit disk: Disk, link: Link, key: [u8]) {
-  edit bytes = load(edit disk, link)
+  load(edit disk, link)
+  bytes = disk.read(link.block)
   if page.level(bytes) == 0 {
     (index, is_found) = page.search(bytes, key)
     if is_found { page.remove(edit disk.write_keeping_form(link.block), index) }
@@ -216,7 +233,7 @@ fn remove_below(edit disk: Disk, link: Link, key: [u8]) {
 
   // allow(may-not-terminate): each call is a level lower, and `load` accepts at most 64 levels.
   remove_below(edit disk, child, key)
-  used = page.used(load(edit disk, child))
+  used = used_in(edit disk, child)
   if used == 0 {
     drop_child(edit disk, link.block, index)
   } else if used < page.room / 4 {
@@ -227,10 +244,11 @@ fn remove_below(edit disk: Disk, link: Link, key: [u8]) {
 
 // Moves a child's cells into the child on its left. Returns false if they don't fit.
 fn merge(edit disk: Disk, parent: Link, index: Int) -> Bool {
-  edit bytes = load(edit disk, parent)
+  load(edit disk, parent)
+  bytes = disk.read(parent.block)
   (left, right) = (child_at(bytes, index - 1), child_at(bytes, index))
   separator = copy page.key_at(bytes, index)
-  used = page.used(load(edit disk, left)) + page.used(load(edit disk, right))
+  used = used_in(edit disk, left) + used_in(edit disk, right)
   if used + separator.size > page.room { return false }
 
   moved = load_copy(edit disk, right)
