@@ -126,6 +126,12 @@ pub data Info {
 
 // Calls that only read also take `edit self`, because the disk keeps track of what's been read.
 pub unique type Volume { disk: Disk }
+  // No write is left outside a change, and a call that fails leaves every byte as it was.
+  claim @disk.is_settled()
+  claim every pub method {
+    if fails { @disk.contents() == (old @disk).contents() }
+  }
+
   // No call takes a name that's in use, which would put other bytes in a record's place.
   claim every pub method {
     before catalog.add_name(_, name, _) { paths.is_vacant(name) }

@@ -31,21 +31,51 @@ pub type Disk {
   states: List<State>,
   checksums: List<u32> = [],  // From the image that was mounted.
   is_vetted: List<Bool>,      // Which blocks have passed `vet` since they were last overwritten.
-  undo: Undo = Undo {},
+  undo: Undo,
   pub readonly reads: Int = 0,
+  committed: ProofOnly<List<u8>>,  // The bytes as the last change left them.
 }
+  claim @bytes.size == @states.size * block_size and @committed.size == @undo.extent * block_size
+  claim @undo.extent <= @states.size and @undo.bytes.size == @undo.blocks.size * block_size
+  // Only a dirty block differs from what was committed.
+  claim every at in 0..@committed.size {
+    @states[at / block_size] is :dirty or @bytes[at] == @committed[at]
+  }
+  // A block is dirty just when it's new, or has a copy to go back to.
+  claim every block, state in @states {
+    (state is :dirty) == (block >= @undo.extent or any saved in @undo.blocks { saved.0 == block })
+  }
+  // Each copy is of a committed block, as it was committed.
+  claim every saved in @undo.blocks { saved.0 < @undo.extent and saved.1 is not :dirty }
+  claim every index, saved in @undo.blocks {
+    @undo.bytes[index * block_size..(index + 1) * block_size]
+      == @committed[saved.0 * block_size..(saved.0 + 1) * block_size]
+  }
+
+// No change is in progress.
+pub spec fn Disk.is_settled(self) -> Bool {
+  @undo.blocks.is_empty() and @undo.extent == @states.size
+}
+
+pub spec fn Disk.contents(self) -> [u8] { @bytes }
 
 // A dirty block has been written by the change in progress, which knows how to put it back.
 type State = unchecked | clean | dirty
 
 // What the change in progress has overwritten, and how many blocks there were before it.
-type Undo { blocks: List<(Block, State)> = [], bytes: List<u8> = [], extent: Size = 0 }
+type Undo { blocks: List<(Block, State)> = [], bytes: List<u8> = [], extent: Size }
 
 pub fn Disk.new(capacity: Capacity) -> Disk {
   var bytes = List.filled(block_size, u8(0))
   bytes[..magic.size].copy_from(magic)
   bytes.store_le32(capacity_at, u32(capacity))
-  Disk { bytes, states: [:clean], is_vetted: [false] }
+  Disk {
+    committed: proof_only(bytes),
+    bytes,
+    states: [:clean],
+    is_vetted: [false],
+    undo: Undo { extent: 1 },
+  }
 }
 
 pub fn Disk.mount(take image: List<u8>) -> Disk {
@@ -57,7 +87,15 @@ pub fn Disk.mount(take image: List<u8>) -> Disk {
   checksums = table.load_le32s(checksum => checksum)
   image.truncate(extent * block_size)
   states = List.filled(extent, State.unchecked)
-  var disk = Disk { bytes: image, states, checksums, is_vetted: List.filled(extent, false) }
+  var disk = Disk {
+    committed: proof_only(image),
+    bytes: image,
+    states,
+    checksums,
+    is_vetted: List.filled(extent, false),
+    undo: Undo { extent },
+  }
+
   disk.check(header)
   if disk.capacity() < extent { fail Problem.damaged }
   disk
@@ -176,7 +214,6 @@ fn Disk.set_free_chain(edit self, first: Block, count: u32) {
 
 // Runs `work`, and puts every block back as it was if that fails. Changes don't nest.
 pub fn Disk.change<R>(edit self, work: fn(edit Disk) -> R fails Problem) -> R fails Problem {
-  @undo.extent = @states.size
   result = work(edit self) catch problem {
     @roll_back()
     fail problem
@@ -187,20 +224,48 @@ pub fn Disk.change<R>(edit self, work: fn(edit Disk) -> R fails Problem) -> R fa
 }
 
 fn Disk.remember(edit self, block: Block) {
+  claim @states[block] is :dirty
+
   if @states[block] is :dirty { return }
   @undo.blocks.push((block, @states[block]))
   @undo.bytes.extend(@bytes.chunk(block, block_size))
   @states[block] = :dirty
 }
 
+// The block has a copy at this position of the list, or at a later one.
+spec fn waits_from(blocks: [(Block, State)], first: Int, block: Int) -> Bool {
+  any index, saved in blocks { index >= first and saved.0 == block }
+}
+
 fn Disk.commit(edit self) {
-  for (block, _) in @undo.blocks { @states[block] = :clean }
+  claim @is_settled() and @bytes == old @bytes
+
+  for done, (block, _) in @undo.blocks {
+    invariant every other in 0..@undo.extent {
+      if @states[other] is :dirty { waits_from(@undo.blocks, done, other) }
+    }
+
+    @states[block] = :clean
+  }
+
   @states[@undo.extent..].fill(:clean)
+  @undo.extent = @states.size
+  @committed = proof_only(@bytes)
   @undo.clear()
 }
 
 fn Disk.roll_back(edit self) {
+  claim @is_settled() and @bytes == old @committed and @committed == old @committed
+
   for index, (block, state) in @undo.blocks {
+    invariant every other in 0..@undo.extent {
+      if @states[other] is :dirty { waits_from(@undo.blocks, index, other) }
+    }
+
+    invariant every at in 0..@committed.size {
+      @states[at / block_size] is :dirty or @bytes[at] == @committed[at]
+    }
+
     saved = @undo.bytes.chunk(index, block_size)
     @bytes.chunk(block, block_size).copy_from(saved)
     @states[block] = state

@@ -38,3 +38,32 @@ test "a block that was never allocated can't be read" {
   var disk = Disk.new(16)
   expect disk.load(1) fails :damaged
 }
+
+test "a large change that fails is put back, and so is the one after it" {
+  var disk = Disk.new(1000)
+  blocks = disk.change((edit d) => List.filled_by(600, n => d.add(u8(n % 251))))
+  before = disk.image()
+  for _ in 0..2 {
+    expect disk.change((edit d) => {
+      for block in blocks { d.write(block).fill(255) }
+      for _ in 0..400 { _ = d.add(4) }
+    }) fails :no_space
+
+    expect disk.image() == before
+  }
+}
+
+test "putting back a damaged block doesn't hide the damage" {
+  var disk = Disk.new(16)
+  block = disk.change((edit d) => d.add(7))
+  var image = disk.image()
+  image[block * block_size] = 8
+  disk = Disk.mount(image)
+  expect disk.change((edit d) => {
+    d.free(block)
+    for _ in 0..16 { _ = d.add(4) }
+  }) fails :no_space
+
+  expect disk.load(block) fails :damaged
+  expect disk.image() == image
+}
