@@ -131,6 +131,9 @@ pub fn dispose(edit disk: Disk, id: Id) {
 }
 
 fn destroy(edit disk: Disk, id: Id, record: Record) {
+  claim before contents.shrink(_, file, _, _) { file == id }
+  claim before catalog.remove_record(_, file, _) { file == id }
+
   contents.shrink(edit disk, id, record.size, 0)
   catalog.remove_record(edit disk, id, record)
 }

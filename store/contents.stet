@@ -2,7 +2,7 @@
 
 import ../problem { Problem }
 import ./catalog { Id }
-import ./disk { Disk, block_size }
+import ./disk { Block, Disk, block_size }
 
 // The bytes from `start` up to `end`, which have to be within the file's size.
 pub fn read(edit disk: Disk, id: Id, start: Int, end: Int) -> List<u8> {
@@ -17,11 +17,33 @@ pub fn read(edit disk: Disk, id: Id, start: Int, end: Int) -> List<u8> {
   bytes
 }
 
+// The catalog gave this block as one of the file's, and the byte at `within` it as one from `start`
+// on.
+spec fn is_in_tail(id: Id, start: Int, block: Int, within: Int) -> Bool {
+  any catalog.blocks_of(_, file, first, _) returned blocks {
+    file == id and any offset, listed in blocks {
+      listed == block and (first + offset) * block_size + within >= start
+    }
+  }
+}
+
 // Replaces bytes that are within the file's size.
-pub fn overwrite(edit disk: Disk, id: Id, start: Int, bytes: [u8]) {
+pub fn overwrite(edit disk: Disk, id: Id, start: Size, bytes: [u8]) {
+  // It leaves alone every other block of the disk, and the file's earlier bytes.
+  spec was = (old disk).contents()
+  claim disk.contents().size == was.size and every at in 0..was.size {
+    disk.contents()[at] == was[at] or is_in_tail(id, start, at / block_size, at % block_size)
+  }
+
   end = start + bytes.size
+  blocks = catalog.blocks_of(edit disk, id, start / block_size, end.ceil_div(block_size))
   var done = 0
-  for block in catalog.blocks_of(edit disk, id, start / block_size, end.ceil_div(block_size)) {
+  for offset, block in blocks {
+    invariant done >= 0 and (offset > 0 or done == 0)
+    invariant disk.contents().size == was.size and every at in 0..was.size {
+      disk.contents()[at] == was[at] or is_in_tail(id, start, at / block_size, at % block_size)
+    }
+
     within = (start + done) % block_size
     size = min(block_size - within, bytes.size - done)
     disk.write(block)[within..within + size].copy_from(bytes[done..done + size])
@@ -31,6 +53,11 @@ pub fn overwrite(edit disk: Disk, id: Id, start: Int, bytes: [u8]) {
 
 // Adds zeros at the end.
 pub fn grow(edit disk: Disk, id: Id, size: Size, new_size: Size) {
+  // It only puts newly allocated blocks after those that the file has.
+  claim before catalog.add_block(_, file, position, block) {
+    file == id and position * block_size >= size and last Disk.allocate returned block
+  }
+
   (had, needed) = (size.ceil_div(block_size), new_size.ceil_div(block_size))
   if needed - had > disk.free_blocks() { fail Problem.no_space }
   for position in had..needed {
@@ -41,11 +68,22 @@ pub fn grow(edit disk: Disk, id: Id, size: Size, new_size: Size) {
 
 // Wipes the bytes from `new_size` on, and frees their blocks.
 pub fn shrink(edit disk: Disk, id: Id, size: Size, new_size: Size) {
+  // It touches only this file, and none of the bytes that it keeps.
+  claim before free_file_block(_, block) { is_in_tail(id, new_size, block, 0) }
+  claim before catalog.remove_block(_, file, position) {
+    file == id and position * block_size >= new_size
+  }
+
+  claim before overwrite(_, file, start, _) { file == id and start == new_size }
+
   kept = new_size.ceil_div(block_size)
   for offset, block in catalog.blocks_of(edit disk, id, kept, size.ceil_div(block_size)) {
     catalog.remove_block(edit disk, id, kept + offset)
-    disk.free(block)
+    free_file_block(edit disk, block)
   }
 
   overwrite(edit disk, id, new_size, [u8(0); block_size][..kept * block_size - new_size])
 }
+
+// This lets a claim tell a file's blocks from the pages that an index frees along the way.
+fn free_file_block(edit disk: Disk, block: Block) { disk.free(block) }

@@ -195,6 +195,10 @@ pub fn Disk.allocate(edit self) -> Block {
 // Wipes the block too, so that nothing of a disposed record stays on the disk. It needn't be
 // readable, so a damaged record can still be disposed of.
 pub fn Disk.free(edit self, block: Block) {
+  claim @bytes.size == old @bytes.size and every at in block_size..@bytes.size {
+    at / block_size == block or @bytes[at] == (old @bytes)[at]
+  }
+
   if block == header or block >= @states.size { fail Problem.damaged }
   next = @bytes.load_le32(first_free_at)
   count = u32.of(Int(@bytes.load_le32(free_count_at)) + 1) else fail Problem.damaged
