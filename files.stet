@@ -120,6 +120,10 @@ pub fn remove_folder(edit disk: Disk, name: Name, id: Id) {
 // Removes all the names of a file that's due, and wipes its bytes.
 pub fn dispose(edit disk: Disk, id: Id) {
   claim before destroy(_, file, _) { has_expired(file) and is_unheld(file) }
+  claim before destroy(_, file, stored) {
+    file == id and last catalog.find_record(_, id) returned some(stored)
+  }
+
   claim before catalog.remove_name(_, _, file) { has_expired(file) and is_unheld(file) }
 
   record = catalog.find_record(edit disk, id) else fail Problem.missing
@@ -132,7 +136,7 @@ pub fn dispose(edit disk: Disk, id: Id) {
 
 fn destroy(edit disk: Disk, id: Id, record: Record) {
   claim before contents.shrink(_, file, _, _) { file == id }
-  claim before catalog.remove_record(_, file, _) { file == id }
+  claim before catalog.remove_record(_, file, stored) { file == id and stored == record }
 
   contents.shrink(edit disk, id, record.size, 0)
   catalog.remove_record(edit disk, id, record)

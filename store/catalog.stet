@@ -88,6 +88,12 @@ fn date_at(bytes: [u8], at: Int) -> Date? {
   Date.from_day_number(try DayNumber.of(Int(try bytes.be32(at)) + first_day_number))
 }
 
+pub proof fn date_reads_back(date: Date) {
+  claim date_at(date_bytes(date), 0) == date
+
+  time.epoch_day_round_trip(date)
+}
+
 fn key_of(id: Id, rest: [u8] = "") -> List<u8> { concat([u64(id).be_bytes(), rest]) }
 
 fn id_at(bytes: [u8], at: Int) -> Id { Id(bytes.be64(at) else fail Problem.damaged) }
@@ -188,8 +194,45 @@ pub fn add_record(edit disk: Disk) -> Id {
   id
 }
 
+// This is the file's row in the expiry index, which only a sealed record has.
+spec fn is_expiry_of(id: Id, record: Record, tree_root: Block, key: [u8]) -> Bool {
+  tree_root == Index.expiries.root()
+    and record.seal is some(seal)
+    and key == expiry_key(seal.until, id)
+}
+
+spec fn has_left_expiries(id: Id, record: Record) -> Bool {
+  record.seal is none
+    or any tree.remove(_, tree_root, key) returned _ { is_expiry_of(id, record, tree_root, key) }
+}
+
+spec fn has_joined_expiries(id: Id, record: Record) -> Bool {
+  record.seal is none
+    or any tree.put(_, tree_root, key, _) returned _ { is_expiry_of(id, record, tree_root, key) }
+}
+
 // Keeps the expiry index in step with the record.
 pub fn replace_record(edit disk: Disk, id: Id, was: Record, now: Record) {
+  claim if succeeds {
+    tree.put(_, Index.records.root(), key_of(id), encode_record(now)) returned _
+  }
+
+  claim if succeeds and now.seal != was.seal {
+    has_left_expiries(id, was) and has_joined_expiries(id, now)
+  }
+
+  // No other row is touched, and the old one goes first, in case the new one has the same key.
+  claim before tree.put(_, tree_root, key, value) {
+    is_expiry_of(id, now, tree_root, key)
+      or (tree_root == Index.records.root() and key == key_of(id) and value == encode_record(now))
+  }
+
+  claim before tree.remove(_, tree_root, key) {
+    now.seal != was.seal
+      and is_expiry_of(id, was, tree_root, key)
+      and tree.put(_, tree_root) never called
+  }
+
   tree.put(edit disk, Index.records.root(), key_of(id), encode_record(now))
   if now.seal == was.seal { return }
   remove_expiry(edit disk, id, was)
@@ -199,11 +242,36 @@ pub fn replace_record(edit disk: Disk, id: Id, was: Record, now: Record) {
 }
 
 pub fn remove_record(edit disk: Disk, id: Id, record: Record) {
+  claim if succeeds { has_left_expiries(id, record) }
+  claim before tree.remove(_, tree_root, key) {
+    is_expiry_of(id, record, tree_root, key)
+      or (tree_root == Index.records.root() and key == key_of(id))
+  }
+
   tree.remove(edit disk, Index.records.root(), key_of(id))
   remove_expiry(edit disk, id, record)
 }
 
 fn expiry_key(date: Date, id: Id) -> List<u8> { concat([date_bytes(date), u64(id).be_bytes()]) }
+
+// The index's order is that of the dates, so no file that's due lies behind one that isn't.
+pub proof fn keys_sort_by_date(a: Expiry, b: Expiry) {
+  claim expiry_key(a.date, a.id).less(expiry_key(b.date, b.id)) == b.is_after(a)
+
+  time.epoch_day_is_monotonic(a.date, b.date)
+  time.epoch_day_is_monotonic(b.date, a.date)
+}
+
+pub proof fn expiry_reads_back(row: Expiry) {
+  claim decode_expiry(expiry_key(row.date, row.id)) == row
+
+  time.epoch_day_round_trip(row.date)
+}
+
+fn decode_expiry(key: [u8]) -> Expiry {
+  if key.size != 12 { fail Problem.damaged }
+  Expiry { date: date_at(key, 0) else fail Problem.damaged, id: id_at(key, 4) }
+}
 
 fn remove_expiry(edit disk: Disk, id: Id, record: Record) {
   seal = record.seal else return
@@ -216,8 +284,7 @@ pub fn expiries_after(edit disk: Disk, last: Expiry?, limit: Size) -> List<Expir
   var found = List<Expiry>()
   tree.scan(edit disk, Index.expiries.root(), first, (key, _) => {
     if found.size == limit { return false }
-    if key.size != 12 { fail Problem.damaged }
-    found.push(Expiry { date: date_at(key, 0) else fail Problem.damaged, id: id_at(key, 4) })
+    found.push(decode_expiry(key))
     true
   })
 
@@ -253,6 +320,16 @@ fn decode_record(value: [u8]) -> Record? {
   if stage is not :sealed { return Record { size, stage, term } }
   seal = Seal { on: try date_at(value, 17), until: try date_at(value, 21) }
   Record { size, stage, term: try term, seal }
+}
+
+// Storing a record loses nothing of its stage, its size or its dates.
+pub proof fn record_reads_back(record: Record) {
+  claim decode_record(encode_record(record)) == record
+
+  if record.seal is some(seal) {
+    time.epoch_day_round_trip(seal.on)
+    time.epoch_day_round_trip(seal.until)
+  }
 }
 
 fn block_key(id: Id, position: Int) -> List<u8> { key_of(id, u64(position).be_bytes()) }
