@@ -3,8 +3,8 @@
 import time { Date }
 import ./holds
 import ./problem { Problem }
-import ./rules/record { Alteration, Record, has_passed, refusal }
-import ./rules/retention { Period, term_of }
+import ./rules/record { Alteration, Record, Seal, has_passed, refusal }
+import ./rules/retention { Period, Term, term_of }
 import ./schedule
 import ./store/catalog { Id, Name, Node }
 import ./store/contents
@@ -35,6 +35,23 @@ spec fn has_expired(id: Id) -> Bool {
 
 spec fn only_advances(id: Id, was: Record, now: Record) -> Bool {
   last catalog.find_record(_, id) returned some(stored) and stored == was and was.may_become(now)
+}
+
+// The file's record was found to be bound by the term, or was replaced by one that is.
+spec fn was_bound_by(id: Id, term: Term) -> Bool {
+  (any catalog.find_record(_, file) returned some(record) {
+    file == id and record.is_bound_by(term)
+  })
+    or any catalog.replace_record(_, file, _, now) returned _ {
+      file == id and now.is_bound_by(term)
+    }
+}
+
+// The record is bound by the periods of all the file's names.
+spec fn follows_schedule(id: Id, record: Record) -> Bool {
+  record.stage is not :draft
+    and last schedule.term_for(_, id) returned found
+    and if found is some(term) { record.is_bound_by(term) }
 }
 
 // Rules are checked against the file and not its name, so they're the same through every hard link.
@@ -111,6 +128,8 @@ pub fn remove_folder(edit disk: Disk, name: Name, id: Id) {
     is_unheld(folder) and catalog.has_children(_, folder) returned false
   }
 
+  claim before catalog.set_period(_, folder, _) { catalog.has_children(_, folder) returned false }
+
   if catalog.has_children(edit disk, id) { fail Problem.not_empty }
   holds.check_not_held(edit disk, id)
   catalog.set_period(edit disk, id, none)
@@ -144,6 +163,8 @@ fn destroy(edit disk: Disk, id: Id, record: Record) {
 
 pub fn make_append_only(edit disk: Disk, id: Id) {
   claim before catalog.replace_record(_, file, was, now) { only_advances(file, was, now) }
+  claim before catalog.replace_record(_, file, _, now) { follows_schedule(file, now) }
+  claim if succeeds { catalog.replace_record(_, id) returned _ }
 
   record = catalog.record_of(edit disk, id)
   catalog.replace_record(edit disk, id, record, filed(edit disk, id, record))
@@ -151,10 +172,26 @@ pub fn make_append_only(edit disk: Disk, id: Id) {
 
 pub fn seal(edit disk: Disk, id: Id) -> Date {
   claim before catalog.replace_record(_, file, was, now) { only_advances(file, was, now) }
+  claim before catalog.replace_record(_, file, _, now) { follows_schedule(file, now) }
+
+  // The seal bears the volume's date, and runs for every period that the file has ever inherited.
+  claim if succeeds {
+    last catalog.replace_record(_, id, _, now) returned _
+      and last catalog.today returned day
+      and now.term is some(term)
+      and now.seal == Seal { on: day, until: term.end(day) }
+      and result == term.end(day)
+  }
 
   record = catalog.record_of(edit disk, id)
   today = catalog.today(edit disk)
   sealed = filed(edit disk, id, record).sealed(today)
+  prove every term: Term {
+    if sealed.term is some(own) and own.covers(term) { own.end(today) >= term.end(today) }
+  } by {
+    if sealed.term is some(own) { retention.longer_terms_end_later(own, term, today) }
+  }
+
   catalog.replace_record(edit disk, id, record, sealed)
   sealed.seal?.until else panic("a sealed record has a date")
 }
@@ -176,9 +213,17 @@ pub fn retain_until(edit disk: Disk, id: Id, date: Date) {
 // Binds a file, or the files below a folder, by a period that has just come to apply to them.
 pub fn pass_down(edit disk: Disk, node: Node, period: Period?) {
   claim before catalog.replace_record(_, file, was, now) { only_advances(file, was, now) }
+  claim if succeeds and period is some(applying) {
+    any schedule.heirs_of(_, top) returned heirs {
+      top == node and every heir in heirs { was_bound_by(heir, term_of(applying)) }
+    }
+  }
 
   term = term_of(period else return)
-  for id in schedule.heirs_of(edit disk, node) {
+  heirs = schedule.heirs_of(edit disk, node)
+  for done, id in heirs {
+    invariant every heir in heirs[..done] { was_bound_by(heir, term) }
+
     record = catalog.record_of(edit disk, id)
     bound = record.inheriting(term)
     if bound != record { catalog.replace_record(edit disk, id, record, bound) }

@@ -250,6 +250,13 @@ pub fn Volume.info(edit self, path: Str) -> Info fails Problem {
 
 // Gives a file another name, which is a hard link.
 pub fn Volume.link(edit self, path: Str, new_path: Str) fails Problem {
+  // The file takes on the period of its new folder.
+  claim if succeeds {
+    last catalog.add_name(_, name, node) returned _
+      and last schedule.period_in(_, name.folder) returned period
+      and files.pass_down(_, node, period) returned _
+  }
+
   id = paths.find_file(edit @disk, path)
   name = paths.locate_unused(edit @disk, new_path)
   node = Node { id, kind: :file }
@@ -268,6 +275,15 @@ pub fn Volume.rename(edit self, path: Str, new_path: Str) fails Problem {
     last paths.locate returned (found, holder)
       and found == target
       and if holder is some(file) { files.remove_name(_, target, file.id, true) returned _ }
+  }
+
+  // What's moved takes on the period of its new place, unless it had the same in its old one.
+  claim if succeeds {
+    holds.move_keeping_holds never called
+      or (last holds.move_keeping_holds(_, node, source, target) returned _
+        and last schedule.period_at(_, target, node) returned period
+        and (files.pass_down(_, node, period) returned _
+          or schedule.period_at(_, source, node) returned period))
   }
 
   (name, node) = paths.locate_used(edit @disk, path)
@@ -322,6 +338,21 @@ pub fn Volume.retain_until(edit self, path: Str, date: Date) fails Problem {
 // the folder inherits again. Records that are there already gain a longer period, and ignore a
 // shorter one.
 pub fn Volume.set_period(edit self, path: Str, period: Period?) fails Problem {
+  // If that changes which period applies in the folder, its records take on the new one.
+  claim if succeeds {
+    after catalog.set_period(_, folder, _) returned _ { schedule.period_in(_, folder) returned _ }
+  }
+
+  claim if succeeds {
+    last catalog.set_period(_, folder, chosen) returned _
+      and chosen == period
+      and last schedule.period_in(_, folder) returned applying
+      and (files.pass_down(_, Node { id: folder, kind: :folder }, applying) returned _
+        or every schedule.period_in returned other { other == applying })
+  }
+
+  claim before catalog.set_period(_, folder, _) { schedule.period_in(_, folder) returned _ }
+
   folder = paths.find_folder(edit @disk, path)
   old_period = schedule.period_in(edit @disk, folder)
   @disk.change((edit disk) => {

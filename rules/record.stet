@@ -33,6 +33,14 @@ spec fn Record.keeps_dates_of(self, earlier: Record) -> Bool {
   }
 }
 
+// The file has taken on this term, and if it's sealed, it's kept at least until that runs out.
+pub spec fn Record.is_bound_by(self, inherited: Term) -> Bool {
+  @stage is :draft
+    or (@term is some(term)
+      and term.covers(inherited)
+      and if @seal is some(seal) { seal.until >= inherited.end(seal.on) })
+}
+
 // Every route to altering a file, or losing it.
 pub type Alteration =
   | write_within  // at any offset but the end

@@ -1,5 +1,5 @@
 import volume { Period, Volume, never_due }
-import ./helpers { day, empty }
+import ./helpers { day, empty, nest }
 
 test "a folder has its own period, or that of the nearest one above" (own: Period) {
   var v = empty()
@@ -103,4 +103,33 @@ test "a folder with its own period shields its records from those above" {
   v.rename("/short", "/long/short")
   v.set_period("/long", :years(50))
   expect v.info("/long/short/a").retained_until == day("2027-02-06")
+}
+
+test "a period reaches every record below it, however deep or crowded the folders" {
+  var v = empty(1000)
+  folders = nest(edit v, 300)
+  paths = folders.map(folder => "{folder}/a") + List.filled_by(1100, n => "/f/{n}")
+  v.set_period("/", :days(30))
+  for path in paths {
+    v.create(path)
+    expect v.seal(path) == day("2027-02-06")
+  }
+
+  v.set_period("/f", :years(7))
+  v.advance_to(day("2034-01-07"))
+  expect v.due().is_empty()
+  v.advance_to(day("2034-01-08"))
+  expect v.due().size == paths.size
+}
+
+test "the longest period counts, whichever of a file's many names has it" {
+  var v = volume_with_schedule()
+  v.create("/short/a")
+  for n in 0..70 {
+    v.make_folder("/short/{n}")
+    v.link("/short/a", "/short/{n}/{"n".repeat(255)}")
+  }
+
+  v.set_period("/short/{each(0, 35, 69)}", :years(7))
+  expect v.seal("/short/a") == day("2034-01-07")
 }
