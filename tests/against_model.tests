@@ -1,5 +1,6 @@
 import random
 import volume { Problem, Volume }
+import ../store/audit { expect_sound }
 import ./helpers { empty }
 import ./model { Call, Model, parent }
 import ./random_calls { make, some_call, spelled }
@@ -48,6 +49,7 @@ fn compare(seed: u32, blocks: Int) -> List<(Call, Problem?)> {
     if actual is none { model = changed } else { expect v.image() == before }
     if step % 25 == 0 { v = Volume.mount(v.image()) }
     if step % 10 == 0 { expect_same(edit v, model) }
+    if step % 20 == 0 { expect_sound(v.image()) }
     outcomes.push((call, actual))
   }
 

@@ -1,4 +1,5 @@
-import volume { Due, Volume, never_due }
+import volume { Due, Volume, block_size, never_due }
+import ../store/audit { expect_sound }
 import ./helpers { day, empty }
 
 fn volume_with_memo() -> Volume {
@@ -128,4 +129,28 @@ test "a large hold hides none of the files that are due around it, on any page" 
       expect v.due(limit, whole[..start].last()) == whole[start..].first_items(limit)
     }
   }
+}
+
+test "disposing of a long record with many names and holds leaves nothing of it, and spares the rest" {
+  var v = Volume.new(10_000, day("2027-01-07"))
+  v.set_period("/", :days(30))
+  for path in ["/before", "/recording", "/after"] {
+    v.create(path, path.repeat(if path == "/recording" { 600 * block_size } else { 1000 }))
+    _ = v.seal(path)
+  }
+
+  for n in 0..300 {
+    v.make_folder("/{n}")
+    v.link("/recording", "/{n}/recording")
+    v.place_hold("audit", "/{n}")
+  }
+
+  v.advance_to(day("2028-01-01"))
+  expect_sound(v.image())
+  expect v.holds()[0].paths.size == 300
+  v.release_hold("audit")
+  v.dispose(v.info("/recording").id)
+  expect_sound(v.image())
+  expect v.holds().is_empty() and v.list("/299").is_empty()
+  for path in ["/before", "/after"] { expect v.read(path) == path.repeat(1000) }
 }

@@ -1,0 +1,80 @@
+// Checks that a whole image hangs together, as fsck does. It reads the format for itself and not
+// through the catalog, so it sees rows and blocks that no call would show until they did harm.
+
+import ./disk { Block, block_size }
+import ./page
+
+type Rows = List<(List<u8>, List<u8>)>
+
+// Adds a page and those below it to `used`, and their rows to `rows`.
+fn collect(image: [u8], block: Block, edit used: List<Block>, edit rows: Rows) {
+  used.push(block)
+  bytes = image.chunk(block, block_size)
+  expect page.is_well_formed(bytes)
+  for cell in 0..page.count(bytes) {
+    (key, value) = (page.key_at(bytes, cell), page.value_at(bytes, cell))
+    if page.level(bytes) == 0 {
+      rows.push((copy key, copy value))
+    } else {
+      collect(image, value.load_le32(0), edit used, edit rows)
+    }
+  }
+}
+
+fn rows_of(image: [u8], root: Block, edit used: List<Block>) -> Rows {
+  var rows = Rows()
+  collect(image, root, edit used, edit rows)
+  expect every at in 1..rows.size { rows[at - 1].0 < rows[at].0 }
+  rows
+}
+
+fn keys(rows: Rows) -> List<List<u8>> { rows.map(row => row.0) }
+
+fn id_in(bytes: [u8]) -> List<u8> { copy bytes[..8] }
+
+// The ids of the folders or of the files, once for each name.
+fn named(entries: Rows, kind: u8) -> List<List<u8>> {
+  entries.filter(row => row.1[8] == kind).map(row => id_in(row.1))
+}
+
+fn free_blocks(image: [u8]) -> List<Block> {
+  var blocks = List<Block>(), next = image.load_le32(12)
+  for _ in 0..image.load_le32(16) {
+    blocks.push(next)
+    expect image.chunk(next, block_size)[4..] == [u8(0); block_size - 4]
+    next = image.chunk(next, block_size).load_le32(0)
+  }
+
+  expect next == 0
+  blocks
+}
+
+pub fn expect_sound(image: [u8]) {
+  var used = free_blocks(image) + [0]
+  indexes = List.filled_by(8, at => rows_of(image, u32(at + 1), edit used))
+  [entries, names, records, blocks, periods, expiries, pins, holds] = indexes else panic("eight")
+
+  // Each block has exactly one use, so a write to one file can't reach another's bytes.
+  for (_, block) in blocks { used.push(block.load_le32(0)) }
+  expect used.sorted() == List.filled_by(image.size / (block_size + 4), block => u32(block))
+
+  // The two indexes of names agree, as do the two of holds.
+  expect keys(names) == entries.map(row => concat([row.1[..8], row.0])).sorted()
+  expect keys(holds) == pins.map(row => concat([row.0[8..], [0], row.0[..8]])).sorted()
+
+  // Each file has a name, each folder has just one, and no row is left over from one that's gone.
+  (folders, files) = (named(entries, 0) + [id_in([0; 8])], Set.of(named(entries, 1)))
+  expect keys(records) == files.keys().sorted() and Set.of(folders).size == folders.size
+  expect (entries + periods).all(row => folders.has(id_in(row.0)))
+  expect pins.all(row => folders.has(id_in(row.0)) or files.has(id_in(row.0)))
+
+  // Each sealed record is in the expiry index under its date, and nothing else is.
+  sealed = records.filter(row => row.1[8] == 2)
+  expect keys(expiries) == sealed.map(row => concat([row.1[21..], row.0])).sorted()
+
+  // Each file has the blocks that its size calls for, and no others.
+  expect keys(blocks) == records.flat_map(row => {
+    count = Int(row.1.load_le64(0)).ceil_div(block_size)
+    List.filled_by(count, position => concat([row.0, u64(position).be_bytes()]))
+  })
+}
