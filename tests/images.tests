@@ -1,6 +1,10 @@
 import volume { Volume, block_size }
 import ./helpers { day, empty }
 
+// The package's first version saved this. Records outlive versions, so don't make it again: a
+// change of format has to go on reading it.
+const first_format: [u8] = embed "golden/first_format.image"
+
 fn sample() -> Volume {
   var v = empty()
   v.set_period("/", :days(30))
@@ -60,4 +64,30 @@ test "an image that's cut short is refused" {
   image = sample().image()
   expect Volume.mount([]) fails :not_a_volume
   expect Volume.mount(image[..each(8, block_size + 8, image.size - 1)]) fails :damaged
+}
+
+test "an image that an earlier version saved has the same stages, dates, periods and holds" {
+  var v = Volume.mount(first_format)
+  v.verify()
+  expect v.today() == day("2028-01-01")
+  expect v.list("/").filter(entry => entry.kind is :file).map(entry => entry.name)
+    == ["draft", "log"]
+  expect v.period("/d") == :days(30) and v.period("/m") == :months(6)
+  expect v.period("/y") == :years(7) and v.period("/p") == :permanent
+
+  kept = v.info("/y/kept")
+  expect kept.sealed_on == day("2027-01-07") and kept.retained_until == day("2034-01-07")
+  expect v.read("/y/kept") == "Motion carried."
+  expect v.append("/y/kept", "!") fails :sealed
+  expect v.truncate("/log", 0) fails :append_only
+  expect v.seal("/log") == day("2028-07-01")  // It was once in /m.
+  v.truncate("/draft", 0)
+
+  // A file that was removed had the id before this one.
+  v.create("/new")
+  expect u64(v.info("/new").id) == 11
+
+  expect v.due().map(due => due.paths) == [["/d/due"]]
+  v.release_hold("audit")
+  expect v.due().map(due => due.paths) == [["/d/due"], ["/d/held", "/m/link"]]
 }
