@@ -144,12 +144,22 @@ pub fn dispose(edit disk: Disk, id: Id) {
   }
 
   claim before catalog.remove_name(_, _, file) { has_expired(file) and is_unheld(file) }
+  claim if succeeds {
+    last catalog.names_of(_, id) returned own
+      and every name in own { catalog.remove_name(_, name, id) returned _ }
+  }
 
   record = catalog.find_record(edit disk, id) else fail Problem.missing
   date = record.seal?.until else fail Problem.not_sealed
   if not has_passed(date, catalog.today(edit disk)) { fail Problem.not_due }
   holds.check_not_held(edit disk, id)
-  for name in catalog.names_of(edit disk, id) { catalog.remove_name(edit disk, name, id) }
+  names = catalog.names_of(edit disk, id)
+  for done, name in names {
+    invariant every earlier in names[..done] { catalog.remove_name(_, earlier, id) returned _ }
+
+    catalog.remove_name(edit disk, name, id)
+  }
+
   destroy(edit disk, id, record)
 }
 
@@ -205,6 +215,9 @@ fn filed(edit disk: Disk, id: Id, record: Record) -> Record {
 
 pub fn retain_until(edit disk: Disk, id: Id, date: Date) {
   claim before catalog.replace_record(_, file, was, now) { only_advances(file, was, now) }
+  claim if succeeds {
+    last catalog.replace_record(_, id, _, now) returned _ and now.seal?.until == date
+  }
 
   record = catalog.record_of(edit disk, id)
   catalog.replace_record(edit disk, id, record, record.retained_until(date))

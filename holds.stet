@@ -9,14 +9,26 @@ import ./store/disk { Disk }
 pub data Hold { name: Text, paths: List<Text> }
 
 pub fn place(edit disk: Disk, hold: Str, id: Id) {
+  claim if succeeds { catalog.pin(_, hold, id) returned _ }
+
   if not 1 <= hold.size <= catalog.max_name_size or hold.has(0) { fail Problem.bad_hold_name }
   catalog.pin(edit disk, hold, id)
 }
 
 pub fn release(edit disk: Disk, hold: Str) {
+  // No pin is left to keep a file from being offered.
+  claim if succeeds {
+    last catalog.pinned_by(_, hold) returned ids
+      and every id in ids { catalog.unpin(_, hold, id) returned _ }
+  }
+
   pinned = catalog.pinned_by(edit disk, hold)
   if pinned.is_empty() { fail Problem.no_such_hold }
-  for id in pinned { catalog.unpin(edit disk, hold, id) }
+  for done, id in pinned {
+    invariant every earlier in pinned[..done] { catalog.unpin(_, hold, earlier) returned _ }
+
+    catalog.unpin(edit disk, hold, id)
+  }
 }
 
 pub fn list(edit disk: Disk) -> List<Hold> {

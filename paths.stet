@@ -16,11 +16,26 @@ fn parts_of(path: Str) -> List<Str> {
   parts
 }
 
+spec fn has_led_to(node: Node) -> Bool {
+  last catalog.lookup returned some(node)
+    or (catalog.lookup never called and node == Node { id: root, kind: :folder })
+}
+
 fn walk(edit disk: Disk, parts: [Str]) -> Node {
+  // Each part is looked up in turn, in what the one before it led to.
+  claim before catalog.lookup(_, folder, text) {
+    parts.get(catalog.lookup.calls.size) == text and has_led_to(Node { id: folder, kind: :folder })
+  }
+
+  claim if succeeds {
+    catalog.lookup.calls.size == parts.size and has_led_to(result)
+  }
+
   claim if succeeds and result.kind is :file { catalog.lookup returned some(result) }
 
   var node = Node { id: root, kind: :folder }
-  for part in parts {
+  for done, part in parts {
+    invariant catalog.lookup.calls.size == done and has_led_to(node)
     invariant if node.kind is :file { catalog.lookup returned some(node) }
 
     node = catalog.lookup(edit disk, as_folder(node), part) else fail Problem.missing

@@ -373,6 +373,10 @@ pub fn Volume.period(edit self, path: Str) -> Period? fails Problem {
 // Freezes a file, or a folder and all below it, until the hold is released. One hold can be placed
 // on many paths, and one path can be under many holds.
 pub fn Volume.place_hold(edit self, name: Str, path: Str) fails Problem {
+  claim if succeeds {
+    last paths.find(_, path) returned node and catalog.pin(_, name, node.id) returned _
+  }
+
   id = paths.find(edit @disk, path).id
   @disk.change((edit disk) => holds.place(edit disk, name, id))
 }

@@ -112,6 +112,12 @@ fn rows<T: Owned>(
 ) -> List<T> {
   var found = List<T>()
   tree.scan(edit disk, index.root(), prefix, (key, value) => {
+    // It takes each row, and stops only at the first that has another prefix.
+    claim if succeeds {
+      result == key.starts_with(prefix)
+        and found.size == old found.size + if result { 1 } else { 0 }
+    }
+
     rest = key.strip_prefix(prefix) else return false
     found.push(decode(rest, value))
     true
