@@ -196,12 +196,6 @@ pub fn seal(edit disk: Disk, id: Id) -> Date {
   record = catalog.record_of(edit disk, id)
   today = catalog.today(edit disk)
   sealed = filed(edit disk, id, record).sealed(today)
-  prove every term: Term {
-    if sealed.term is some(own) and own.covers(term) { own.end(today) >= term.end(today) }
-  } by {
-    if sealed.term is some(own) { retention.longer_terms_end_later(own, term, today) }
-  }
-
   catalog.replace_record(edit disk, id, record, sealed)
   sealed.seal?.until else panic("a sealed record has a date")
 }

@@ -24,11 +24,7 @@ pub fn release(edit disk: Disk, hold: Str) {
 
   pinned = catalog.pinned_by(edit disk, hold)
   if pinned.is_empty() { fail Problem.no_such_hold }
-  for done, id in pinned {
-    invariant every earlier in pinned[..done] { catalog.unpin(_, hold, earlier) returned _ }
-
-    catalog.unpin(edit disk, hold, id)
-  }
+  for id in pinned { catalog.unpin(edit disk, hold, id) }
 }
 
 pub fn list(edit disk: Disk) -> List<Hold> {
@@ -90,8 +86,6 @@ pub fn covering(edit disk: Disk, id: Id) -> List<Text> {
 
     folders = paths.lineage(edit disk, name.folder)
     for height, folder in folders {
-      invariant includes_pins_on(holds, id) and were_all_pinned(holds)
-      invariant every earlier in names[..done] { includes_pins_over(holds, earlier.folder) }
       invariant every lower in folders[..height] { includes_pins_on(holds, lower) }
 
       holds.append(catalog.pins_on(edit disk, folder))

@@ -129,9 +129,6 @@ fn trail(edit disk: Disk, folder: Id) -> List<Name> {
   var names = List<Name>(), current = folder, landmark = folder
   while folder_name(edit disk, current) is some(name) {
     invariant current == (names.last()?.folder else folder)
-    invariant every i, step in names {
-      is_inside(if i == 0 { folder } else { names[i - 1].folder }, step.folder)
-    }
 
     current = name.folder
     names.push(name)

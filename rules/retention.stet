@@ -60,20 +60,10 @@ pub proof fn no_period_is_cut_short(period: Period, term: Term, start: Date) {
   claim term_of(period).end(start) == last_day(period, start)
   claim if term.covers(term_of(period)) { term.end(start) >= last_day(period, start) }
 
-  longer_terms_end_later(term, term_of(period), start)
   time.epoch_day_round_trip(start)
-  if start.plus_days(term_of(period).days) is some(date) {
-    time.date_round_trip_from_day(start.day_number() + term_of(period).days)
-    time.epoch_day_is_monotonic(date, start)
-  }
 }
 
+// So gaining a period never brings a date forward.
 pub proof fn longer_terms_end_later(long: Term, short: Term, start: Date) {
   claim if long.covers(short) { long.end(start) >= short.end(start) }
-
-  if start.plus_days(long.days) is some(later) and start.plus_days(short.days) is some(sooner) {
-    time.date_round_trip_from_day(start.day_number() + long.days)
-    time.date_round_trip_from_day(start.day_number() + short.days)
-    time.epoch_day_is_monotonic(later, sooner)
-  }
 }

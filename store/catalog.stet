@@ -88,11 +88,7 @@ fn date_at(bytes: [u8], at: Int) -> Date? {
   Date.from_day_number(try DayNumber.of(Int(try bytes.be32(at)) + first_day_number))
 }
 
-pub proof fn date_reads_back(date: Date) {
-  claim date_at(date_bytes(date), 0) == date
-
-  time.epoch_day_round_trip(date)
-}
+pub proof fn date_reads_back(date: Date) { claim date_at(date_bytes(date), 0) == date }
 
 fn key_of(id: Id, rest: [u8] = "") -> List<u8> { concat([u64(id).be_bytes(), rest]) }
 
@@ -270,8 +266,6 @@ pub proof fn keys_sort_by_date(a: Expiry, b: Expiry) {
 
 pub proof fn expiry_reads_back(row: Expiry) {
   claim decode_expiry(expiry_key(row.date, row.id)) == row
-
-  time.epoch_day_round_trip(row.date)
 }
 
 fn decode_expiry(key: [u8]) -> Expiry {

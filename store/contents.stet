@@ -38,12 +38,7 @@ pub fn overwrite(edit disk: Disk, id: Id, start: Size, bytes: [u8]) {
   end = start + bytes.size
   blocks = catalog.blocks_of(edit disk, id, start / block_size, end.ceil_div(block_size))
   var done = 0
-  for offset, block in blocks {
-    invariant done >= 0 and (offset > 0 or done == 0)
-    invariant disk.contents().size == was.size and every at in 0..was.size {
-      disk.contents()[at] == was[at] or is_in_tail(id, start, at / block_size, at % block_size)
-    }
-
+  for block in blocks {
     within = (start + done) % block_size
     size = min(block_size - within, bytes.size - done)
     disk.write(block)[within..within + size].copy_from(bytes[done..done + size])

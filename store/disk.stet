@@ -266,6 +266,7 @@ fn Disk.roll_back(edit self) {
       if @states[other] is :dirty { waits_from(@undo.blocks, index, other) }
     }
 
+    // So once no block is dirty, every byte is as it was committed.
     invariant every at in 0..@committed.size {
       @states[at / block_size] is :dirty or @bytes[at] == @committed[at]
     }
