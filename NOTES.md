@@ -27,3 +27,4 @@
 - `create` and `link` never replace anything, and `rename` never replaces a folder or puts one in a file's place.
 - Removing, disposing and releasing a hold work on a full volume. Any other change, even placing a hold, may fail with `:no_space`.
 - Each file that isn't empty takes at least one block, and a gap in a file takes blocks too.
+- An image that an earlier version of the package saved still mounts, and means the same.

@@ -52,18 +52,43 @@ volume.stet describes each. A call that's refused fails with a `Problem`, such a
 The disk is in memory, so nothing lasts until you save its image, as with `io.save`. Checksums catch accidental damage, but can't repair it, and they aren't signatures: someone who can edit the saved image can forge it.
 
 ## What's proved
-These hold for every call of the package, about the file's record, the date and the holds that the call has just looked up:
+The proofs stop at the indexes. They're about what a call does with the rows that it has just looked up, and which rows it asks to store. That an index gives back what was stored is only tested.
+
+**Alteration**
 - Bytes are written only to a draft, or past the end of an append-only file. Only a draft is truncated or renamed over.
-- A file's stage never goes back, a sealed file's size and day of sealing never change, and its retention date only moves later. Nor does the volume's date go back.
+- A write alters no byte of the disk outside the blocks that are listed for that file, and none of the file's before its offset. Cutting a file frees none of another file's blocks, nor any that it keeps. Growing one only adds newly allocated blocks at its end.
+- No call takes a name that's in use, unless it has first removed that name under these rules. A name that's removed belongs to the file that was checked.
 - A file is destroyed only if it's a draft, or is sealed and its date has passed.
+- A call that fails leaves every byte of the disk's blocks as it was. This one is proved all the way down.
+
+**Dates**
+- A file's stage never goes back, a sealed file's size and day of sealing never change, and its retention date only moves later. Nor does the volume's date go back.
+- `seal` stamps a file with the volume's date, and keeps it at least as long, by the calendar, as the nearest period above each of the file's names.
+- A link, a move or a new period binds each file that it brings under a different period, at any depth, unless that's a draft.
+- Records and dates decode to what was encoded. Storing a new date takes the old row out of the expiry index and puts the new one in, and those rows' keys sort by date.
+
+**Holds**
+- The search for a file's holds takes in the file itself, each of its names, and each folder from there up to the root. It reports every hold that's pinned to those, and no other. It's skipped if the index says that there are no pins at all.
 - Nothing is written, truncated, removed or destroyed if a hold was found on it.
-- A disposal list has only files whose date in the index has passed, and on which no hold was found. Making it never lists a folder, or reads a file's record or bytes.
-- Each hold that's found on something before a move is found on it afterward, or is pinned to it.
+- Each hold that's found on something before a move is found on it afterward, or is pinned to it. A folder that's moved gives up its old name first, and isn't put inside itself.
+- Only `release_hold` lifts a hold, and only the one that it's given.
+
+**Disposal lists**
+- A list has only files whose date in the index is before the volume's own, and on which no hold was found.
+- It has every such file, apart from those before or after the page that was asked for. That takes for granted that the index returns its rows in order and skips none.
+- Making it never lists a folder, or reads a file's record or bytes.
+
+**Calls that are added later** can write a block or change a row only by the routes that volume.stet lists, or `stet prove` fails. Each new method of `Volume` also has to prove the rules on names, and that it changes nothing if it fails. That doesn't stop code from replacing a whole volume, as with an older image, or stop an edit to the lists themselves.
 
 ## What's only tested
-The lookups themselves, and all that's beneath them: following paths, finding the holds over all of a file's names, working out which periods apply, the B+trees, the allocator, rolling back a failed call, and images. So is that fair calls succeed, that the expiry index agrees with the records, and that every file that's due is offered.
+- **The store:** the B+trees, the catalog's lookups and its other rows, and the allocator. So it's only tested that no block has two uses, which is what keeps a write to a draft or an index out of a sealed file. So is that the indexes agree with each other.
+- **Answers:** how a path is split into names, what `read`, `info`, `list` and `holds` return, the paths in a disposal list, and that fair calls succeed.
+- **Cost:** that a disposal list reads few blocks.
+- **Images:** checksums, that one which the first version saved still means the same, and that damaged or forged ones cause no panic.
 
-Made-up calls are compared with a plain version of the whole volume (tests/model.tests), on full disks and across mounts too. Damaged and forged images are tested not to cause a panic. Offsets and arithmetic are checked at run time where they aren't proved.
+Made-up calls are compared with a plain version of the whole volume (tests/model.tests), on full disks and across mounts too, and store/audit.tests checks the images that they leave. Those volumes are small, so other tests have hundreds of nested folders, of names for one file, and of holds and held files.
+
+Offsets and arithmetic are checked at run time where they aren't proved, as is that a block has been checked against its checksum before it's read.
 
 ## Layout and speed
 store/ has the disk, and eight B+trees on it, which store/catalog.stet lists. rules/ has the stages and periods, as pure functions. files.stet checks and makes every change to a file.

@@ -143,11 +143,11 @@ pub unique type Volume { disk: Disk }
     before catalog.remove_name(_, name, id) { paths.is_name_of(name, id) }
   }
 
-  // No other call lifts a hold or moves the date, even by way of these two.
+  // No other call lifts a hold or moves the date, even by calling one of these two.
   claim every pub method except [release_hold] { catalog.unpin never called }
   claim every pub method except [advance_to] { catalog.set_today never called }
 
-  // Only a file has several names, and no folder is put inside itself.
+  // A folder is only ever moved, and not linked, and is never put inside itself.
   claim every pub method {
     before catalog.add_name(_, name, node) { paths.may_take(node, name) }
   }
