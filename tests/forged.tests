@@ -71,3 +71,27 @@ test "a forged image is used without a panic or a hang" (seed: u32) {
     expect Volume.mount(forged.image()) succeeds
   }
 }
+
+test "an index whose root has only one child is refused when its last row goes" {
+  var v = empty()
+  v.create("/draft", "agenda")
+  v.place_hold("audit", "/draft")
+
+  // The index of pins moves down into the draft's block.
+  (pins_root, spare) = (7, 9)
+  var image = v.image()
+  image.copy_items(pins_root * block_size, spare * block_size, block_size)
+
+  // The new root is at level 1, and has one cell, with an empty key.
+  edit root = image.chunk(pins_root, block_size)
+  root.fill(0)
+  root.store_le16(0, 1)
+  root.store_le16(2, 1)
+  root.store_le16(4, u16(block_size - 6))
+  root.store_le32(block_size - 4, u32(spare))
+  mend_checksums(edit image)
+
+  v = Volume.mount(image)
+  expect v.release_hold("audit") fails :damaged
+  expect v.image() == image
+}
