@@ -97,3 +97,57 @@ test "a deep tree can be emptied from either end, and filled again behind the re
   expect_same(edit disk, root, model, "")
   expect disk.capacity() - disk.free_blocks() <= 8
 }
+
+// Most pages have a cell or two, so that removals empty them, and the rest are full.
+fn forge_page(edit rng: random.Rng, edit bytes: [u8], level: Int, children: [Block]) {
+  page.clear(edit bytes, u16(level))
+  cells = if rng.below(4) == 0 { 40 } else { rng.below(3) }
+  var keys = Set.of(List.filled_by(cells, _ => sample_key(rng.below(16)))).keys().sorted()
+  if level > 0 { keys = [[]] + keys }
+  for key in keys {
+    value = if level == 0 {
+      List.filled(rng.below(2) * 500, u8(1))
+    } else {
+      copy children[rng.below(children.size)].le_bytes()[..]
+    }
+
+    if page.used(bytes) + page.cost(key, value) <= page.room { page.push(edit bytes, key, value) }
+  }
+}
+
+// Each page is well formed, but pages may have one child, share their children, hold keys that
+// belong elsewhere, or be in the chain of free blocks too. Returns the root.
+fn forge_tree(edit rng: random.Rng, edit disk: Disk) -> Block {
+  var below = List<Block>()
+  for level in 0..=rng.below(4) {
+    blocks = List.filled_by(1 + rng.below(3), _ => disk.allocate())
+    for block in blocks {
+      forge_page(edit rng, edit disk.write(block), level, below)
+      expect page.is_well_formed(disk.read(block))
+    }
+
+    below = blocks
+  }
+
+  if rng.below(8) == 0 { disk.free(u32(1 + rng.below(disk.extent() - 1))) }
+  below[0]
+}
+
+test "on a tree of any shape, each call returns or reports damage" (seed: u32) {
+  var rng = random.new(seed)
+  for _ in 0..5 {
+    var disk = Disk.new(1000)
+    root = disk.change((edit d) => forge_tree(edit rng, edit d))
+    for _ in 0..60 {
+      key = sample_key(rng.below(16))
+      disk.change((edit d) => match rng.below(8) {
+        0 => _ = get(edit d, root, key)
+        1 => scan(edit d, root, key, (_, _) => true)
+        2 | 3 => put(edit d, root, key, List.filled(rng.below(2) * 500, u8(2)))
+        else => remove(edit d, root, key)
+      }) catch problem {
+        expect problem == :damaged
+      }
+    }
+  }
+}
