@@ -211,6 +211,9 @@ internal fn remove(edit disk: Disk, root: Block, key: [u8]) {
     load(edit disk, Link { block: root })
     bytes = disk.read(root)
     if page.level(bytes) == 0 or page.count(bytes) > 1 { return }
+
+    // Only a forged root starts with a single child, and so can be left with none.
+    if page.count(bytes) == 0 { fail Problem.damaged }
     only_child = child_at(bytes, 0)
     cells = load_copy(edit disk, only_child)
     disk.write(root).copy_from(cells)
