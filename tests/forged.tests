@@ -95,3 +95,19 @@ test "an index whose root has only one child is refused when its last row goes" 
   expect v.release_hold("audit") fails :damaged
   expect v.image() == image
 }
+
+test "a file whose block is the header can't be used to write over it" {
+  var v = empty()
+  v.create("/draft", "agenda")
+
+  // The index of blocks has one row, which ends its page.
+  blocks_root = 4
+  var image = v.image()
+  image.store_le32((blocks_root + 1) * block_size - 4, 0)
+  mend_checksums(edit image)
+
+  v = Volume.mount(image)
+  expect v.write("/draft", 0, "Agenda") fails :damaged
+  expect v.truncate("/draft", 1) fails :damaged
+  expect v.image() == image
+}
