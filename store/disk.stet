@@ -51,6 +51,14 @@ pub type Disk {
     @undo.bytes[index * block_size..(index + 1) * block_size]
       == @committed[saved.0 * block_size..(saved.0 + 1) * block_size]
   }
+  // Whatever is written, or rolled back, the header stays one that `mount` accepts.
+  claim has_sound_header(@bytes) and has_sound_header(@committed)
+
+spec fn has_sound_header(bytes: [u8]) -> Bool {
+  bytes.starts_with(magic)
+    and block_size <= bytes.size
+    and bytes.size <= bytes.load_le32(capacity_at) * block_size
+}
 
 // No change is in progress.
 pub spec fn Disk.is_settled(self) -> Bool {
@@ -86,6 +94,7 @@ pub fn Disk.mount(take image: List<u8>) -> Disk {
   if crc.crc32(0, table) != image.load_le32(image.size - 4) { fail Problem.damaged }
   checksums = table.load_le32s(checksum => checksum)
   image.truncate(extent * block_size)
+  if image.load_le32(capacity_at) < extent { fail Problem.damaged }
   states = List.filled(extent, State.unchecked)
   var disk = Disk {
     committed: proof_only(image),
@@ -97,7 +106,6 @@ pub fn Disk.mount(take image: List<u8>) -> Disk {
   }
 
   disk.check(header)
-  if disk.capacity() < extent { fail Problem.damaged }
   disk
 }
 
