@@ -6,7 +6,7 @@ import time { Date, DayNumber }
 import ../problem { Problem }
 import ../rules/record { Record, Seal, Stage }
 import ../rules/retention { Period, Term }
-import ./disk { Block, Capacity, Disk, header, user_header_at }
+import ./disk { Block, Capacity, Disk, header }
 import ./tree
 
 // Identifies a file or a folder, whatever its names. It's never used again for another.
@@ -48,8 +48,9 @@ type Index =
 
 fn Index.root(self) -> Block { u32(Int(self) + 1) }
 
-const last_id_at = user_header_at
-const today_at = user_header_at + 8
+// These are in the user's part of the disk's header.
+const last_id_at = 0
+const today_at = 8
 
 pub fn format(capacity: Capacity, date: Date) -> Disk {
   var disk = Disk.new(capacity)
@@ -64,7 +65,7 @@ pub fn format(capacity: Capacity, date: Date) -> Disk {
 }
 
 pub fn new_id(edit disk: Disk) -> Id {
-  edit bytes = disk.write(header)
+  edit bytes = disk.write_user_header()
   id = bytes.load_le64(last_id_at).checked_add(1) else fail Problem.damaged
   bytes.store_le64(last_id_at, id)
   Id(id)
@@ -72,11 +73,11 @@ pub fn new_id(edit disk: Disk) -> Id {
 
 pub fn today(edit disk: Disk) -> Date {
   disk.load(header)
-  date_at(disk.read(header), today_at) else fail Problem.damaged
+  date_at(disk.user_header(), today_at) else fail Problem.damaged
 }
 
 pub fn set_today(edit disk: Disk, date: Date) {
-  disk.write(header)[today_at..today_at + 4].copy_from(date_bytes(date))
+  disk.write_user_header()[today_at..today_at + 4].copy_from(date_bytes(date))
 }
 
 // A date is stored as the days since 0000-01-01.

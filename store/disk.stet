@@ -23,7 +23,7 @@ const first_free_at = 12
 const free_count_at = 16
 
 // The header's bytes from here on are for the disk's user.
-pub const user_header_at = 32
+const user_header_at = 32
 
 // Blocks that have never been allocated take no memory, so `bytes` grows up to the capacity.
 pub type Disk {
@@ -159,10 +159,20 @@ pub fn Disk.read(self, block: Block) -> [u8] {
 
 // Lends a block to be edited in place. Only call this inside `change`.
 pub fn Disk.write(edit self, block: Block) -> edit [u8] fails Problem {
+  if block == header { fail Problem.damaged }  // A forged image can list it as a file's.
   @check(block)
   @remember(block)
   @is_vetted[block] = false
   @bytes.chunk(block, block_size)
+}
+
+// Like `read`, for the user's part of the header.
+pub fn Disk.user_header(self) -> [u8] { @bytes[user_header_at..block_size] }
+
+// Like `write`, for that part.
+pub fn Disk.write_user_header(edit self) -> edit [u8] {
+  @remember(header)
+  @bytes[user_header_at..block_size]
 }
 
 // Checks a block's layout, since a forger can mend a checksum. The answer is remembered.
@@ -175,6 +185,8 @@ pub fn Disk.vet(edit self, block: Block, is_well_formed: fn([u8]) -> Bool) {
 
 // Like `write`, for an edit that keeps the block well formed, so that it needn't be vetted again.
 pub fn Disk.write_keeping_form(edit self, block: Block) -> edit [u8] fails Problem {
+  require block != header
+
   @check(block)
   @remember(block)
   @bytes.chunk(block, block_size)
