@@ -109,6 +109,7 @@ pub fn resize(edit disk: Disk, id: Id, size: Size) {
 // A draft goes with its last name. `is_replaced` says that another file is about to take the name.
 pub fn remove_name(edit disk: Disk, name: Name, id: Id, is_replaced: Bool) {
   claim before destroy(_, file, _) { is_draft(file) and is_unheld(file) }
+  claim before destroy(_, file, _) { catalog.has_several_names(_, file) returned false }
   claim before catalog.remove_name(_, _, file) {
     is_unheld(file)
       and (is_draft(file) or (not is_replaced and catalog.has_several_names(_, file) returned true))

@@ -308,6 +308,11 @@ pub fn Volume.rename(edit self, path: Str, new_path: Str) fails Problem {
 
 // Removes an empty folder, or one name of a file. A draft goes with its last name.
 pub fn Volume.remove(edit self, path: Str) fails Problem {
+  // A file has no children, so by the rules for a folder, a record could lose its last name.
+  claim before files.remove_folder(_, _, id) {
+    last catalog.lookup returned some(Node { id, kind: :folder })
+  }
+
   (name, node) = paths.locate_used(edit @disk, path)
   @disk.change((edit disk) => match node.kind {
     :file => files.remove_name(edit disk, name, node.id, is_replaced: false)
