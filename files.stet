@@ -26,6 +26,10 @@ spec fn is_open_from(id: Id, at: Int) -> Bool {
     and (record.stage is :draft or (record.stage is :append_only and at >= record.size))
 }
 
+pub spec fn ends_at(id: Id, at: Int) -> Bool {
+  last catalog.find_record(_, id) returned some(record) and at == record.size
+}
+
 spec fn has_expired(id: Id) -> Bool {
   last catalog.find_record(_, id) returned some(record)
     and record.seal is some(seal)
@@ -73,6 +77,7 @@ pub fn write(edit disk: Disk, id: Id, offset: Size?, bytes: [u8]) {
   }
 
   claim before contents.grow(_, file, start, _) { is_open_from(file, start) and is_unheld(file) }
+  claim before contents.grow(_, file, start, _) { ends_at(file, start) }
   claim before catalog.replace_record(_, file, was, now) { only_advances(file, was, now) }
 
   record = catalog.record_of(edit disk, id)
@@ -92,6 +97,7 @@ pub fn write(edit disk: Disk, id: Id, offset: Size?, bytes: [u8]) {
 pub fn resize(edit disk: Disk, id: Id, size: Size) {
   claim before contents.shrink(_, file, _, _) { is_draft(file) and is_unheld(file) }
   claim before contents.grow(_, file, _, _) { is_draft(file) and is_unheld(file) }
+  claim before contents.grow(_, file, start, _) { ends_at(file, start) }
   claim before catalog.replace_record(_, file, was, now) { only_advances(file, was, now) }
 
   record = catalog.record_of(edit disk, id)

@@ -219,17 +219,23 @@ pub fn Volume.read(edit self, path: Str, at: Size = 0, size: Size? = none) -> Li
 
 // Writes at an offset. If that's past the end, the gap is filled with zeros.
 pub fn Volume.write(edit self, path: Str, at: Size, bytes: [u8]) fails Problem {
+  claim before contents.overwrite(_, _, start, _) { start == at }
+
   id = paths.find_file(edit @disk, path)
   @disk.change((edit disk) => files.write(edit disk, id, at, bytes))
 }
 
 pub fn Volume.append(edit self, path: Str, bytes: [u8]) fails Problem {
+  claim before contents.overwrite(_, file, start, _) { files.ends_at(file, start) }
+
   id = paths.find_file(edit @disk, path)
   @disk.change((edit disk) => files.write(edit disk, id, none, bytes))
 }
 
 // Cuts a draft to a size, or fills it out to that size with zeros.
 pub fn Volume.truncate(edit self, path: Str, size: Size) fails Problem {
+  claim before contents.shrink(_, _, _, kept) { kept == size }
+
   id = paths.find_file(edit @disk, path)
   @disk.change((edit disk) => files.resize(edit disk, id, size))
 }
