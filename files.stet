@@ -41,6 +41,11 @@ spec fn only_advances(id: Id, was: Record, now: Record) -> Bool {
   last catalog.find_record(_, id) returned some(stored) and stored == was and was.may_become(now)
 }
 
+// Anything may become of a draft, so without this a call could seal one with dates of its own.
+spec fn advances_in_stage(id: Id, was: Record, now: Record) -> Bool {
+  only_advances(id, was, now) and now.stage == was.stage
+}
+
 // The file's record was found to be bound by the term, or was replaced by one that is.
 spec fn was_bound_by(id: Id, term: Term) -> Bool {
   (any catalog.find_record(_, file) returned some(record) {
@@ -78,7 +83,7 @@ pub fn write(edit disk: Disk, id: Id, offset: Size?, bytes: [u8]) {
 
   claim before contents.grow(_, file, start, _) { is_open_from(file, start) and is_unheld(file) }
   claim before contents.grow(_, file, start, _) { ends_at(file, start) }
-  claim before catalog.replace_record(_, file, was, now) { only_advances(file, was, now) }
+  claim before catalog.replace_record(_, file, was, now) { advances_in_stage(file, was, now) }
 
   record = catalog.record_of(edit disk, id)
   at = offset else record.size
@@ -98,7 +103,7 @@ pub fn resize(edit disk: Disk, id: Id, size: Size) {
   claim before contents.shrink(_, file, _, _) { is_draft(file) and is_unheld(file) }
   claim before contents.grow(_, file, _, _) { is_draft(file) and is_unheld(file) }
   claim before contents.grow(_, file, start, _) { ends_at(file, start) }
-  claim before catalog.replace_record(_, file, was, now) { only_advances(file, was, now) }
+  claim before catalog.replace_record(_, file, was, now) { advances_in_stage(file, was, now) }
 
   record = catalog.record_of(edit disk, id)
   check(record, :resize)
@@ -180,6 +185,7 @@ fn destroy(edit disk: Disk, id: Id, record: Record) {
 
 pub fn make_append_only(edit disk: Disk, id: Id) {
   claim before catalog.replace_record(_, file, was, now) { only_advances(file, was, now) }
+  claim before catalog.replace_record(_, _, _, now) { now.stage is :append_only }
   claim before catalog.replace_record(_, file, _, now) { follows_schedule(file, now) }
   claim if succeeds { catalog.replace_record(_, id) returned _ }
 
@@ -215,7 +221,7 @@ fn filed(edit disk: Disk, id: Id, record: Record) -> Record {
 }
 
 pub fn retain_until(edit disk: Disk, id: Id, date: Date) {
-  claim before catalog.replace_record(_, file, was, now) { only_advances(file, was, now) }
+  claim before catalog.replace_record(_, file, was, now) { advances_in_stage(file, was, now) }
   claim if succeeds {
     last catalog.replace_record(_, id, _, now) returned _ and now.seal?.until == date
   }
@@ -226,7 +232,7 @@ pub fn retain_until(edit disk: Disk, id: Id, date: Date) {
 
 // Binds a file, or the files below a folder, by a period that has just come to apply to them.
 pub fn pass_down(edit disk: Disk, node: Node, period: Period?) {
-  claim before catalog.replace_record(_, file, was, now) { only_advances(file, was, now) }
+  claim before catalog.replace_record(_, file, was, now) { advances_in_stage(file, was, now) }
   claim if succeeds and period is some(applying) {
     any schedule.heirs_of(_, top) returned heirs {
       top == node and every heir in heirs { was_bound_by(heir, term_of(applying)) }

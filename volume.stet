@@ -328,6 +328,10 @@ pub fn Volume.remove(edit self, path: Str) fails Problem {
 
 // From now on the file can only grow at its end. This can't be undone.
 pub fn Volume.make_append_only(edit self, path: Str) fails Problem {
+  claim if succeeds {
+    last paths.find_file(_, path) returned file and files.make_append_only(_, file) returned _
+  }
+
   id = paths.find_file(edit @disk, path)
   @disk.change((edit disk) => files.make_append_only(edit disk, id))
 }
@@ -335,12 +339,20 @@ pub fn Volume.make_append_only(edit self, path: Str) fails Problem {
 // Fixes the bytes of a draft or an append-only file for good. Returns its retention date, which is
 // today plus the longest period that it has inherited.
 pub fn Volume.seal(edit self, path: Str) -> Date fails Problem {
+  claim if succeeds {
+    last paths.find_file(_, path) returned file and files.seal(_, file) returned result
+  }
+
   id = paths.find_file(edit @disk, path)
   @disk.change((edit disk) => files.seal(edit disk, id))
 }
 
 // Moves a sealed file's retention date later.
 pub fn Volume.retain_until(edit self, path: Str, date: Date) fails Problem {
+  claim if succeeds {
+    last paths.find_file(_, path) returned file and files.retain_until(_, file, date) returned _
+  }
+
   id = paths.find_file(edit @disk, path)
   @disk.change((edit disk) => files.retain_until(edit disk, id, date))
 }
