@@ -64,7 +64,14 @@ pub fn format(capacity: Capacity, date: Date) -> Disk {
   disk
 }
 
+spec fn last_id(disk: Disk) -> u64 { disk.user_header().load_le64(last_id_at) }
+
 pub fn new_id(edit disk: Disk) -> Id {
+  // Each id is the next in a count, so none comes round again.
+  claim if succeeds {
+    u64(result) == last_id(old disk) + 1 and last_id(disk) == u64(result)
+  }
+
   edit bytes = disk.write_user_header()
   id = bytes.load_le64(last_id_at).checked_add(1) else fail Problem.damaged
   bytes.store_le64(last_id_at, id)
@@ -77,6 +84,8 @@ pub fn today(edit disk: Disk) -> Date {
 }
 
 pub fn set_today(edit disk: Disk, date: Date) {
+  claim last_id(disk) == last_id(old disk)
+
   disk.write_user_header()[today_at..today_at + 4].copy_from(date_bytes(date))
 }
 
@@ -192,6 +201,13 @@ pub fn record_of(edit disk: Disk, id: Id) -> Record {
 
 // Adds a file, which is an empty draft.
 pub fn add_record(edit disk: Disk) -> Id {
+  // Under an id that's in use, it would turn that file into a draft.
+  claim before tree.put(_, tree_root, key, _) {
+    tree_root == Index.records.root() and last new_id returned fresh and key == key_of(fresh)
+  }
+
+  claim if succeeds { last new_id returned result }
+
   id = new_id(edit disk)
   tree.put(edit disk, Index.records.root(), key_of(id), encode_record(Record {}))
   id
