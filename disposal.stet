@@ -78,6 +78,9 @@ pub fn list(edit disk: Disk, today: Date, limit: Size?, after: Expiry?) -> List<
   claim never uses catalog.find_record
   claim never uses catalog.blocks_of
 
+  // It reads only the expiry index, and what's needed for the holds and paths of the files there.
+  claim never uses Disk.check except [catalog.expiries_after, holds.covering, paths.paths_of]
+
   var found = List<Due>(), last = after
   loop {
     invariant every row: Expiry {

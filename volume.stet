@@ -429,6 +429,9 @@ pub fn Volume.due(edit self, limit: Size? = none, after: Due? = none) -> List<Du
 
   claim if succeeds { last disposal.list returned listed and result == listed }
 
+  // Nothing else is read. Every read of a block starts with `Disk.check`.
+  claim never uses Disk.check except [catalog.today, disposal.list]
+
   today = @today()
   last = after.map(due => Expiry { date: due.retained_until, id: due.id })
   disposal.list(edit @disk, today, limit, last)
