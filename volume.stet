@@ -147,6 +147,9 @@ pub unique type Volume { disk: Disk }
   claim every pub method except [release_hold] { catalog.unpin never called }
   claim every pub method except [advance_to] { catalog.set_today never called }
 
+  // Nor does one mount an older image in the volume's place, which would undo seals and holds.
+  claim every pub method { Disk.mount never called }
+
   // A folder is only ever moved, and not linked, and is never put inside itself.
   claim every pub method {
     before catalog.add_name(_, name, node) { paths.may_take(node, name) }
