@@ -49,7 +49,7 @@ volume.stet describes each. A call that's refused fails with a `Problem`, such a
 | relieved of one of several names | yes | yes | yes | no |
 | destroyed | by `remove` | no | by `dispose`, after its date | no |
 
-The disk is in memory, so nothing lasts until you save its image, as with `io.save`. Checksums catch accidental damage, but can't repair it, and they aren't signatures: someone who can edit the saved image can forge it.
+The disk is in memory, so nothing lasts until you save its image, as with `io.save`. Checksums catch accidental damage, but can't repair it, and they aren't signatures: someone who can edit the saved image can forge it, and someone who has an older one can mount that.
 
 ## What's proved
 The proofs stop at the indexes. They're about what a call does with the rows that it has just looked up, and which rows it asks to store. That an index gives back what was stored is only tested.
@@ -58,11 +58,12 @@ The proofs stop at the indexes. They're about what a call does with the rows tha
 - Bytes are written only to a draft, or past the end of an append-only file. Only a draft is truncated or renamed over.
 - A write alters no byte of the disk outside the blocks that are listed for that file, and none of the file's before its offset. Cutting a file frees none of another file's blocks, nor any that it keeps. Growing one only adds newly allocated blocks at its end.
 - No call takes a name that's in use, unless it has first removed that name under these rules. A name that's removed belongs to the file that was checked.
-- A file is destroyed only if it's a draft, or is sealed and its date has passed.
-- A call that fails leaves every byte of the disk's blocks as it was. This one is proved all the way down.
+- A file is destroyed, or loses its last name, only if it's a draft, or is sealed and its date has passed.
+- A call that fails leaves every byte of the disk's blocks as it was. No call spoils the header's mark or leaves its capacity too small, even on a forged image. These two are proved all the way down.
 
 **Dates**
-- A file's stage never goes back, a sealed file's size and day of sealing never change, and its retention date only moves later. Nor does the volume's date go back.
+- A file's stage never goes back, a sealed file's size and day of sealing never change, and its retention date only moves later. Nor does the volume's date go back. A new file's record is stored under the next id in a count, and not one that the count has passed.
+- Only `seal` seals a file. If it, `make_append_only` or `retain_until` returns, it has stored the change for the file that the path led to.
 - `seal` stamps a file with the volume's date, and keeps it at least as long, by the calendar, as the nearest period above each of the file's names.
 - A link, a move or a new period binds each file that it brings under a different period, at any depth, unless that's a draft.
 - Records and dates decode to what was encoded. Storing a new date takes the old row out of the expiry index and puts the new one in, and those rows' keys sort by date.
@@ -76,15 +77,15 @@ The proofs stop at the indexes. They're about what a call does with the rows tha
 **Disposal lists**
 - A list has only files whose date in the index is before the volume's own, and on which no hold was found.
 - It has every such file, apart from those before or after the page that was asked for. That takes for granted that the index returns its rows in order and skips none.
-- Making it never lists a folder, or reads a file's record or bytes.
+- Making it reads only the date, the expiry index, and files' holds and paths. It never lists a folder, or reads a file's record or bytes.
 
-**Calls that are added later** can write a block or change a row only by the routes that volume.stet lists, or `stet prove` fails. Each new method of `Volume` also has to prove the rules on names, and that it changes nothing if it fails. That doesn't stop code from replacing a whole volume, as with an older image, or stop an edit to the lists themselves.
+**Calls that are added later** can write a block or change a row only by the routes that volume.stet lists, or `stet prove` fails. Each new method of `Volume` also has to prove the rules on names, that it changes nothing if it fails, and that it mounts no image. That doesn't stop code from replacing a whole volume with another that it's given, or stop an edit to the lists themselves.
 
 ## What's only tested
-- **The store:** the B+trees, the catalog's lookups and its other rows, and the allocator. So it's only tested that no block has two uses, which is what keeps a write to a draft or an index out of a sealed file. So is that the indexes agree with each other.
-- **Answers:** how a path is split into names, what `read`, `info`, `list` and `holds` return, the paths in a disposal list, and that fair calls succeed.
+- **The store:** the B+trees, the catalog's lookups and its other rows, and the allocator. So it's only tested that no block has two uses, which is what keeps a write to a draft or an index out of a sealed file. So is that the indexes agree with each other, and that their changes leave the header's date and count of ids alone.
+- **Answers:** how a path is split into names, what `read`, `info`, `list` and `holds` return, the paths and the order of a disposal list, that fair calls succeed, and that a write or a move that succeeds has been made.
 - **Cost:** that a disposal list reads few blocks.
-- **Images:** checksums, that one which the first version saved still means the same, and that damaged or forged ones cause no panic.
+- **Images:** checksums, that one which the first version saved still means the same, and that damaged or forged ones cause no panic, with changed bytes or with indexes of any shape.
 
 Made-up calls are compared with a plain version of the whole volume (tests/model.tests), on full disks and across mounts too, and store/audit.tests checks the images that they leave. Those volumes are small, so other tests have hundreds of nested folders, of names for one file, and of holds and held files.
 
