@@ -59,11 +59,11 @@ The proofs stop at the indexes. They're about what a call does with the rows tha
 - A write alters no byte of the disk outside the blocks that are listed for that file, and none of the file's before its offset. Cutting a file frees none of another file's blocks, nor any that it keeps. Growing one only adds newly allocated blocks at its end.
 - No call takes a name that's in use, unless it has first removed that name under these rules. A name that's removed belongs to the file that was checked.
 - A file is destroyed, or loses its last name, only if it's a draft, or is sealed and its date has passed.
-- A call that fails leaves every byte of the disk's blocks as it was. No call spoils the header's mark or leaves its capacity too small, even on a forged image. These two are proved all the way down.
+- A call that fails leaves every byte of the disk's blocks as it was. No call overwrites the mark that `mount` knows a volume by, even in a forged image. These two are proved all the way down.
 
 **Dates**
-- A file's stage never goes back, a sealed file's size and day of sealing never change, and its retention date only moves later. Nor does the volume's date go back. A new file's record is stored under the next id in a count, and not one that the count has passed.
-- Only `seal` seals a file. If it, `make_append_only` or `retain_until` returns, it has stored the change for the file that the path led to.
+- A file's stage never goes back, a sealed file's size and day of sealing never change, and its retention date only moves later. Nor does the volume's date go back. A new file's record is stored under the next id in a count that doesn't wrap round.
+- Only `seal` seals a file. If it, `make_append_only` or `retain_until` returns, it has asked to store the change for the file that the path led to.
 - `seal` stamps a file with the volume's date, and keeps it at least as long, by the calendar, as the nearest period above each of the file's names.
 - A link, a move or a new period binds each file that it brings under a different period, at any depth, unless that's a draft.
 - Records and dates decode to what was encoded. Storing a new date takes the old row out of the expiry index and puts the new one in, and those rows' keys sort by date.
