@@ -1,14 +1,7 @@
 # Notes
 
 ## Open questions about the spec
-- **Does a hold forbid a move, or follow it?** The spec says both that holds "freeze whole subtrees" and that moving "never sheds a hold". Here the move is allowed, and the hold goes with what was moved. A held folder also takes in new, linked and moved files, which are frozen at once.
-- **When does a period start?** Here, on the day of sealing. An append-only file has no date yet, and can't be disposed of.
-- **Which folder's period counts?** Here, the nearest one above a name that has a period, even if a higher folder's is longer. A record keeps the longest that any of its names has had.
-- **Who may release a hold, or say what day it is?** The spec has no users, so any caller may. A date that's set too far ahead makes records due early, and can't be taken back. One that's left behind shortens what's sealed that day.
-- **Should a seal protect a record's path too?** Here it protects only the file. Sealed minutes can be moved aside, even under a hold, and other bytes sealed under their old name. Only the id shows the swap. The alternative is to reserve each name that a record has had until it's disposed of.
 - **Should a full volume keep room for holds?** Here `place_hold` and `retain_until` may fail with `:no_space`, while `dispose` still works on the file that they were meant to keep. The alternative is a reserve of blocks that only they may use.
-- **Must disposal erase a record's name?** Here a few names linger in the image, as the keys that divide an index's pages, though no call shows them. Erasing them could take a block, and so fail on a full volume.
-- **May a list pass over held files one by one?** Here it does, so if every file has expired under a hold, even a list of one visits them all. The alternative is to take them out of the index, which makes placing and releasing a hold as slow.
 - **Should damage to a free block stop new writes?** Here each call that's given that block fails with `:damaged`, and the free blocks behind it can't be used. The alternative is to give them up and carry on.
 
 ## Rules that must always hold
@@ -20,6 +13,10 @@
 6. A call that's refused, or that runs out of space, changes nothing.
 
 ## Other rules
+- A hold follows a move: what's held can be moved, and stays held. A held folder also takes in new, linked and moved files, which are frozen at once.
+- A period starts on the day of sealing. An append-only file has no date yet, and can't be disposed of.
+- The period that counts is that of the nearest folder above a name that has one, even if a higher folder's is longer. A record keeps the longest that any of its names has had.
+- A disposal list may pass over held files one by one, so if every file has expired under a hold, even a list of one visits them all.
 - A file is kept through the whole of its retention date, and is due from the next day.
 - A draft can be sealed directly. Sealing is refused if the file has inherited no period, or is sealed already.
 - A record gains a longer period when it's linked or moved under one, or its folder's is changed. The new date still counts from the day of sealing. A draft isn't bound by where it has been.

@@ -51,6 +51,11 @@ volume.stet describes each. A call that's refused fails with a `Problem`, such a
 
 The disk is in memory, so nothing lasts until you save its image, as with `io.save`. Checksums catch accidental damage, but can't repair it, and they aren't signatures: someone who can edit the saved image can forge it, and someone who has an older one can mount that.
 
+## Limits
+- **Any caller may release a hold or set the date,** so the importing program must guard both. A date that's set too far ahead makes records due early, and can't be taken back. One that's left behind shortens what's sealed that day.
+- **A record is known by its id,** which `info` gives. A seal protects a file and not its path, so that a clerk can move a misfiled record and use its name again.
+- **Disposal wipes a record's bytes, but its name may linger in the image,** as a key that divides an index's pages. No call shows it.
+
 ## What's proved
 The proofs stop at the indexes. They're about what a call does with the rows that it has just looked up, and which rows it asks to store. That an index gives back what was stored is only tested.
 
