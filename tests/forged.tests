@@ -1,22 +1,11 @@
 // Anyone who can edit an image can also mend its checksums. Such a volume may say anything, but it
 // mustn't crash or hang the program that mounts it.
 
-import crc
 import random
 import volume { Volume, block_size }
-import ./helpers { empty }
+import ./helpers { empty, mend_checksums }
 import ./model { Model }
 import ./random_calls { make, some_call, spelled }
-
-fn mend_checksums(edit image: [u8]) {
-  blocks = image.size / (block_size + 4)
-  table_at = blocks * block_size
-  for block in 0..blocks {
-    image.store_le32(table_at + 4 * block, crc.crc32(0, image.chunk(block, block_size)))
-  }
-
-  image.store_le32(image.size - 4, crc.crc32(0, image[table_at..image.size - 4]))
-}
 
 // Most of an image is zeros, so this aims at the bytes that are in use, and at small ids and
 // blocks.
