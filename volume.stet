@@ -133,6 +133,12 @@ pub unique type Volume { disk: Disk }
     if fails { @disk.contents() == (old @disk).contents() }
   }
 
+  // No other call leaves these two with less room: a fiftieth of the volume stays free, or as much
+  // of that as was free before.
+  claim every pub method except [place_hold, retain_until] {
+    @free_blocks() >= min((old self).free_blocks(), (old @disk).capacity() / 50)
+  }
+
   // No call takes a name that's in use, which would put other bytes in a record's place.
   claim every pub method {
     before catalog.add_name(_, name, _) { paths.is_vacant(name) }
