@@ -1,7 +1,6 @@
 # Notes
 
 ## Open questions about the spec
-- **Should a full volume keep room for holds?** Here `place_hold` and `retain_until` may fail with `:no_space`, while `dispose` still works on the file that they were meant to keep. The alternative is a reserve of blocks that only they may use.
 - **Should damage to a free block stop new writes?** Here each call that's given that block fails with `:damaged`, and the free blocks behind it can't be used. The alternative is to give them up and carry on.
 
 ## Rules that must always hold
@@ -11,6 +10,7 @@
 4. Nothing under a hold is changed or removed, and moving it never sheds the hold.
 5. A disposal list comes from the expiry index, and never needs a scan of the whole volume.
 6. A call that's refused, or that runs out of space, changes nothing.
+7. Nothing but `place_hold` or `retain_until` ever takes a block from the reserve.
 
 ## Other rules
 - A hold follows a move: what's held can be moved, and stays held. A held folder also takes in new, linked and moved files, which are frozen at once.
@@ -26,6 +26,7 @@
 - A hold that has followed a move stays there until the whole hold is released.
 - A path is absolute, and names are compared byte for byte. A name, or a hold's name, has 1 to 255 bytes and no zero byte, so that it fits in an index's key. There are no symbolic links.
 - `create` and `link` never replace anything, and `rename` never replaces a folder or puts one in a file's place.
-- Removing, disposing and releasing a hold work on a full volume. Any other change may fail with `:no_space`.
+- Removing, disposing and releasing a hold work however full the volume is, as does any call that takes no block.
+- A call that both takes and frees blocks, as a move can, is judged by how many it leaves free. A move may not use the reserve even to bring its holds along.
 - Each file that isn't empty takes at least one block, and a gap in a file takes blocks too.
 - An image that an earlier version of the package saved still mounts, and means the same.

@@ -52,6 +52,8 @@ volume.stet describes each. A call that's refused fails with a `Problem`, such a
 The disk is in memory, so nothing lasts until you save its image, as with `io.save`. Checksums catch accidental damage, but can't repair it, and they aren't signatures: someone who can edit the saved image can forge it, and someone who has an older one can mount that.
 
 ## Limits
+- **A fiftieth of the volume, rounded down, is a reserve** for `place_hold` and `retain_until`. Any other call that would take a block and leave fewer free than that fails with `:no_space`. `free_blocks` counts the reserve too. An older image that's fuller still mounts, and regains its reserve as blocks are freed.
+- **Once the reserve is used up, those two calls can fail with `:no_space` too,** while disposal still works. A hold with a long name on each of many files can use it up, and one hold on their folder takes far less. A volume of under 50 blocks has no reserve.
 - **Any caller may release a hold or set the date,** so the importing program must guard both. A date that's set too far ahead makes records due early, and can't be taken back. One that's left behind shortens what's sealed that day.
 - **A record is known by its id,** which `info` gives. A seal protects a file and not its path, so that a clerk can move a misfiled record and use its name again.
 - **Disposal wipes a record's bytes, but its name may linger in the image,** as a key that divides an index's pages. No call shows it.
@@ -79,12 +81,15 @@ The proofs stop at the indexes. They're about what a call does with the rows tha
 - Each hold that's found on something before a move is found on it afterward, or is pinned to it. A folder that's moved gives up its old name first, and isn't put inside itself.
 - Only `release_hold` lifts a hold, and only the one that it's given.
 
+**The reserve**
+- Every call but `place_hold` and `retain_until` leaves `free_blocks` at a fiftieth of the volume or more, or else no lower than it was. This is proved all the way down. That those two can use the reserve, and that the others are refused just when they should be, is only tested.
+
 **Disposal lists**
 - A list has only files whose date in the index is before the volume's own, and on which no hold was found.
 - It has every such file, apart from those before or after the page that was asked for. That takes for granted that the index returns its rows in order and skips none.
 - Making it reads only the date, the expiry index, and files' holds and paths. It never lists a folder, or reads a file's record or bytes.
 
-**Calls that are added later** can write a block or change a row only by the routes that volume.stet lists, or `stet prove` fails. Each new method of `Volume` also has to prove the rules on names, that it changes nothing if it fails, and that it mounts no image. That doesn't stop code from replacing a whole volume with another that it's given, or stop an edit to the lists themselves.
+**Calls that are added later** can write a block or change a row only by the routes that volume.stet lists, or `stet prove` fails. Each new method of `Volume` also has to prove the rules on names, that it changes nothing if it fails, that it leaves the reserve alone, and that it mounts no image. That doesn't stop code from replacing a whole volume with another that it's given, or stop an edit to the lists themselves.
 
 ## What's only tested
 - **The store:** the B+trees, the catalog's lookups and its other rows, and the allocator. So it's only tested that no block has two uses, which is what keeps a write to a draft or an index out of a sealed file. So is that the indexes agree with each other, and that their changes leave the header's date and count of ids alone.

@@ -189,6 +189,8 @@ pub fn Volume.advance_to(edit self, date: Date) fails Problem {
   @disk.change((edit disk) => catalog.set_today(edit disk, date))
 }
 
+// This counts the reserve, which is a fiftieth of the volume. Any call but `place_hold` and
+// `retain_until` fails with `:no_space` if it would take a block and leave less than that free.
 pub fn Volume.free_blocks(self) -> Int { @disk.free_blocks() }
 
 // How many times a block has been read, which shows what a call costs.
@@ -363,7 +365,7 @@ pub fn Volume.retain_until(edit self, path: Str, date: Date) fails Problem {
   }
 
   id = paths.find_file(edit @disk, path)
-  @disk.change((edit disk) => files.retain_until(edit disk, id, date))
+  @disk.change((edit disk) => files.retain_until(edit disk, id, date), may_use_reserve: true)
 }
 
 // Sets the period for a folder and all below it, down to any folder that has its own. With none,
@@ -410,7 +412,7 @@ pub fn Volume.place_hold(edit self, name: Str, path: Str) fails Problem {
   }
 
   id = paths.find(edit @disk, path).id
-  @disk.change((edit disk) => holds.place(edit disk, name, id))
+  @disk.change((edit disk) => holds.place(edit disk, name, id), may_use_reserve: true)
 }
 
 // Lifts a hold from everything that it covers.

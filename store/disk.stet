@@ -53,6 +53,13 @@ pub type Disk {
   }
   // Whatever is written, or rolled back, the header stays one that `mount` accepts.
   claim has_sound_header(@bytes) and has_sound_header(@committed)
+  // The capacity is fixed, and only a change that allocates can leave fewer blocks free.
+  claim @bytes.load_le32(capacity_at) == @committed.load_le32(capacity_at)
+  claim @undo.has_allocated or free_in(@bytes) >= free_in(@committed)
+
+spec fn free_in(bytes: [u8]) -> Int {
+  bytes.load_le32(capacity_at) - bytes.size / block_size + bytes.load_le32(free_count_at)
+}
 
 spec fn has_sound_header(bytes: [u8]) -> Bool {
   bytes.starts_with(magic)
@@ -62,7 +69,7 @@ spec fn has_sound_header(bytes: [u8]) -> Bool {
 
 // No change is in progress.
 pub spec fn Disk.is_settled(self) -> Bool {
-  @undo.blocks.is_empty() and @undo.extent == @states.size
+  @undo.blocks.is_empty() and @undo.extent == @states.size and not @undo.has_allocated
 }
 
 pub spec fn Disk.contents(self) -> [u8] { @bytes }
@@ -71,7 +78,12 @@ pub spec fn Disk.contents(self) -> [u8] { @bytes }
 type State = unchecked | clean | dirty
 
 // What the change in progress has overwritten, and how many blocks there were before it.
-type Undo { blocks: List<(Block, State)> = [], bytes: List<u8> = [], extent: Size }
+type Undo {
+  blocks: List<(Block, State)> = [],
+  bytes: List<u8> = [],
+  extent: Size,
+  has_allocated: Bool = false,
+}
 
 pub fn Disk.new(capacity: Capacity) -> Disk {
   var bytes = List.filled(block_size, u8(0))
@@ -144,6 +156,9 @@ pub fn Disk.free_blocks(self) -> Int {
   @capacity() - @states.size + @bytes.load_le32(free_count_at)
 }
 
+// How many of the free blocks are kept for changes that `may_use_reserve`.
+fn Disk.reserve(self) -> Int { @capacity() / 50 }
+
 // Gets a block ready for `read`. They're two calls because one that edits the disk could only lend
 // the block for editing, and such an edit couldn't be rolled back.
 pub fn Disk.load(edit self, block: Block) {
@@ -194,6 +209,7 @@ pub fn Disk.write_keeping_form(edit self, block: Block) -> edit [u8] fails Probl
 
 // Returns a block that's all zeros.
 pub fn Disk.allocate(edit self) -> Block {
+  @undo.has_allocated = true
   block = @bytes.load_le32(first_free_at)
   if block == header {
     if @states.size >= @capacity() { fail Problem.no_space }
@@ -231,16 +247,32 @@ pub fn Disk.free(edit self, block: Block) {
 }
 
 fn Disk.set_free_chain(edit self, first: Block, count: u32) {
+  proved require @undo.has_allocated or count >= @bytes.load_le32(free_count_at)
+
   @remember(header)
   @bytes.store_le32(first_free_at, first)
   @bytes.store_le32(free_count_at, count)
 }
 
 // Runs `work`, and puts every block back as it was if that fails. Changes don't nest.
-pub fn Disk.change<R>(edit self, work: fn(edit Disk) -> R fails Problem) -> R fails Problem {
+pub fn Disk.change<R>(
+  edit self,
+  work: fn(edit Disk) -> R fails Problem,
+  may_use_reserve: Bool = false,
+) -> R fails Problem {
+  claim if (old self).is_settled() and not may_use_reserve {
+    @free_blocks() >= min((old self).free_blocks(), (old self).capacity() / 50)
+  }
+
   result = work(edit self) catch problem {
     @roll_back()
     fail problem
+  }
+
+  // This waits for the end, since a change may free blocks after it has taken some.
+  if @undo.has_allocated and not may_use_reserve and @free_blocks() < @reserve() {
+    @roll_back()
+    fail Problem.no_space
   }
 
   @commit()
@@ -307,4 +339,5 @@ fn Disk.roll_back(edit self) {
 fn Undo.clear(edit self) {
   if @blocks.size > 256 { @bytes = [] } else { @bytes.clear() }
   @blocks.clear()
+  @has_allocated = false
 }

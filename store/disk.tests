@@ -67,3 +67,21 @@ test "putting back a damaged block doesn't hide the damage" {
   expect disk.load(block) fails :damaged
   expect disk.image() == image
 }
+
+test "a change that takes a block is judged by how many it leaves free" {
+  var disk = Disk.new(150)
+  blocks = disk.change((edit d) => List.filled_by(146, _ => d.add(7)))
+  expect disk.change((edit d) => d.add(7)) fails :no_space
+  disk.change((edit d) => d.free(d.add(7)))
+  expect disk.free_blocks() == 3
+
+  // This one would give back more than it took, but not enough.
+  _ = disk.change((edit d) => List.filled_by(3, _ => d.add(7)), may_use_reserve: true)
+  expect disk.change((edit d) => {
+    for block in blocks[..2] { d.free(block) }
+    _ = d.add(7)
+  }) fails :no_space
+
+  disk.change((edit d) => d.free(blocks[0]))
+  expect disk.free_blocks() == 1
+}

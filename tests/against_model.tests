@@ -1,14 +1,9 @@
 import random
 import volume { Problem, Volume }
 import ../store/audit { expect_sound }
-import ./helpers { empty }
+import ./helpers { empty, outcome }
 import ./model { Call, Model, parent }
 import ./random_calls { make, some_call, spelled }
-
-fn outcome(work: fn() fails Problem) -> Problem? {
-  work() catch problem { return problem }
-  none
-}
 
 fn expect_same(edit v: Volume, model: Model) {
   everything = (model.folders.keys() + model.names.keys()).sorted()

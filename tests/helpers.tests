@@ -1,6 +1,6 @@
 import crc
 import time { Date }
-import volume { Capacity, Volume, block_size }
+import volume { Capacity, Problem, Volume, block_size }
 
 pub fn day(text: Str) -> Date { Date.parse(text) else panic("not a date") }
 
@@ -21,4 +21,9 @@ pub fn mend_checksums(edit image: [u8]) {
   }
 
   image.store_le32(image.size - 4, crc.crc32(0, image[table_at..image.size - 4]))
+}
+
+pub fn outcome(work: fn() fails Problem) -> Problem? {
+  work() catch problem { return problem }
+  none
 }

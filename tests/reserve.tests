@@ -1,8 +1,11 @@
 // A fiftieth of a volume is kept for `place_hold` and `retain_until`.
 
 import crc
+import random
 import volume { Volume, block_size }
-import ./helpers { day, empty, mend_checksums }
+import ./helpers { day, empty, mend_checksums, outcome }
+import ./model { Call, Model }
+import ./random_calls { make, some_call }
 
 fn blocks(count: Size) -> List<u8> { List.filled(count * block_size, u8(1)) }
 
@@ -94,4 +97,60 @@ test "an older image with no block free mounts, and regains its reserve" {
   expect v.create("/new", "x") fails :no_space
   for due in v.due(95) { v.dispose(due.id) }
   v.create("/new", "x")
+}
+
+test "calls that take no block work with no reserve left" {
+  var v = empty(1000)
+  v.create("/large", blocks(91))
+  v = with_capacity(v, 100)
+  expect v.free_blocks() == 0
+  v.write("/large", 0, "Minutes")
+  v.make_folder("/minutes")
+  v.create("/minutes/blank")
+  v.link("/large", "/minutes/large")
+  v.rename("/large", "/moved")
+  v.set_period("/minutes", :days(1))
+  v.truncate("/moved", 90 * block_size - 1)
+  v.append("/moved", "!")
+  v.make_append_only("/moved")
+  _ = v.seal("/moved")
+  v.advance_to(day("2027-01-09"))
+  expect v.free_blocks() == 1
+  expect v.append("/minutes/blank", "x") fails :no_space
+}
+
+// Each call is made on a roomy volume, which shows what it needs, and on a copy that's nearly full.
+test "a call is refused just when it would take a block that it may not have" (seed: u32) {
+  set_time_limit(120s)
+  var rng = random.new(seed), roomy = empty(1000), model = Model { today: roomy.today() }
+  roomy.create("/large", blocks(92))
+  model.apply(:create("/large", ""))
+  roomy.place_hold("large", "/large")
+  model.apply(:place_hold("large", "/large"))
+  for _ in 0..150 {
+    call = match some_call(edit rng, model) {
+      :place_hold(hold, path) => Call.place_hold(hold.repeat(85), path)
+      :release_hold(hold) => Call.release_hold(hold.repeat(85))
+      other => other
+    }
+
+    (was_free, capacity) =
+      (roomy.free_blocks(), roomy.image().size / (block_size + 4) + rng.below(4))
+    var v = with_capacity(roomy, capacity)
+    (before, free) = (v.image(), v.free_blocks())
+    (expected, actual) = (outcome(() => make(edit roomy, call)), outcome(() => make(edit v, call)))
+    if expected is none { model.apply(call) }
+
+    taken = was_free - roomy.free_blocks()
+    kept = if call is :place_hold(_, _) | :retain_until(_, _) { 0 } else { capacity / 50 }
+
+    // These can free one page and take another, which the count of free blocks doesn't show.
+    may_swap = call is :rename(_, _) | :link(_, _) | :set_period(_, _)
+    took_one = taken > 0 or (may_swap and expected is none and actual == :no_space)
+    if took_one and free - taken < kept {
+      expect (call, actual) == (call, :no_space) and v.image() == before
+    } else {
+      expect (call, actual) == (call, expected) and v.free_blocks() == free - taken
+    }
+  }
 }
