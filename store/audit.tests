@@ -37,7 +37,7 @@ fn named(entries: Rows, kind: u8) -> List<List<u8>> {
   entries.filter(row => row.1[8] == kind).map(row => id_in(row.1))
 }
 
-fn free_blocks(image: [u8]) -> List<Block> {
+pub fn free_blocks(image: [u8]) -> List<Block> {
   var blocks = List<Block>(), next = image.load_le32(12)
   for _ in 0..image.load_le32(16) {
     blocks.push(next)
@@ -49,13 +49,15 @@ fn free_blocks(image: [u8]) -> List<Block> {
   blocks
 }
 
-pub fn expect_sound(image: [u8]) {
+// `may_be_lost` has the free blocks that damage could have cut off.
+pub fn expect_sound(image: [u8], may_be_lost: [Block] = []) {
   var used = free_blocks(image) + [0]
   indexes = List.filled_by(8, at => rows_of(image, u32(at + 1), edit used))
   [entries, names, records, blocks, periods, expiries, pins, holds] = indexes else panic("eight")
 
   // Each block has exactly one use, so a write to one file can't reach another's bytes.
   for (_, block) in blocks { used.push(block.load_le32(0)) }
+  for block in may_be_lost { used.push_unique(block) }
   expect used.sorted() == List.filled_by(image.size / (block_size + 4), block => u32(block))
 
   // The two indexes of names agree, as do the two of holds.

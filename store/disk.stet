@@ -74,6 +74,13 @@ pub spec fn Disk.is_settled(self) -> Bool {
 
 pub spec fn Disk.contents(self) -> [u8] { @bytes }
 
+// The block isn't what its image's checksum says, and nothing has made it pass for sound.
+spec fn Disk.is_damaged(self, block: Int) -> Bool {
+  0 <= block < @states.size
+    and @states[block] is :unchecked
+    and @checksums.get(block) != crc.crc32(0, @bytes[block * block_size..(block + 1) * block_size])
+}
+
 // A dirty block has been written by the change in progress, which knows how to put it back.
 type State = unchecked | clean | dirty
 
@@ -209,6 +216,16 @@ pub fn Disk.write_keeping_form(edit self, block: Block) -> edit [u8] fails Probl
 
 // Returns a block that's all zeros.
 pub fn Disk.allocate(edit self) -> Block {
+  // Where the next free block is damaged, this gives out one that has never been used, if there is
+  // any. So it can't be one that's in use, wherever the damaged link leads.
+  claim if (old self).is_damaged((old @bytes).load_le32(first_free_at)) {
+    if old @states.size < (old self).capacity() {
+      succeeds and result == old @states.size
+    } else {
+      fails Problem.no_space
+    }
+  }
+
   @undo.has_allocated = true
   block = @bytes.load_le32(first_free_at)
   if block == header {

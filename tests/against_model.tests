@@ -5,7 +5,7 @@ import ./helpers { empty, outcome }
 import ./model { Call, Model, parent }
 import ./random_calls { make, some_call, spelled }
 
-fn expect_same(edit v: Volume, model: Model) {
+pub fn expect_same(edit v: Volume, model: Model) {
   everything = (model.folders.keys() + model.names.keys()).sorted()
   for folder, _ in model.folders {
     listed = v.list(spelled(folder)).map(entry => "{folder}/{entry.name}")

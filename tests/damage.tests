@@ -1,7 +1,12 @@
 // Bits that change in a saved image, with no forger to mend the checksums.
 
+import random { Rng }
 import volume { Volume, block_size }
-import ./helpers { empty }
+import ../store/audit { expect_sound, free_blocks }
+import ./against_model { expect_same }
+import ./helpers { empty, outcome }
+import ./model { Model }
+import ./random_calls { make, some_call }
 
 // Its last three blocks are free, since a draft had them.
 fn image_with_free_blocks(capacity: Int) -> List<u8> {
@@ -14,8 +19,12 @@ fn image_with_free_blocks(capacity: Int) -> List<u8> {
   v.image()
 }
 
-fn mount_flipped(take image: List<u8>, block: Int, bit: Int) -> Volume {
+fn flip(edit image: [u8], block: Int, bit: Int) {
   image[block * block_size + bit / 8] ^= 1 << (bit % 8)
+}
+
+fn mount_flipped(take image: List<u8>, block: Int, bit: Int) -> Volume {
+  flip(edit image, block, bit)
   Volume.mount(image)
 }
 
@@ -60,4 +69,45 @@ test "getting past a damaged free block doesn't open the reserve" {
   expect v.create("/large", List.filled(86 * block_size, u8(1))) fails :no_space
   v.create("/large", List.filled(85 * block_size, u8(1)))
   expect v.free_blocks() == 2
+}
+
+fn expect_calls_match(edit rng: Rng, edit v: Volume, edit model: Model, count: Size) {
+  for step in 1..=count {
+    call = some_call(edit rng, model)
+    var changed = copy model
+    (expected, actual) = (outcome(() => changed.apply(call)), outcome(() => make(edit v, call)))
+    expect (call, actual) == (call, expected)
+    if actual is none { model = changed }
+    if step % 20 == 0 { v = Volume.mount(v.image()) }
+  }
+
+  expect_same(edit v, model)
+}
+
+test "with any free blocks damaged, a volume answers as the plain version does" (seed: u32) {
+  set_time_limit(120s)
+  var rng = random.new(seed), v = empty(1000), model = Model { today: v.today() }
+  v.create("/draft", List.filled(50 * block_size, u8(1)))
+  v.remove("/draft")
+  expect_calls_match(edit rng, edit v, edit model, 80)
+
+  // The flips are in blocks that will soon be needed. Half are in a link, and so may make it lead
+  // to a block that's in use.
+  var image = v.image(), flips = Map<Int, Int>()
+  free = free_blocks(image)
+  for _ in 0..=rng.below(3) {
+    flips[free[rng.below(6)]] = rng.below(if rng.below(2) == 0 { 6 } else { 8 * block_size })
+  }
+
+  for block, bit in flips { flip(edit image, block, bit) }
+  v = Volume.mount(image)
+  expect_calls_match(edit rng, edit v, edit model, 120)
+  expect v.verify() fails :damaged
+
+  // With the bits put back, no block has two uses, and none but those that were free is lost.
+  image = v.image()
+  for block, bit in flips { flip(edit image, block, bit) }
+  expect_sound(image, may_be_lost: free)
+  v = Volume.mount(image)
+  v.verify()
 }
