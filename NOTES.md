@@ -1,7 +1,7 @@
 # Notes
 
 ## Open questions about the spec
-- **Should damage to a free block stop new writes?** Here each call that's given that block fails with `:damaged`, and the free blocks behind it can't be used. The alternative is to give them up and carry on.
+None.
 
 ## Rules that must always hold
 1. Sealed bytes never change, by any route or through any name. An append-only file only grows at its end.
@@ -11,6 +11,7 @@
 5. A disposal list comes from the expiry index, and never needs a scan of the whole volume.
 6. A call that's refused, or that runs out of space, changes nothing.
 7. Nothing but `place_hold` or `retain_until` ever takes a block from the reserve.
+8. Getting past damage never gives out a block that's in use.
 
 ## Other rules
 - A hold follows a move: what's held can be moved, and stays held. A held folder also takes in new, linked and moved files, which are frozen at once.
@@ -28,5 +29,6 @@
 - `create` and `link` never replace anything, and `rename` never replaces a folder or puts one in a file's place.
 - Removing, disposing and releasing a hold work however full the volume is, as does any call that takes no block.
 - A call that both takes and frees blocks, as a move can, is judged by how many it leaves free. A move may not use the reserve even to bring its holds along.
+- A block is damaged if it fails its checksum. Where the checksums pass but the chain of free blocks makes no sense, as in a forged image, a call that needs a block fails with `:damaged`.
 - Each file that isn't empty takes at least one block, and a gap in a file takes blocks too.
 - An image that an earlier version of the package saved still mounts, and means the same.

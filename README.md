@@ -54,6 +54,7 @@ The disk is in memory, so nothing lasts until you save its image, as with `io.sa
 ## Limits
 - **A fiftieth of the volume, rounded down, is a reserve** for `place_hold` and `retain_until`. Any other call that would take a block and leave fewer free than that fails with `:no_space`. `free_blocks` counts the reserve too. An older image that's fuller still mounts, and regains its reserve as blocks are freed.
 - **Once the reserve is used up, those two calls can fail with `:no_space` too,** while disposal still works. A hold with a long name on each of many files can use it up, and one hold on their folder takes far less. A volume of under 50 blocks has no reserve.
+- **A damaged free block is given up, with the free blocks that could be found only through it.** Those are the ones that were freed before it and haven't been used again, so on a volume that was once full, they can be all of its free space, the reserve included. The call that meets it carries on with other blocks, and `free_blocks` then stops counting the lost ones. If too few are left, the call fails with `:no_space` and changes nothing, so they're still counted. The damaged bytes stay in the image, and `verify` goes on reporting them.
 - **Any caller may release a hold or set the date,** so the importing program must guard both. A date that's set too far ahead makes records due early, and can't be taken back. One that's left behind shortens what's sealed that day.
 - **A record is known by its id,** which `info` gives. A seal protects a file and not its path, so that a clerk can move a misfiled record and use its name again.
 - **Disposal wipes a record's bytes, but its name may linger in the image,** as a key that divides an index's pages. No call shows it.
@@ -84,6 +85,9 @@ The proofs stop at the indexes. They're about what a call does with the rows tha
 **The reserve**
 - Every call but `place_hold` and `retain_until` leaves `free_blocks` at a fiftieth of the volume or more, or else no lower than it was. This is proved all the way down. That those two can use the reserve, and that the others are refused just when they should be, is only tested.
 
+**Damage**
+- When the next free block is damaged, the allocator gives out one that has never been used, and fails with `:no_space` just when there's none.
+
 **Disposal lists**
 - A list has only files whose date in the index is before the volume's own, and on which no hold was found.
 - It has every such file, apart from those before or after the page that was asked for. That takes for granted that the index returns its rows in order and skips none.
@@ -97,7 +101,7 @@ The proofs stop at the indexes. They're about what a call does with the rows tha
 - **Cost:** that a disposal list reads few blocks.
 - **Images:** checksums, that one which the first version saved still means the same, and that damaged or forged ones cause no panic, with changed bytes or with indexes of any shape.
 
-Made-up calls are compared with a plain version of the whole volume (tests/model.tests), on full disks and across mounts too, and store/audit.tests checks the images that they leave. Those volumes are small, so other tests have hundreds of nested folders, of names for one file, and of holds and held files.
+Made-up calls are compared with a plain version of the whole volume (tests/model.tests), on full disks, across mounts and with damaged free blocks too, and store/audit.tests checks the images that they leave. Those volumes are small, so other tests have hundreds of nested folders, of names for one file, and of holds and held files.
 
 Offsets and arithmetic are checked at run time where they aren't proved, as is that a block has been checked against its checksum before it's read.
 

@@ -176,6 +176,7 @@ pub fn Volume.mount(take image: List<u8>) -> Volume fails Problem {
 pub fn Volume.image(self) -> List<u8> { @disk.image() }
 
 // Checks every block of a mounted image against its checksum now, and not when it's needed.
+// That includes free blocks, even a damaged one that other calls have got past.
 pub fn Volume.verify(edit self) fails Problem { @disk.check_all() }
 
 pub fn Volume.today(edit self) -> Date fails Problem { catalog.today(edit @disk) }

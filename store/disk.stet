@@ -227,6 +227,7 @@ pub fn Disk.allocate(edit self) -> Block {
   }
 
   @undo.has_allocated = true
+  @give_up_damaged_chain()
   block = @bytes.load_le32(first_free_at)
   if block == header {
     if @states.size >= @capacity() { fail Problem.no_space }
@@ -243,6 +244,16 @@ pub fn Disk.allocate(edit self) -> Block {
   if bytes != [u8(0); block_size] { fail Problem.damaged }
   @set_free_chain(next, count)
   block
+}
+
+// A damaged block's link could lead to a block that's in use, so the free blocks behind it go with
+// it. It's left as it is, for `check_all` to find.
+fn Disk.give_up_damaged_chain(edit self) {
+  proved require @undo.has_allocated
+
+  first = @bytes.load_le32(first_free_at)
+  if first >= @states.size { fail Problem.damaged }
+  @check(first) catch _ { @set_free_chain(header, 0) }
 }
 
 // Wipes the block too, so that nothing of a disposed record stays on the disk. It needn't be

@@ -85,3 +85,18 @@ test "a change that takes a block is judged by how many it leaves free" {
   disk.change((edit d) => d.free(blocks[0]))
   expect disk.free_blocks() == 1
 }
+
+test "a full disk has no block to give in a damaged one's place, until another is freed" {
+  var disk = Disk.new(16)
+  blocks = disk.change((edit d) => List.filled_by(15, _ => d.add(7)))
+  disk.change((edit d) => for block in blocks[..3] { d.free(block) })
+  var image = disk.image()
+  image[blocks[2] * block_size] ^= 1
+  disk = Disk.mount(image)
+  expect disk.change((edit d) => d.add(4)) fails :no_space
+  expect disk.image() == image
+
+  disk.change((edit d) => d.free(blocks[9]))
+  expect disk.change((edit d) => d.add(4)) == blocks[9]
+  expect disk.check_all() fails :damaged
+}
