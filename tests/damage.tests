@@ -111,3 +111,51 @@ test "with any free blocks damaged, a volume answers as the plain version does" 
   v = Volume.mount(image)
   v.verify()
 }
+
+test "appending to a damaged file doesn't hide the damage" {
+  var v = empty()
+  v.set_period("/", :years(7))
+  v.create("/log", "Paid 100.")
+  v.make_append_only("/log")
+  var image = v.image()
+  image[try image.find_bytes("100.")] = '9'
+  v = Volume.mount(image)
+  expect v.append("/log", " Paid 5.") fails :damaged
+  for _ in 0..2 {
+    expect v.read("/log") fails :damaged
+    expect v.verify() fails :damaged
+    v = Volume.mount(v.image())
+  }
+}
+
+// A call that meets the damage is refused, and the model leaves it out too.
+test "whatever is called after a file is damaged, no wrong byte is read" (seed: u32) {
+  set_time_limit(120s)
+  var rng = random.new(seed), v = empty(1000), model = Model { today: v.today() }
+  for n in 0..4 {
+    text = "Paid {n}00.".repeat(1 + rng.below(2) * 600)
+    v.create("/{n}", text)
+    model.apply(:create("/{n}", text))
+  }
+
+  // The files' blocks follow the header and the eight roots.
+  var image = v.image()
+  for block in 9..image.size / (block_size + 4) {
+    if block == 9 or rng.below(2) == 0 { flip(edit image, block, rng.below(8 * 9)) }
+  }
+
+  v = Volume.mount(image)
+  for step in 1..=60 {
+    call = some_call(edit rng, model)
+    if outcome(() => make(edit v, call)) is none { model.apply(call) }
+    if step % 7 == 0 { v = Volume.mount(v.image()) }
+    for path, index in model.names {
+      bytes = v.read(path) catch :damaged {
+        expect v.verify() fails :damaged
+        continue
+      }
+
+      expect bytes == model.files[index].bytes
+    }
+  }
+}
