@@ -12,6 +12,7 @@ None.
 6. A call that's refused, or that runs out of space, changes nothing.
 7. Nothing but `place_hold` or `retain_until` ever takes a block from the reserve.
 8. Getting past damage never gives out a block that's in use.
+9. A file's damaged bytes are never served as sound, whatever is called afterward.
 
 ## Other rules
 - A hold follows a move: what's held can be moved, and stays held. A held folder also takes in new, linked and moved files, which are frozen at once.

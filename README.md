@@ -86,6 +86,8 @@ The proofs stop at the indexes. They're about what a call does with the rows tha
 - Every call but `place_hold` and `retain_until` leaves `free_blocks` at a fiftieth of the volume or more, or else no lower than it was. This is proved all the way down. That those two can use the reserve, and that the others are refused just when they should be, is only tested.
 
 **Damage**
+- A block that fails its checksum isn't written to, except by the call that frees it. So a write can't give damaged bytes a new checksum.
+- The check of a block fails if it's damaged, and leaves it known as damaged. The check of the whole disk, which `verify` makes, fails just when some block is.
 - When the next free block is damaged, the allocator gives out one that has never been used, and fails with `:no_space` just when there's none.
 
 **Disposal lists**
@@ -99,7 +101,7 @@ The proofs stop at the indexes. They're about what a call does with the rows tha
 - **The store:** the B+trees, the catalog's lookups and its other rows, and the allocator. So it's only tested that no block has two uses, which is what keeps a write to a draft or an index out of a sealed file. So is that the indexes agree with each other, and that their changes leave the header's date and count of ids alone.
 - **Answers:** how a path is split into names, what `read`, `info`, `list` and `holds` return, the paths and the order of a disposal list, that fair calls succeed, and that a write or a move that succeeds has been made.
 - **Cost:** that a disposal list reads few blocks.
-- **Images:** checksums, that one which the first version saved still means the same, and that damaged or forged ones cause no panic, with changed bytes or with indexes of any shape.
+- **Images:** checksums, that freeing a block wipes it, that damage is still known after saving and mounting, that an image which the first version saved still means the same, and that damaged or forged ones cause no panic, with changed bytes or with indexes of any shape.
 
 Made-up calls are compared with a plain version of the whole volume (tests/model.tests), on full disks, across mounts and with damaged free blocks too, and store/audit.tests checks the images that they leave. Those volumes are small, so other tests have hundreds of nested folders, of names for one file, and of holds and held files.
 

@@ -144,6 +144,9 @@ pub fn Disk.image(self) -> List<u8> {
 fn Disk.checksum(self, block: Int) -> u32 { crc.crc32(0, @bytes.chunk(block, block_size)) }
 
 fn Disk.check(edit self, block: Block) {
+  claim fails == (block >= @states.size or (old self).is_damaged(block))
+  claim every other in 0..@states.size { @is_damaged(other) == (old self).is_damaged(other) }
+
   if block >= @states.size { fail Problem.damaged }
   if @states[block] is not :unchecked { return }
   if @checksum(block) != @checksums[block] { fail Problem.damaged }
@@ -151,6 +154,8 @@ fn Disk.check(edit self, block: Block) {
 }
 
 pub fn Disk.check_all(edit self) {
+  claim fails == any block in 0..@states.size { (old self).is_damaged(block) }
+
   for block in 0..@states.size { @check(u32(block)) }
 }
 
@@ -266,7 +271,7 @@ pub fn Disk.free(edit self, block: Block) {
   if block == header or block >= @states.size { fail Problem.damaged }
   next = @bytes.load_le32(first_free_at)
   count = u32.of(Int(@bytes.load_le32(free_count_at)) + 1) else fail Problem.damaged
-  @remember(block)
+  @remember(block, will_wipe: true)
   @is_vetted[block] = false
   edit bytes = @bytes.chunk(block, block_size)
   bytes.fill(0)
@@ -307,7 +312,10 @@ pub fn Disk.change<R>(
   result
 }
 
-fn Disk.remember(edit self, block: Block) {
+// Every write starts with this.
+fn Disk.remember(edit self, block: Block, will_wipe: Bool = false) {
+  // The block will get a new checksum, which would hide any damage. `mount` has checked the header.
+  proved require will_wipe or block == header or not @is_damaged(block)
   claim @states[block] is :dirty
 
   if @states[block] is :dirty { return }
