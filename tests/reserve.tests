@@ -26,8 +26,7 @@ fn fill(edit v: Volume) -> List<Text> {
 }
 
 // The same blocks, on a volume of another size.
-fn with_capacity(v: Volume, capacity: Int) -> Volume {
-  var image = v.image()
+fn with_capacity(take image: List<u8>, capacity: Int) -> Volume {
   image.store_le32(8, u32(capacity))
   mend_checksums(edit image)
   Volume.mount(image)
@@ -89,7 +88,7 @@ test "an older image with no block free mounts, and regains its reserve" {
   // before the reserve saved, whose checksum is below.
   var v = empty(1020)
   sealed = fill(edit v)
-  v = with_capacity(v, 1000)
+  v = with_capacity(v.image(), 1000)
   expect crc.crc32c(0, v.image()) == 0x32e9_91a9 and v.free_blocks() == 0
 
   for n, path in sealed { expect v.read(path) == [u8(n % 256)] }
@@ -102,7 +101,7 @@ test "an older image with no block free mounts, and regains its reserve" {
 test "calls that take no block work with no reserve left" {
   var v = empty(1000)
   v.create("/large", blocks(91))
-  v = with_capacity(v, 100)
+  v = with_capacity(v.image(), 100)
   expect v.free_blocks() == 0
   v.write("/large", 0, "Minutes")
   v.make_folder("/minutes")
@@ -123,10 +122,15 @@ test "calls that take no block work with no reserve left" {
 test "a call is refused just when it would take a block that it may not have" (seed: u32) {
   set_time_limit(120s)
   var rng = random.new(seed), roomy = empty(1000), model = Model { today: roomy.today() }
+
+  // This makes the copy large enough for a reserve of two blocks. The hold keeps it as it is.
   roomy.create("/large", blocks(92))
   model.apply(:create("/large", ""))
   roomy.place_hold("large", "/large")
   model.apply(:place_hold("large", "/large"))
+
+  // The blocks that no call touches after this keep their checksums, which saves time.
+  roomy = Volume.mount(roomy.image())
   for _ in 0..150 {
     call = match some_call(edit rng, model) {
       :place_hold(hold, path) => Call.place_hold(hold.repeat(85), path)
@@ -134,9 +138,9 @@ test "a call is refused just when it would take a block that it may not have" (s
       other => other
     }
 
-    (was_free, capacity) =
-      (roomy.free_blocks(), roomy.image().size / (block_size + 4) + rng.below(4))
-    var v = with_capacity(roomy, capacity)
+    (was_free, image) = (roomy.free_blocks(), roomy.image())
+    capacity = image.size / (block_size + 4) + rng.below(4)
+    var v = with_capacity(image, capacity)
     (before, free) = (v.image(), v.free_blocks())
     (expected, actual) = (outcome(() => make(edit roomy, call)), outcome(() => make(edit v, call)))
     if expected is none { model.apply(call) }
