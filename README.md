@@ -83,10 +83,10 @@ The proofs stop at the indexes. They're about what a call does with the rows tha
 - Only `release_hold` lifts a hold, and only the one that it's given.
 
 **The reserve**
-- Every call but `place_hold` and `retain_until` leaves `free_blocks` at a fiftieth of the volume or more, or else no lower than it was. This is proved all the way down. That those two can use the reserve, and that the others are refused just when they should be, is only tested.
+- Every call but `place_hold` and `retain_until` leaves `free_blocks` at a fiftieth of the volume or more, or else no lower than it was. This is proved all the way down. It's only tested that the count is right, that those two can use the reserve, and that the others are refused just when they should be.
 
 **Damage**
-- A block that fails its checksum isn't written to, except by the call that frees it. So a write can't give damaged bytes a new checksum.
+- No write starts on a block that fails its checksum, which would give the damaged bytes a new one. That leaves out the header, which `mount` checks, and a write that says it will wipe the block, as freeing one does.
 - The check of a block fails if it's damaged, and leaves it known as damaged. The check of the whole disk, which `verify` makes, fails just when some block is.
 - When the next free block is damaged, the allocator gives out one that has never been used, and fails with `:no_space` just when there's none.
 
