@@ -13,6 +13,9 @@ None.
 7. Nothing but `place_hold` or `retain_until` ever takes a block from the reserve.
 8. Getting past damage never gives out a block that's in use.
 9. A file's damaged bytes are never served as sound, whatever is called afterward.
+10. Each thing that the register lists has exactly one entry each time it happens, and a refused call has none. No record is ever destroyed without its entry.
+11. An entry, once made, never changes or goes away. A reading that needs a damaged one fails, and never alters or skips it.
+12. The register holds no file's bytes, and counts against neither the capacity nor the reserve.
 
 ## Other rules
 - A hold follows a move: what's held can be moved, and stays held. A held folder also takes in new, linked and moved files, which are frozen at once.
@@ -32,4 +35,11 @@ None.
 - A call that both takes and frees blocks, as a move can, is judged by how many it leaves free. A move may not use the reserve even to bring its holds along.
 - A block is damaged if it fails its checksum. Where the checksums pass but the chain of free blocks makes no sense, as in a forged image, a call that needs a block fails with `:damaged`.
 - Each file that isn't empty takes at least one block, and a gap in a file takes blocks too.
-- An image that an earlier version of the package saved still mounts, and means the same.
+- An image that an earlier version of the package saved still mounts, and means the same. Its register starts empty.
+- A hold is entered if `holds` didn't list it on that file or folder yet, even if it already covered it from above. Placing one where it has followed a move changes nothing, and isn't entered.
+- A period is entered if it differs from the folder's own, as it's written. So 12 months in place of a year is entered, as is a folder's own copy of the period that it inherited.
+- Removing an empty folder isn't entered, even if it had a period. Nor is replacing a draft, though the move of a sealed file that replaces it is.
+- A note is any text, of any length. An empty one is kept, and isn't the same as none.
+- The path / matches every entry that gives a path. A file's id matches only the entries that give it, so not a hold on its folder, a move of its folder or a release.
+- A reading whose first day is after its last, or whose limit is 0, is empty.
+- Mounting, making an entry, one id's history, and a page chosen by number or days never read the whole register.
