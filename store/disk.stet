@@ -14,6 +14,10 @@ pub type Block = u32
 // A number of blocks. The smallest disk has room for the header and the roots of the indexes.
 pub type Capacity = Int where 16 <= it <= 0xffff_ffff
 
+// Where a new block comes from. One from the annex is in the image like any other, but is extra to
+// the capacity, and is never freed.
+pub type Area = main | annex
+
 // Block 0 is the header. It's never free, so 0 also ends the chain of free blocks.
 pub const header: Block = 0
 
@@ -21,11 +25,12 @@ const magic = "SEALVOL1"
 const capacity_at = 8
 const first_free_at = 12
 const free_count_at = 16
+const annex_count_at = 20
 
 // The header's bytes from here on are for the disk's user.
 const user_header_at = 32
 
-// Blocks that have never been allocated take no memory, so `bytes` grows up to the capacity.
+// Blocks that have never been allocated take no memory, so `bytes` grows as they're needed.
 pub type Disk {
   bytes: List<u8>,
   states: List<State>,
@@ -57,14 +62,16 @@ pub type Disk {
   claim @bytes.load_le32(capacity_at) == @committed.load_le32(capacity_at)
   claim @undo.has_allocated or free_in(@bytes) >= free_in(@committed)
 
+spec fn max_extent_in(bytes: [u8]) -> Int {
+  bytes.load_le32(capacity_at) + bytes.load_le32(annex_count_at)
+}
+
 spec fn free_in(bytes: [u8]) -> Int {
-  bytes.load_le32(capacity_at) - bytes.size / block_size + bytes.load_le32(free_count_at)
+  max_extent_in(bytes) - bytes.size / block_size + bytes.load_le32(free_count_at)
 }
 
 spec fn has_sound_header(bytes: [u8]) -> Bool {
-  bytes.starts_with(magic)
-    and block_size <= bytes.size
-    and bytes.size <= bytes.load_le32(capacity_at) * block_size
+  bytes.starts_with(magic) and block_size <= bytes.size <= max_extent_in(bytes) * block_size
 }
 
 // No change is in progress.
@@ -113,7 +120,7 @@ pub fn Disk.mount(take image: List<u8>) -> Disk {
   if crc.crc32(0, table) != image.load_le32(image.size - 4) { fail Problem.damaged }
   checksums = table.load_le32s(checksum => checksum)
   image.truncate(extent * block_size)
-  if image.load_le32(capacity_at) < extent { fail Problem.damaged }
+  if max_extent(image) < extent { fail Problem.damaged }
   states = List.filled(extent, State.unchecked)
   var disk = Disk {
     committed: proof_only(image),
@@ -164,8 +171,13 @@ pub fn Disk.capacity(self) -> Int { @bytes.load_le32(capacity_at) }
 // The number of blocks that have ever been allocated.
 pub fn Disk.extent(self) -> Size { @states.size }
 
+// The extent at which all of the capacity has been allocated.
+fn max_extent(bytes: [u8]) -> Int {
+  Int(bytes.load_le32(capacity_at)) + bytes.load_le32(annex_count_at)
+}
+
 pub fn Disk.free_blocks(self) -> Int {
-  @capacity() - @states.size + @bytes.load_le32(free_count_at)
+  max_extent(@bytes) - @states.size + @bytes.load_le32(free_count_at)
 }
 
 // How many of the free blocks are kept for changes that `may_use_reserve`.
@@ -224,7 +236,7 @@ pub fn Disk.allocate(edit self) -> Block {
   // Where the next free block is damaged, this gives out one that has never been used, if there is
   // any. So it can't be one that's in use, wherever the damaged link leads.
   claim if (old self).is_damaged((old @bytes).load_le32(first_free_at)) {
-    if old @states.size < (old self).capacity() {
+    if old @states.size < max_extent_in(old @bytes) {
       succeeds and result == old @states.size
     } else {
       fails Problem.no_space
@@ -235,11 +247,8 @@ pub fn Disk.allocate(edit self) -> Block {
   @give_up_damaged_chain()
   block = @bytes.load_le32(first_free_at)
   if block == header {
-    if @states.size >= @capacity() { fail Problem.no_space }
-    @bytes.grow_by(block_size, 0)
-    @states.push(:dirty)
-    @is_vetted.push(false)
-    return u32(@states.size - 1)
+    if @states.size >= max_extent(@bytes) { fail Problem.no_space }
+    return @add_block()
   }
 
   count = u32.of(Int(@bytes.load_le32(free_count_at)) - 1) else fail Problem.damaged
@@ -249,6 +258,27 @@ pub fn Disk.allocate(edit self) -> Block {
   if bytes != [u8(0); block_size] { fail Problem.damaged }
   @set_free_chain(next, count)
   block
+}
+
+// Like `allocate`, but it works however full the disk is, and leaves the free blocks alone.
+pub fn Disk.allocate_in_annex(edit self) -> Block {
+  claim @free_blocks() == (old self).free_blocks()
+  claim if succeeds { result == old @states.size }
+
+  count = @bytes.load_le32(annex_count_at).checked_add(1) else fail Problem.damaged
+  @remember(header)
+  @bytes.store_le32(annex_count_at, count)
+  @add_block()
+}
+
+fn Disk.add_block(edit self) -> Block {
+  proved require @states.size < max_extent_in(@bytes)
+  proved require @undo.has_allocated or free_in(@bytes) > free_in(@committed)
+
+  @bytes.grow_by(block_size, 0)
+  @states.push(:dirty)
+  @is_vetted.push(false)
+  u32(@states.size - 1)
 }
 
 // A damaged block's link could lead to a block that's in use, so the free blocks behind it go with

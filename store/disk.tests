@@ -100,3 +100,28 @@ test "a full disk has no block to give in a damaged one's place, until another i
   expect disk.change((edit d) => d.add(4)) == blocks[9]
   expect disk.check_all() fails :damaged
 }
+
+test "the annex takes nothing from the capacity, however full the disk is" {
+  var disk = Disk.new(100)
+  _ = disk.change((edit d) => d.allocate_in_annex())
+  blocks = disk.change((edit d) => List.filled_by(99, _ => d.add(7)), may_use_reserve: true)
+  annexed = disk.change((edit d) => List.filled_by(200, _ => d.allocate_in_annex()))
+  disk = Disk.mount(disk.image())
+  expect disk.free_blocks() == 0 and Set.of(blocks + annexed).size == 299
+  expect disk.change((edit d) => d.add(7), may_use_reserve: true) fails :no_space
+
+  // Nor does it take a block that has been freed.
+  disk.change((edit d) => d.free(blocks[0]))
+  expect disk.change((edit d) => d.allocate_in_annex()) == 301 and disk.free_blocks() == 1
+}
+
+test "a change that fails gives back what it added to the annex" {
+  var disk = Disk.new(16)
+  before = disk.image()
+  expect disk.change((edit d) => {
+    _ = d.allocate_in_annex()
+    for _ in 0..16 { _ = d.add(4) }
+  }) fails :no_space
+
+  expect disk.image() == before
+}

@@ -5,7 +5,7 @@
 // empty, since the page's parent already has it.
 
 import ../problem { Problem }
-import ./disk { Block, Disk, block_size }
+import ./disk { Area, Block, Disk, block_size }
 import ./page
 
 // A page that has been split off to the right of another, and that their parent has to take in.
@@ -109,15 +109,15 @@ fn scan_below(
   true
 }
 
-// Adds a key, or replaces its value.
-internal fn put(edit disk: Disk, root: Block, key: [u8], value: [u8]) {
+// Adds a key, or replaces its value. Any new pages come from `area`.
+internal fn put(edit disk: Disk, root: Block, key: [u8], value: [u8], area: Area = :main) {
   require key.size <= page.max_key_size, value.size <= page.max_value_size
 
-  split = put_below(edit disk, Link { block: root }, key, value, true) else return
+  split = put_below(edit disk, Link { block: root }, key, value, true, area) else return
 
   // The root's left half moves down, so that the root can stay where it is.
   left_half = load_copy(edit disk, Link { block: root })
-  left = disk.allocate()
+  left = new_page(edit disk, area)
   disk.write(left).copy_from(left_half)
   edit bytes = disk.write(root)
   page.clear(edit bytes, page.level(left_half) + 1)
@@ -125,7 +125,14 @@ internal fn put(edit disk: Disk, root: Block, key: [u8], value: [u8]) {
   page.push(edit bytes, split.key, split.block.le_bytes())
 }
 
-fn put_below(edit disk: Disk, link: Link, key: [u8], value: [u8], is_last: Bool) -> Split? {
+fn put_below(
+  edit disk: Disk,
+  link: Link,
+  key: [u8],
+  value: [u8],
+  is_last: Bool,
+  area: Area,
+) -> Split? {
   load(edit disk, link)
   bytes = disk.read(link.block)
   if page.level(bytes) > 0 {
@@ -134,8 +141,16 @@ fn put_below(edit disk: Disk, link: Link, key: [u8], value: [u8], is_last: Bool)
     is_child_last = is_last and index == page.count(bytes) - 1
 
     // allow(may-not-terminate): each call is a level lower, and `load` accepts at most 64 levels.
-    split = try put_below(edit disk, child, key, value, is_child_last)
-    return insert(edit disk, link.block, index + 1, split.key, split.block.le_bytes(), is_last)
+    split = try put_below(edit disk, child, key, value, is_child_last, area)
+    return insert(
+      edit disk,
+      link.block,
+      index + 1,
+      split.key,
+      split.block.le_bytes(),
+      is_last,
+      area,
+    )
   }
 
   (index, is_found) = page.search(bytes, key)
@@ -149,7 +164,7 @@ fn put_below(edit disk: Disk, link: Link, key: [u8], value: [u8], is_last: Bool)
     page.remove(edit leaf, index)
   }
 
-  insert(edit disk, link.block, index, key, value, is_last)
+  insert(edit disk, link.block, index, key, value, is_last, area)
 }
 
 // Inserts a cell, and splits the page if it's full. `is_last` says that no page is to its right.
@@ -160,6 +175,7 @@ fn insert(
   key: [u8],
   value: [u8],
   is_last: Bool,
+  area: Area,
 ) -> Split? {
   edit bytes = disk.write_keeping_form(block)
   if page.used(bytes) + page.cost(key, value) <= page.room {
@@ -183,10 +199,17 @@ fn insert(
     page.insert(edit right, index - kept, key, value)
   }
 
-  split = Split { key: copy page.key_at(right, 0), block: disk.allocate() }
+  split = Split { key: copy page.key_at(right, 0), block: new_page(edit disk, area) }
   if page.level(right) > 0 { set_key(edit right, 0, "") }
   disk.write(split.block).copy_from(right)
   split
+}
+
+fn new_page(edit disk: Disk, area: Area) -> Block {
+  match area {
+    :main => disk.allocate()
+    :annex => disk.allocate_in_annex()
+  }
 }
 
 // The number of cells that fill about half of a full page.

@@ -52,6 +52,18 @@ test "keys that arrive in order fill their pages" {
   expect disk.capacity() - disk.free_blocks() == 12
 }
 
+test "a tree in the annex grows past the capacity, and takes no free block" {
+  var disk = Disk.new(16), model = Model()
+  root = disk.change((edit d) => d.allocate_in_annex())
+  for n in 0..400 {
+    disk.change((edit d) => put(edit d, root, sample_key(n * 7 % 400), [u8(1); 500], :annex))
+    model[sample_key(n)] = List.filled(500, u8(1))
+  }
+
+  expect_same(edit disk, root, model, "")
+  expect page.level(disk.read(root)) >= 2 and disk.free_blocks() == 15
+}
+
 test "a tree that shrinks and grows keeps its rows, and gives back every block" (seed: u32) {
   var rng = random.new(seed), model = Model()
   var (disk, root) = new_tree()
