@@ -48,7 +48,7 @@ type Index =
 
 fn Index.root(self) -> Block { u32(Int(self) + 1) }
 
-// These are in the user's part of the disk's header.
+// These are in the user's part of the disk's header, before the register's fields.
 const last_id_at = 0
 const today_at = 8
 
