@@ -2,6 +2,7 @@
 
 import time { Date }
 import ./holds
+import ./paths
 import ./problem { Problem }
 import ./rules/record { Alteration, Record, Seal, has_passed, refusal }
 import ./rules/retention { Period, Term, term_of }
@@ -9,6 +10,7 @@ import ./schedule
 import ./store/catalog { Id, Name, Node }
 import ./store/contents
 import ./store/disk { Disk }
+import ./store/register
 
 // The claims below are about what was last read from the disk for the same file.
 
@@ -149,7 +151,7 @@ pub fn remove_folder(edit disk: Disk, name: Name, id: Id) {
 }
 
 // Removes all the names of a file that's due, and wipes its bytes.
-pub fn dispose(edit disk: Disk, id: Id) {
+pub fn dispose(edit disk: Disk, id: Id, take note: Text?) {
   claim before destroy(_, file, _) { has_expired(file) and is_unheld(file) }
   claim before destroy(_, file, stored) {
     file == id and last catalog.find_record(_, id) returned some(stored)
@@ -162,9 +164,11 @@ pub fn dispose(edit disk: Disk, id: Id) {
   }
 
   record = catalog.find_record(edit disk, id) else fail Problem.missing
-  date = record.seal?.until else fail Problem.not_sealed
-  if not has_passed(date, catalog.today(edit disk)) { fail Problem.not_due }
+  Seal { on, until } = record.seal else fail Problem.not_sealed
+  if not has_passed(until, catalog.today(edit disk)) { fail Problem.not_due }
   holds.check_not_held(edit disk, id)
+  known_as = paths.paths_of(edit disk, id)
+  register.add(edit disk, :disposed(id, known_as, record.size, on, until, note))
   names = catalog.names_of(edit disk, id)
   for done, name in names {
     invariant every earlier in names[..done] { catalog.remove_name(_, earlier, id) returned _ }
@@ -210,7 +214,10 @@ pub fn seal(edit disk: Disk, id: Id) -> Date {
   today = catalog.today(edit disk)
   sealed = filed(edit disk, id, record).sealed(today)
   catalog.replace_record(edit disk, id, record, sealed)
-  sealed.seal?.until else panic("a sealed record has a date")
+  until = sealed.seal?.until else panic("a sealed record has a date")
+  known_as = paths.paths_of(edit disk, id)
+  register.add(edit disk, :sealed(id, known_as, sealed.size, until))
+  until
 }
 
 // The record once it's append-only, and so bound by the periods of all its names.

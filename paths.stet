@@ -155,14 +155,14 @@ pub fn lineage(edit disk: Disk, folder: Id) -> List<Id> {
   folders
 }
 
+pub fn path_of(edit disk: Disk, name: Name) -> Text {
+  var path = ""
+  for above in reverse trail(edit disk, name.folder) { path.add("/{above.text}") }
+  path + "/{name.text}"
+}
+
 // The path of each name of a file or a folder, in order.
 pub fn paths_of(edit disk: Disk, id: Id) -> List<Text> {
   if id == root { return ["/"] }
-  catalog.names_of(edit disk, id)
-    .map(name => {
-      var path = ""
-      for above in reverse trail(edit disk, name.folder) { path.add("/{above.text}") }
-      path + "/{name.text}"
-    })
-    .sorted()
+  catalog.names_of(edit disk, id).map(name => path_of(edit disk, name)).sorted()
 }

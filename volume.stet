@@ -17,6 +17,7 @@ import ./schedule
 import ./store/catalog { Expiry, Node }
 import ./store/contents
 import ./store/disk { Disk }
+import ./store/register
 import ./store/tree
 
 // These are the only routes to each kind of alteration, and each has its own claims about when it
@@ -67,6 +68,7 @@ claim never uses tree.put except [
   catalog.add_block,
   catalog.set_period,
   catalog.pin,
+  register.add,
 ]
 
 claim never uses tree.remove except [
@@ -85,6 +87,7 @@ claim never uses Disk.remember except [
   tree.remove,
   catalog.new_id,
   catalog.set_today,
+  register.add,
   Disk.allocate,
   Disk.free,
 ]
@@ -102,6 +105,8 @@ pub type Stage = record.Stage
 pub type Due = disposal.Due
 pub type Hold = holds.Hold
 pub type Period = retention.Period
+pub type RegisterEntry = register.Entry
+pub type Event = register.Event
 
 // Identifies a file, whatever its names. It's never used again for another on the same volume.
 pub type FileId = catalog.Id
@@ -450,7 +455,13 @@ pub fn Volume.due(edit self, limit: Size? = none, after: Due? = none) -> List<Du
 }
 
 // Destroys a file that's due, under all of its names. It takes an id and checks the rules again, so
-// a list that has gone out of date can't destroy the wrong file.
-pub fn Volume.dispose(edit self, id: FileId) fails Problem {
-  @disk.change((edit disk) => files.dispose(edit disk, id))
+// a list that has gone out of date can't destroy the wrong file. The note, such as who approved it,
+// goes in the register.
+pub fn Volume.dispose(edit self, id: FileId, note: Text? = none) fails Problem {
+  @disk.change((edit disk) => files.dispose(edit disk, id, note))
+}
+
+// Returns the register's entries, in order of number.
+pub fn Volume.register(edit self) -> List<RegisterEntry> fails Problem {
+  List.filled_by(register.count(edit @disk), at => register.entry_at(edit @disk, at + 1))
 }

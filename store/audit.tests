@@ -49,9 +49,22 @@ pub fn free_blocks(image: [u8]) -> List<Block> {
   blocks
 }
 
+// The pages of the register's indexes, whose roots come with its first entry.
+pub fn register_blocks(image: [u8]) -> List<Block> {
+  var blocks = List<Block>()
+  if image.load_le64(48) > 0 {
+    for index in 0..1 {
+      _ = rows_of(image, image.load_le32(56) + u32(index), edit blocks)
+    }
+  }
+
+  expect blocks.size == image.load_le32(20)
+  blocks
+}
+
 // `may_be_lost` has the free blocks that damage could have cut off.
 pub fn expect_sound(image: [u8], may_be_lost: [Block] = []) {
-  var used = free_blocks(image) + [0]
+  var used = free_blocks(image) + register_blocks(image) + [0]
   indexes = List.filled_by(8, at => rows_of(image, u32(at + 1), edit used))
   [entries, names, records, blocks, periods, expiries, pins, holds] = indexes else panic("eight")
 
@@ -79,4 +92,45 @@ pub fn expect_sound(image: [u8], may_be_lost: [Block] = []) {
     count = Int(row.1.load_le64(0)).ceil_div(block_size)
     List.filled_by(count, position => concat([row.0, u64(position).be_bytes()]))
   })
+}
+
+// The image as a version with no register would have saved it, with the other blocks closed up.
+// Its checksums are left to be mended.
+pub fn without_register(take image: List<u8>) -> List<u8> {
+  dropped = register_blocks(image).sorted()
+  for at in block_numbers(image) {
+    block = image.load_le32(at)
+    image.store_le32(at, block - u32(dropped.partition_point(other => other < block)))
+  }
+
+  image[20..24].fill(0)
+  image[48..60].fill(0)
+  extent = image.size / (block_size + 4)
+  for block in reverse dropped {
+    image.remove_range(block * block_size, (block + 1) * block_size)
+  }
+
+  image.truncate((extent - dropped.size) * (block_size + 4) + 4)
+  image
+}
+
+// Where the chain of free blocks and the catalog's pages give a block's number.
+fn block_numbers(image: [u8]) -> List<Int> {
+  var places: List<Int> = [12] + free_blocks(image).map(block => Int(block) * block_size)
+  for root in 1..=8 {
+    var pages = List<Block>()
+    _ = rows_of(image, u32(root), edit pages)
+    for block in pages {
+      bytes = image.chunk(block, block_size)
+      if page.level(bytes) == 0 and root != 4 { continue }
+
+      // The number ends its cell, and each cell ends where the one before it starts.
+      for cell in 0..page.count(bytes) {
+        end = if cell == 0 { block_size } else { Int(bytes.load_le16(2 + 2 * cell)) }
+        places.push(Int(block) * block_size + end - 4)
+      }
+    }
+  }
+
+  places
 }

@@ -8,14 +8,14 @@ import ./helpers { empty, outcome }
 import ./model { Model }
 import ./random_calls { make, some_call }
 
-// Its last three blocks are free, since a draft had them.
+// Blocks 10 to 12 are free, since a draft had them. The register's come after those.
 fn image_with_free_blocks(capacity: Int) -> List<u8> {
   var v = empty(capacity)
-  v.set_period("/", :years(7))
   v.create("/kept", "K")
-  _ = v.seal("/kept")
   v.create("/draft", List.filled(3 * block_size, u8(1)))
   v.remove("/draft")
+  v.set_period("/", :years(7))
+  _ = v.seal("/kept")
   v.image()
 }
 

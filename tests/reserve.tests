@@ -3,6 +3,7 @@
 import crc
 import random
 import volume { Volume, block_size }
+import ../store/audit { register_blocks, without_register }
 import ./helpers { day, empty, mend_checksums, outcome }
 import ./model { Call, Model }
 import ./random_calls { make, some_call }
@@ -84,11 +85,11 @@ test "the reserve is rounded down" {
 }
 
 test "an older image with no block free mounts, and regains its reserve" {
-  // This is 1,000 blocks and a reserve of 20. Without those, it's byte for byte what the version
-  // before the reserve saved, whose checksum is below.
+  // This is 1,000 blocks, a reserve of 20 and a register. Without the last two, it's byte for byte
+  // what the version before the reserve saved, whose checksum is below.
   var v = empty(1020)
   sealed = fill(edit v)
-  v = with_capacity(v.image(), 1000)
+  v = with_capacity(without_register(v.image()), 1000)
   expect crc.crc32c(0, v.image()) == 0x32e9_91a9 and v.free_blocks() == 0
 
   for n, path in sealed { expect v.read(path) == [u8(n % 256)] }
@@ -139,7 +140,7 @@ test "a call is refused just when it would take a block that it may not have" (s
     }
 
     (was_free, image) = (roomy.free_blocks(), roomy.image())
-    capacity = image.size / (block_size + 4) + rng.below(4)
+    capacity = image.size / (block_size + 4) - register_blocks(image).size + rng.below(4)
     var v = with_capacity(image, capacity)
     (before, free) = (v.image(), v.free_blocks())
     (expected, actual) = (outcome(() => make(edit roomy, call)), outcome(() => make(edit v, call)))
