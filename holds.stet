@@ -4,18 +4,21 @@ import ./paths
 import ./problem { Problem }
 import ./store/catalog { Id, Name, Node }
 import ./store/disk { Disk }
+import ./store/register
 
 // A hold, and the files and folders that it's pinned to.
 pub data Hold { name: Text, paths: List<Text> }
 
-pub fn place(edit disk: Disk, hold: Str, id: Id) {
-  claim if succeeds { catalog.pin(_, hold, id) returned _ }
+pub fn place(edit disk: Disk, hold: Str, node: Node, path: Str) {
+  claim if succeeds { catalog.pin(_, hold, node.id) returned _ }
 
   if not 1 <= hold.size <= catalog.max_name_size or hold.has(0) { fail Problem.bad_hold_name }
-  catalog.pin(edit disk, hold, id)
+  is_new = not catalog.is_pinned(edit disk, hold, node.id)
+  catalog.pin(edit disk, hold, node.id)
+  if is_new { register.add(edit disk, :held(hold, path, node.file_id())) }
 }
 
-pub fn release(edit disk: Disk, hold: Str) {
+pub fn release(edit disk: Disk, hold: Str, take note: Text?) {
   // No pin is left to keep a file from being offered.
   claim if succeeds {
     last catalog.pinned_by(_, hold) returned ids
@@ -25,6 +28,7 @@ pub fn release(edit disk: Disk, hold: Str) {
   pinned = catalog.pinned_by(edit disk, hold)
   if pinned.is_empty() { fail Problem.no_such_hold }
   for id in pinned { catalog.unpin(edit disk, hold, id) }
+  register.add(edit disk, :released(hold, note))
 }
 
 pub fn list(edit disk: Disk) -> List<Hold> {

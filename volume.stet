@@ -396,7 +396,9 @@ pub fn Volume.set_period(edit self, path: Str, period: Period?) fails Problem {
   folder = paths.find_folder(edit @disk, path)
   old_period = schedule.period_in(edit @disk, folder)
   @disk.change((edit disk) => {
+    is_new = catalog.period_of(edit disk, folder) != period
     catalog.set_period(edit disk, folder, period)
+    if is_new { register.add(edit disk, :period_set(path, period)) }
     new_period = schedule.period_in(edit disk, folder)
     if new_period != old_period {
       files.pass_down(edit disk, Node { id: folder, kind: :folder }, new_period)
@@ -417,15 +419,16 @@ pub fn Volume.place_hold(edit self, name: Str, path: Str) fails Problem {
     last paths.find(_, path) returned node and catalog.pin(_, name, node.id) returned _
   }
 
-  id = paths.find(edit @disk, path).id
-  @disk.change((edit disk) => holds.place(edit disk, name, id), may_use_reserve: true)
+  node = paths.find(edit @disk, path)
+  @disk.change((edit disk) => holds.place(edit disk, name, node, path), may_use_reserve: true)
 }
 
-// Lifts a hold from everything that it covers.
-pub fn Volume.release_hold(edit self, name: Str) fails Problem {
+// Lifts a hold from everything that it covers. The note, such as who approved it, goes in the
+// register.
+pub fn Volume.release_hold(edit self, name: Str, note: Text? = none) fails Problem {
   claim before catalog.unpin(_, hold, _) { hold == name }
 
-  @disk.change((edit disk) => holds.release(edit disk, name))
+  @disk.change((edit disk) => holds.release(edit disk, name, note))
 }
 
 // Returns each hold, with the paths that it was placed on and those that it has followed a move to.

@@ -22,6 +22,10 @@ pub type Kind = folder | file
 // What a name leads to.
 pub data Node { id: Id, kind: Kind }
 
+pub fn Node.file_id(self) -> Id? {
+  if @kind is :file { @id } else { none }
+}
+
 // One name in one folder. A file has one or more, and a folder other than the root has one.
 pub data Name { folder: Id, text: Text }
 
@@ -409,6 +413,10 @@ pub fn pin(edit disk: Disk, hold: Str, id: Id) {
 pub fn unpin(edit disk: Disk, hold: Str, id: Id) {
   tree.remove(edit disk, Index.pins.root(), key_of(id, hold))
   tree.remove(edit disk, Index.holds.root(), hold_key(hold, id))
+}
+
+pub fn is_pinned(edit disk: Disk, hold: Str, id: Id) -> Bool {
+  tree.get(edit disk, Index.pins.root(), key_of(id, hold)) is not none
 }
 
 pub fn has_pins(edit disk: Disk) -> Bool { count_rows(edit disk, :pins, "", 1) == 1 }

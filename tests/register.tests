@@ -1,6 +1,49 @@
 // What's entered in the register.
 
+import volume { Event, FileId, RegisterEntry, Volume, block_size }
 import ./helpers { day, empty }
+
+pub fn entry(number: Size, date: Str, take event: Event) -> RegisterEntry {
+  RegisterEntry { number, date: day(date), event }
+}
+
+pub fn create_sealed(edit v: Volume, path: Str, bytes: [u8] = "") -> FileId {
+  v.create(path, bytes)
+  _ = v.seal(path)
+  v.info(path).id
+}
+
+fn events(edit v: Volume) -> List<Event> { v.register().map(made => made.event) }
+
+// One set of minutes, from its schedule to its disposal. Returns the volume and the file's id.
+pub fn disposed_minutes() -> (Volume, FileId) {
+  var v = empty(1000)
+  v.make_folder("/minutes")
+  v.set_period("/minutes", :years(7))
+  id = create_sealed(edit v, "/minutes/jan", "Motion carried.")
+  v.advance_to(day("2034-01-08"))
+  v.place_hold("Smith v. City", "/minutes")
+  expect v.dispose(id) fails :held
+  v.advance_to(day("2034-03-01"))
+  v.release_hold("Smith v. City", "Case closed")
+  v.dispose(id, "Resolution 34-12")
+  (v, id)
+}
+
+test "the register shows what was destroyed, when and on whose approval, but not its bytes" {
+  var (v, id) = disposed_minutes()
+  if each(false, true) { v = Volume.mount(v.image()) }
+  (on, until) = (day("2027-01-07"), day("2034-01-07"))
+  expect v.register() == [
+    entry(1, "2027-01-07", :period_set("/minutes", :years(7))),
+    entry(2, "2027-01-07", :sealed(id, ["/minutes/jan"], 15, until)),
+    entry(3, "2034-01-08", :held("Smith v. City", "/minutes", none)),
+    entry(4, "2034-03-01", :released("Smith v. City", "Case closed")),
+    entry(5, "2034-03-01", :disposed(id, ["/minutes/jan"], 15, on, until, "Resolution 34-12")),
+  ]
+
+  expect not v.image().contains("Motion carried.")
+}
 
 test "sealing and disposing are entered, with all of the file's paths in byte order" {
   var v = empty()
@@ -20,4 +63,57 @@ test "sealing and disposing are entered, with all of the file's paths in byte or
     (day("2027-01-07"), :sealed(id, paths, 5, until)),
     (day("2027-01-09"), :disposed(id, paths, 5, day("2027-01-07"), until, "Resolution 27-1")),
   ]
+}
+
+test "a hold is entered once for each thing that it's placed on, and once when it's released" {
+  var v = empty()
+  v.create("/draft")
+  for _ in 0..2 {
+    for path in ["/", "/draft"] { v.place_hold("audit", path) }
+  }
+
+  v.release_hold("audit", "")
+  expect v.release_hold("audit") fails :no_such_hold
+  expect events(edit v) == [
+    :held("audit", "/", none),
+    :held("audit", "/draft", v.info("/draft").id),
+    :released("audit", ""),
+  ]
+}
+
+test "a period is entered when the folder's own one changes, but not when the folder is removed" {
+  var v = empty()
+  v.make_folder("/a")
+  v.set_period("/a", none)
+  for _ in 0..2 {
+    for path in ["/", "/a"] { v.set_period(path, :years(1)) }
+  }
+
+  v.set_period("/a", :months(12))
+  v.remove("/a")
+  v.set_period("/", none)
+  expect events(edit v) == [
+    :period_set("/", :years(1)),
+    :period_set("/a", :years(1)),
+    :period_set("/a", :months(12)),
+    :period_set("/", none),
+  ]
+}
+
+test "the register takes no free block, and goes on growing on a full volume" {
+  var v = empty(49)
+  v.set_period("/", :days(1))
+  id = create_sealed(edit v, "/large", List.filled(40 * block_size, u8(1)))
+  for _ in 0..10_000 {
+    v.place_hold("audit", "/large")
+    v.release_hold("audit")
+    expect v.free_blocks() == 0
+  }
+
+  v = Volume.mount(v.image())
+  v.advance_to(day("2027-01-09"))
+  v.dispose(id)
+  expect v.register().last()
+    is some(RegisterEntry { number: 20_003, event: :disposed(_, _, _, _, _, _), .. })
+  expect v.free_blocks() == 40
 }
