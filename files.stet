@@ -70,6 +70,10 @@ fn check(record: Record, alteration: Alteration) {
   if refusal(record.stage, alteration) is some(problem) { fail problem }
 }
 
+pub fn is_sealed(edit disk: Disk, id: Id) -> Bool {
+  catalog.record_of(edit disk, id).stage is :sealed
+}
+
 // The draft gets its bytes before its name, since a hold on its folder freezes it from then on.
 pub fn create(edit disk: Disk, name: Name, bytes: [u8]) {
   id = catalog.add_record(edit disk)
@@ -135,6 +139,10 @@ pub fn remove_name(edit disk: Disk, name: Name, id: Id, is_replaced: Bool) {
   holds.check_not_held(edit disk, id)
   catalog.remove_name(edit disk, name, id)
   if not is_spare { destroy(edit disk, id, record) }
+  if record.stage is :sealed {
+    path = paths.path_of(edit disk, name)
+    register.add(edit disk, :unlinked(id, path))
+  }
 }
 
 pub fn remove_folder(edit disk: Disk, name: Name, id: Id) {
@@ -234,7 +242,21 @@ pub fn retain_until(edit disk: Disk, id: Id, date: Date) {
   }
 
   record = catalog.record_of(edit disk, id)
-  catalog.replace_record(edit disk, id, record, record.retained_until(date))
+  kept = record.retained_until(date)
+  catalog.replace_record(edit disk, id, record, kept)
+  if extension_of(id, record, kept) is some(extension) { enter(edit disk, extension) }
+}
+
+// A move of a sealed file's retention date.
+data Extension { id: Id, old_date: Date, new_date: Date }
+
+fn extension_of(id: Id, was: Record, now: Record) -> Extension? {
+  (old_date, new_date) = (try was.seal?.until, try now.seal?.until)
+  if new_date == old_date { none } else { Extension { id, old_date, new_date } }
+}
+
+fn enter(edit disk: Disk, extension: Extension) {
+  register.add(edit disk, :extended(extension.id, extension.old_date, extension.new_date))
 }
 
 // Binds a file, or the files below a folder, by a period that has just come to apply to them.
@@ -248,11 +270,18 @@ pub fn pass_down(edit disk: Disk, node: Node, period: Period?) {
 
   term = term_of(period else return)
   heirs = schedule.heirs_of(edit disk, node)
+  var extensions = List<Extension>()
   for done, id in heirs {
     invariant every heir in heirs[..done] { was_bound_by(heir, term) }
 
     record = catalog.record_of(edit disk, id)
     bound = record.inheriting(term)
     if bound != record { catalog.replace_record(edit disk, id, record, bound) }
+    if extension_of(id, record, bound) is some(extension) { extensions.push(extension) }
   }
+
+  // Only the entries are put in order. Storing the records in another order would split the expiry
+  // index's pages elsewhere, and so change how many blocks are free.
+  extensions.sort_by(extension => u64(extension.id))
+  for extension in extensions { enter(edit disk, extension) }
 }

@@ -286,6 +286,7 @@ pub fn Volume.link(edit self, path: Str, new_path: Str) fails Problem {
   period = schedule.period_in(edit @disk, name.folder)
   @disk.change((edit disk) => {
     catalog.add_name(edit disk, name, node)
+    if files.is_sealed(edit disk, id) { register.add(edit disk, :linked(id, new_path)) }
     files.pass_down(edit disk, node, period)
   })
 }
@@ -324,6 +325,10 @@ pub fn Volume.rename(edit self, path: Str, new_path: Str) fails Problem {
 
     old_period = schedule.period_at(edit disk, name, node)
     holds.move_keeping_holds(edit disk, node, name, new_name)
+    if node.kind is :folder or files.is_sealed(edit disk, node.id) {
+      register.add(edit disk, :moved(node.file_id(), path, new_path))
+    }
+
     period = schedule.period_at(edit disk, new_name, node)
     if period != old_period { files.pass_down(edit disk, node, period) }
   })

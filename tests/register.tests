@@ -117,3 +117,94 @@ test "the register takes no free block, and goes on growing on a full volume" {
     is some(RegisterEntry { number: 20_003, event: :disposed(_, _, _, _, _, _), .. })
   expect v.free_blocks() == 40
 }
+
+// A record is swapped for another under its name, among calls that make no entry. Returns the
+// volume and the ids of the two.
+pub fn swapped_record() -> (Volume, FileId, FileId) {
+  var v = empty(1000)
+  v.set_period("/", :years(7))
+  first = create_sealed(edit v, "/jan")
+  v.place_hold("audit", "/jan")
+  v.rename("/jan", "/old")
+  second = create_sealed(edit v, "/jan")
+
+  v.place_hold("audit", "/old")
+  v.retain_until("/old", day("2034-01-07"))
+  v.rename("/old", "/old")
+  v.set_period("/", :years(7))
+  v.advance_to(day("2027-02-01"))
+  v.create("/draft")
+  v.link("/draft", "/copy")
+  v.rename("/draft", "/moved")
+  for path in ["/copy", "/moved"] { v.remove(path) }
+  v.create("/log")
+  v.make_append_only("/log")
+  v.rename("/log", "/journal")
+
+  v.make_folder("/h")
+  v.place_hold("suit", "/h")
+  v.rename("/jan", "/h/jan")
+  v.rename("/h/jan", "/jan")
+  (v, first, second)
+}
+
+test "a swap shows in the register, but not a draft, a hold that follows or a call that's idle" {
+  var (v, first, second) = swapped_record()
+  expect first != second and v.info("/jan").holds == ["suit"]
+  expect v.register() == [
+    entry(1, "2027-01-07", :period_set("/", :years(7))),
+    entry(2, "2027-01-07", :sealed(first, ["/jan"], 0, day("2034-01-07"))),
+    entry(3, "2027-01-07", :held("audit", "/jan", first)),
+    entry(4, "2027-01-07", :moved(first, "/jan", "/old")),
+    entry(5, "2027-01-07", :sealed(second, ["/jan"], 0, day("2034-01-07"))),
+    entry(6, "2027-02-01", :held("suit", "/h", none)),
+    entry(7, "2027-02-01", :moved(second, "/jan", "/h/jan")),
+    entry(8, "2027-02-01", :moved(second, "/h/jan", "/jan")),
+  ]
+}
+
+test "each date that moves is entered after what moved it, in order of id" {
+  var v = empty(1000)
+  for path in ["/short", "/long"] { v.make_folder(path) }
+  v.set_period("/short", :years(1))
+  v.set_period("/long", :years(10))
+  for path in ["/short/b", "/short/a"] { v.create(path) }
+  for path in ["/short/a", "/short/b"] { _ = v.seal(path) }
+  (a, b) = (v.info("/short/a").id, v.info("/short/b").id)
+  v.link("/short/a", "/long/a")
+  v.remove("/long/a")
+  v.set_period("/short", :years(5))
+  v.set_period("/short", :years(20))
+  v.set_period("/short", none)
+  v.rename("/short", "/long/short")
+  v.retain_until("/long/short/a", day("2050-01-01"))
+  expect events(edit v) == [
+    :period_set("/short", :years(1)),
+    :period_set("/long", :years(10)),
+    :sealed(a, ["/short/a"], 0, day("2028-01-07")),
+    :sealed(b, ["/short/b"], 0, day("2028-01-07")),
+    :linked(a, "/long/a"),
+    :extended(a, day("2028-01-07"), day("2037-01-07")),
+    :unlinked(a, "/long/a"),
+    :period_set("/short", :years(5)),
+    :extended(b, day("2028-01-07"), day("2032-01-07")),
+    :period_set("/short", :years(20)),
+    :extended(b, day("2032-01-07"), day("2047-01-07")),
+    :extended(a, day("2037-01-07"), day("2047-01-07")),
+    :period_set("/short", none),
+    :moved(none, "/short", "/long/short"),
+    :extended(a, day("2047-01-07"), day("2050-01-01")),
+  ]
+}
+
+test "a moved folder gets one entry, and a record that's in it under two names is extended once" {
+  var v = empty()
+  for path in ["/short", "/long"] { v.make_folder(path) }
+  v.set_period("/", :years(1))
+  v.set_period("/long", :years(10))
+  id = create_sealed(edit v, "/short/a")
+  v.link("/short/a", "/short/b")
+  v.rename("/short", "/long/short")
+  expect events(edit v)[4..]
+    == [:moved(none, "/short", "/long/short"), :extended(id, day("2028-01-07"), day("2037-01-07"))]
+}
