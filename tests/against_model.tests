@@ -2,8 +2,8 @@ import random
 import volume { Problem, Volume }
 import ../store/audit { expect_sound }
 import ./helpers { empty, outcome }
-import ./model { Call, Model, parent }
-import ./random_calls { make, some_call, spelled }
+import ./model { Call, Model, parent, spelled }
+import ./random_calls { make, some_call }
 
 pub fn expect_same(edit v: Volume, model: Model) {
   everything = (model.folders.keys() + model.names.keys()).sorted()
@@ -23,6 +23,7 @@ pub fn expect_same(edit v: Volume, model: Model) {
   due = Set.of(model.names.values()).keys().filter(index => model.is_due(model.files[index]))
   expected = due.map(index => (model.files[index].until() else model.today, model.paths_of(index)))
   expect v.due().map(item => (item.retained_until, item.paths)).sorted() == expected.sorted()
+  expect v.register() == model.register
 }
 
 // Returns how each call ended.

@@ -89,6 +89,8 @@ test "with any free blocks damaged, a volume answers as the plain version does" 
   var rng = random.new(seed), v = empty(1000), model = Model { today: v.today() }
   v.create("/draft", List.filled(50 * block_size, u8(1)))
   v.remove("/draft")
+  model.apply(:create("/draft", ""))
+  model.apply(:remove("/draft"))
   expect_calls_match(edit rng, edit v, edit model, 80)
 
   // The flips are in blocks that will soon be needed. Half are in a link, and so may make it lead

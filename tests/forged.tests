@@ -4,8 +4,8 @@
 import random
 import volume { Volume, block_size }
 import ./helpers { empty, mend_checksums }
-import ./model { Model }
-import ./random_calls { make, some_call, spelled }
+import ./model { Model, spelled }
+import ./random_calls { make, some_call }
 
 // Most of an image is zeros, so this aims at the bytes that are in use, and at small ids and
 // blocks.

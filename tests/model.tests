@@ -2,18 +2,20 @@
 // and answers each question by looking at everything.
 
 import time { Date }
-import volume { Period, Problem, Stage }
+import volume { Event, FileId, Period, Problem, RegisterEntry, Stage }
 
 pub data File {
+  id: FileId,
   bytes: List<u8>,
   stage: Stage = :draft,
   periods: List<Period> = [],
   sealed_on: Date? = none,
   asked_until: Date? = none,
   holds: Set<Text> = Set(),  // Every hold that has ever covered it, and hasn't been released.
+  pins: Set<Text> = Set(),   // Those that were placed on it, or have followed it.
 }
 
-pub data Folder { period: Period? = none, holds: Set<Text> = Set() }
+pub data Folder { period: Period? = none, holds: Set<Text> = Set(), pins: Set<Text> = Set() }
 
 // The root's path is "" here.
 pub data Model {
@@ -21,6 +23,8 @@ pub data Model {
   folders: Map<Text, Folder> = Map.of_pairs([("", Folder {})]),
   names: Map<Text, Int> = Map(),
   files: List<File> = [],
+  last_id: u64 = 0,  // Folders take ids too.
+  register: List<RegisterEntry> = [],
 }
 
 pub type Call =
@@ -42,6 +46,10 @@ pub type Call =
   | dispose(Text)
 
 pub fn parent(path: Str) -> Str { path.cut_last('/').0 }
+
+pub fn spelled(path: Str) -> Str {
+  if path == "" { "/" } else { path }
+}
 
 fn is_within(path: Str, top: Str) -> Bool { path == top or path.starts_with("{top}/") }
 
@@ -85,6 +93,23 @@ fn Model.settle(edit self) {
       file.periods.push_unique(inherited)
     }
   }
+}
+
+fn Model.enter(edit self, take event: Event) {
+  @register.push(RegisterEntry { number: @register.size + 1, date: @today, event })
+}
+
+// The holds on what has this path that aren't pinned to a folder above any of its names.
+fn Model.own_holds(self, path: Str) -> List<Text> {
+  (holds, paths): (List<Text>, List<Text>) = if @names.get(path) is some(index) {
+    (@files[index].holds.keys(), @paths_of(index))
+  } else {
+    (@folders[path].holds.keys(), [path])
+  }
+
+  holds.filter(hold => not @folders.any((top, folder) => {
+    folder.pins.has(hold) and paths.any(name => is_within(parent(name), top))
+  }))
 }
 
 fn Model.need_folder(self, path: Str) {
@@ -132,6 +157,14 @@ fn Model.rename(edit self, path: Str, to: Str) {
 
   @names = Map.of_pairs(@names.map((name, file) => (moved(name, path, to), file)))
   @folders = Map.of_pairs(@folders.map((name, folder) => (moved(name, path, to), folder)))
+  followers = @own_holds(to)
+  if @names.get(to) is some(index) {
+    @files[index].pins.extend(followers)
+    if @files[index].stage is :sealed { @enter(:moved(@files[index].id, path, to)) }
+  } else {
+    @folders[to].pins.extend(followers)
+    @enter(:moved(none, path, to))
+  }
 }
 
 fn moved(name: Str, path: Str, to: Str) -> Text {
@@ -144,6 +177,7 @@ fn Model.remove(edit self, path: Str) {
     if @paths_of(index).size == 1 { @files[index].need_alterable() }
     if not @files[index].holds.is_empty() { fail Problem.held }
     @names.swap_remove(path)
+    if @files[index].stage is :sealed { @enter(:unlinked(@files[index].id, path)) }
     return
   }
 
@@ -154,15 +188,18 @@ fn Model.remove(edit self, path: Str) {
 
 // This may leave the model half changed when it fails, so call it on a copy.
 pub fn Model.apply(edit self, call: Call) {
+  old_dates = @files.map(file => file.until())
   match call {
     :make_folder(path) => {
       if @is_taken(path) { fail Problem.exists }
       @folders[path] = Folder {}
+      @last_id += 1
     }
     :create(path, text) => {
       if @is_taken(path) { fail Problem.exists }
       @names[path] = @files.size
-      @files.push(File { bytes: copy text.bytes })
+      @last_id += 1
+      @files.push(File { id: FileId(@last_id), bytes: copy text.bytes })
     }
     :write(path, at, text) => @files[@file_at(path)].write(at, text)
     :append(path, text) => {
@@ -179,6 +216,7 @@ pub fn Model.apply(edit self, call: Call) {
       index = @file_at(path)
       if @is_taken(to) { fail Problem.exists }
       @names[to] = index
+      if @files[index].stage is :sealed { @enter(:linked(@files[index].id, to)) }
     }
     :rename(path, to) => @rename(path, to)
     :remove(path) => @remove(path)
@@ -190,6 +228,9 @@ pub fn Model.apply(edit self, call: Call) {
         @settle()
         if @files[index].periods.is_empty() { fail Problem.no_period }
         @files[index].sealed_on = @today
+        file = @files[index]
+        until = file.until() else panic("it's sealed")
+        @enter(:sealed(file.id, @paths_of(index), file.bytes.size, until))
       }
     }
     :retain_until(path, date) => {
@@ -199,19 +240,34 @@ pub fn Model.apply(edit self, call: Call) {
     }
     :set_period(path, period) => {
       @need_folder(path)
+      if @folders[path].period != period { @enter(:period_set(spelled(path), period)) }
       @folders[path].period = period
     }
     :place_hold(hold, path) => if @folders.has(path) {
+      if not @folders[path].pins.has(hold) { @enter(:held(hold, spelled(path), none)) }
       @folders[path].holds.add(hold)
+      @folders[path].pins.add(hold)
     } else {
-      @files[@file_at(path)].holds.add(hold)
+      index = @file_at(path)
+      if not @files[index].pins.has(hold) { @enter(:held(hold, path, @files[index].id)) }
+      @files[index].holds.add(hold)
+      @files[index].pins.add(hold)
     }
     :release_hold(hold) => {
       is_known = @files.any(file => file.holds.has(hold))
         or @folders.any((_, folder) => folder.holds.has(hold))
       if not is_known { fail Problem.no_such_hold }
-      for edit file in @files { file.holds.swap_remove(hold) }
-      for path in @folders.keys() { @folders[path].holds.swap_remove(hold) }
+      for edit file in @files {
+        file.holds.swap_remove(hold)
+        file.pins.swap_remove(hold)
+      }
+
+      for path in @folders.keys() {
+        @folders[path].holds.swap_remove(hold)
+        @folders[path].pins.swap_remove(hold)
+      }
+
+      @enter(:released(hold, none))
     }
     :advance_to(date) => if date < @today { fail Problem.earlier_date } else { @today = date }
     :dispose(path) => {
@@ -219,9 +275,17 @@ pub fn Model.apply(edit self, call: Call) {
       until = @files[index].until() else fail Problem.not_sealed
       if @today <= until { fail Problem.not_due }
       if not @files[index].holds.is_empty() { fail Problem.held }
+      (id, size) = (@files[index].id, @files[index].bytes.size)
+      on = @files[index].sealed_on else panic("it has a date")
+      @enter(:disposed(id, @paths_of(index), size, on, until, none))
       @names.retain((_, file) => file != index)
     }
   }
 
   @settle()
+  for index, was in old_dates {
+    if was is some(old_date) and @files[index].until() is some(new_date) and new_date > old_date {
+      @enter(:extended(@files[index].id, old_date, new_date))
+    }
+  }
 }

@@ -2,7 +2,7 @@
 
 import random { Rng }
 import volume { Period, Volume }
-import ./model { Call, Model }
+import ./model { Call, Model, spelled }
 
 // Long names make the indexes split and merge their pages after only a few files.
 fn new_path(edit rng: Rng, model: Model) -> Text {
@@ -57,10 +57,6 @@ pub fn some_call(edit rng: Rng, model: Model) -> Call {
     25 => :advance_to(date)
     else => :dispose(path)
   }
-}
-
-pub fn spelled(path: Str) -> Str {
-  if path == "" { "/" } else { path }
 }
 
 pub fn make(edit v: Volume, call: Call) {
