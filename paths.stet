@@ -16,6 +16,9 @@ fn parts_of(path: Str) -> List<Str> {
   parts
 }
 
+// Refuses a path that's malformed. It needn't lead anywhere.
+pub fn check(path: Str) { _ = parts_of(path) }
+
 spec fn has_led_to(node: Node) -> Bool {
   last catalog.lookup returned some(node)
     or (catalog.lookup never called and node == Node { id: root, kind: :folder })

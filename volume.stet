@@ -14,6 +14,7 @@ import ./problem
 import ./rules/record
 import ./rules/retention
 import ./schedule
+import ./search { Query }
 import ./store/catalog { Expiry, Node }
 import ./store/contents
 import ./store/disk { Disk }
@@ -107,6 +108,7 @@ pub type Hold = holds.Hold
 pub type Period = retention.Period
 pub type RegisterEntry = register.Entry
 pub type Event = register.Event
+pub type EventKind = register.EventKind
 
 // Identifies a file, whatever its names. It's never used again for another on the same volume.
 pub type FileId = catalog.Id
@@ -469,7 +471,20 @@ pub fn Volume.dispose(edit self, id: FileId, note: Text? = none) fails Problem {
   @disk.change((edit disk) => files.dispose(edit disk, id, note))
 }
 
-// Returns the register's entries, in order of number.
-pub fn Volume.register(edit self) -> List<RegisterEntry> fails Problem {
-  List.filled_by(register.count(edit @disk), at => register.entry_at(edit @disk, at + 1))
+// Returns the register's entries that meet all that's given, in order of number. The days are
+// inclusive, and `path` matches an entry that gives it or a path below it. To go through them a
+// page at a time, give a limit, and pass the last number of one page as `after` for the next.
+//
+// `id`, the days and `after` narrow what's read. `kind` and `path` only sift what's left.
+pub fn Volume.register(
+  edit self,
+  kind: EventKind? = none,
+  first_day: Date? = none,
+  last_day: Date? = none,
+  id: FileId? = none,
+  path: Text? = none,
+  after: Size = 0,
+  limit: Size? = none,
+) -> List<RegisterEntry> fails Problem {
+  search.entries(edit @disk, Query { kind, first_day, last_day, id, path }, after, limit)
 }

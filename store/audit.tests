@@ -53,7 +53,7 @@ pub fn free_blocks(image: [u8]) -> List<Block> {
 pub fn register_blocks(image: [u8]) -> List<Block> {
   var blocks = List<Block>()
   if image.load_le64(48) > 0 {
-    for index in 0..1 {
+    for index in 0..3 {
       _ = rows_of(image, image.load_le32(56) + u32(index), edit blocks)
     }
   }

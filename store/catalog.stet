@@ -96,7 +96,9 @@ pub fn set_today(edit disk: Disk, date: Date) {
 // A date is stored as the days since 0000-01-01.
 const first_day_number = -719_528
 
-fn date_bytes(date: Date) -> [u8; 4] { u32(date.day_number() - first_day_number).be_bytes() }
+internal fn date_bytes(date: Date) -> [u8; 4] {
+  u32(date.day_number() - first_day_number).be_bytes()
+}
 
 fn date_at(bytes: [u8], at: Int) -> Date? {
   Date.from_day_number(try DayNumber.of(Int(try bytes.be32(at)) + first_day_number))
@@ -104,7 +106,7 @@ fn date_at(bytes: [u8], at: Int) -> Date? {
 
 pub proof fn date_reads_back(date: Date) { claim date_at(date_bytes(date), 0) == date }
 
-fn key_of(id: Id, rest: [u8] = "") -> List<u8> { concat([u64(id).be_bytes(), rest]) }
+internal fn key_of(id: Id, rest: [u8] = "") -> List<u8> { concat([u64(id).be_bytes(), rest]) }
 
 fn id_at(bytes: [u8], at: Int) -> Id { Id(bytes.be64(at) else fail Problem.damaged) }
 

@@ -5,7 +5,7 @@ import bytes { Bytes }
 import time { Date }
 import ../problem { Problem }
 import ../rules/retention { Period }
-import ./catalog { Id }
+import ./catalog { Id, date_bytes, key_of }
 import ./disk { Block, Disk, header }
 import ./page
 import ./tree
@@ -22,6 +22,49 @@ pub type Event =
   | released(hold: Text, note: Text?)
   | disposed(id: Id, paths: List<Text>, size: Size, sealed_on: Date, until: Date, note: Text?)
 
+pub type EventKind =
+  | sealed
+  | linked
+  | unlinked
+  | moved
+  | extended
+  | period_set
+  | held
+  | released
+  | disposed
+
+pub table Event.kind(self) -> EventKind {
+  :sealed(_, _, _, _)         => :sealed
+  :linked(_, _)               => :linked
+  :unlinked(_, _)             => :unlinked
+  :moved(_, _, _)             => :moved
+  :extended(_, _, _)          => :extended
+  :period_set(_, _)           => :period_set
+  :held(_, _, _)              => :held
+  :released(_, _)             => :released
+  :disposed(_, _, _, _, _, _) => :disposed
+}
+
+// The file's id, if the event gives one.
+pub fn Event.id(self) -> Id? {
+  match self {
+    :sealed(id, _, _, _) | :disposed(id, _, _, _, _, _) => id
+    :linked(id, _) | :unlinked(id, _) | :extended(id, _, _) => id
+    :moved(id, _, _) | :held(_, _, id) => id
+    :period_set(_, _) | :released(_, _) => none
+  }
+}
+
+// Every path that the event gives.
+pub fn Event.paths(self) -> List<Text> {
+  match self {
+    :sealed(_, paths, _, _) | :disposed(_, paths, _, _, _, _) => paths
+    :linked(_, path) | :unlinked(_, path) | :period_set(path, _) | :held(_, path, _) => [path]
+    :moved(_, old_path, new_path) => [old_path, new_path]
+    :extended(_, _, _) | :released(_, _) => []
+  }
+}
+
 // Numbers count from 1, and the date is the volume's.
 pub data Entry is Bytes { number: Size, date: Date, event: Event }
 
@@ -29,6 +72,8 @@ pub data Entry is Bytes { number: Size, date: Date, event: Event }
 // from before there was a register is just one whose count is 0.
 type Index =
   | entries  // number, part => that part of the entry's bytes
+  | ids      // a file's id, number => nothing
+  | days     // date => the number of that day's first entry
 
 // These follow the catalog's fields in the user's part of the disk's header.
 const count_at = 16
@@ -46,8 +91,16 @@ fn add_roots(edit disk: Disk) {
   disk.write_user_header().store_le32(first_root_at, roots[0])
 }
 
+fn number_bytes(number: Size) -> [u8; 8] { u64(number).be_bytes() }
+
+fn number_at(row: [u8], at: Int) -> Size {
+  number = row.be64(at) else fail Problem.damaged
+  if number == 0 { fail Problem.damaged }
+  Size.of(number) else fail Problem.damaged
+}
+
 fn part_key(number: Size, part: Size) -> List<u8> {
-  concat([u64(number).be_bytes(), u32(part).be_bytes()])
+  concat([number_bytes(number), u32(part).be_bytes()])
 }
 
 // The number of the last entry.
@@ -71,6 +124,14 @@ pub fn add(edit disk: Disk, take event: Event) {
     value = encoded[part * part_size..].first_items(part_size)
     tree.put(edit disk, root_of(disk, :entries), part_key(entry.number, part), value, :annex)
   }
+
+  number = number_bytes(entry.number)
+  if entry.event.id() is some(id) {
+    tree.put(edit disk, root_of(disk, :ids), key_of(id, number), "", :annex)
+  }
+
+  (days, day) = (root_of(disk, :days), date_bytes(entry.date))
+  if tree.get(edit disk, days, day) is none { tree.put(edit disk, days, day, number, :annex) }
 }
 
 // For a number from 1 to the count, which has to have an entry.
@@ -87,4 +148,39 @@ pub fn entry_at(edit disk: Disk, number: Size) -> Entry {
   entry = bytes.try_decode<Entry>(encoded) else fail Problem.damaged
   if entry.number != number { fail Problem.damaged }
   entry
+}
+
+// The lookups from here on are only for a register that has entries.
+
+// The key and the value of an index's first row from `first` on.
+fn first_row(edit disk: Disk, index: Index, first: [u8]) -> (List<u8>, List<u8>)? {
+  var row: (List<u8>, List<u8>)? = none
+  tree.scan(edit disk, root_of(disk, index), first, (key, value) => {
+    row = (copy key, copy value)
+    false
+  })
+
+  row
+}
+
+// The number of the next entry that gives this id, of those after `last`.
+pub fn next_with_id(edit disk: Disk, id: Id, last: Size) -> Size? {
+  (key, _) = try first_row(edit disk, :ids, key_of(id, number_bytes(last + 1)))
+  if key.starts_with(key_of(id)) { number_at(key, 8) } else { none }
+}
+
+// The volume's date never goes back, so each day's entries follow all those of earlier days.
+fn count_before_key(edit disk: Disk, day_key: [u8]) -> Size {
+  (_, number) = first_row(edit disk, :days, day_key) else return count(edit disk)
+  number_at(number, 0) - 1
+}
+
+// How many entries were made before a day.
+pub fn count_before(edit disk: Disk, day: Date) -> Size {
+  count_before_key(edit disk, date_bytes(day))
+}
+
+// How many were made on a day or before it.
+pub fn count_through(edit disk: Disk, day: Date) -> Size {
+  count_before_key(edit disk, concat([date_bytes(day), [0]]))
 }

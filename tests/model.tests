@@ -51,7 +51,7 @@ pub fn spelled(path: Str) -> Str {
   if path == "" { "/" } else { path }
 }
 
-fn is_within(path: Str, top: Str) -> Bool { path == top or path.starts_with("{top}/") }
+pub fn is_within(path: Str, top: Str) -> Bool { path == top or path.starts_with("{top}/") }
 
 pub fn File.until(self) -> Date? {
   on = try @sealed_on
