@@ -1,9 +1,15 @@
+import crc
 import volume { Volume, block_size }
-import ./helpers { day, empty }
+import ../store/audit { expect_sound, without_register }
+import ./helpers { day, empty, mend_checksums }
+import ./register { create_sealed, entry }
 
 // The package's first version saved this. Records outlive versions, so don't make it again: a
 // change of format has to go on reading it.
 const first_format: [u8] = embed "golden/first_format.image"
+
+// The last version with no register saved this. It has one sealed file, /a = /b, under a hold.
+const before_register: [u8] = embed "golden/before_register.image"
 
 fn sample() -> Volume {
   var v = empty()
@@ -90,4 +96,33 @@ test "an image that an earlier version saved has the same stages, dates, periods
   expect v.due().map(due => due.paths) == [["/d/due"]]
   v.release_hold("audit")
   expect v.due().map(due => due.paths) == [["/d/due"], ["/d/held", "/m/link"]]
+}
+
+test "an older image has an empty register, and what happens from then on is entered in full" {
+  var v = Volume.mount(before_register)
+  expect v.register().is_empty() and v.image() == before_register
+  id = v.info("/a").id
+  v.advance_to(day("2027-01-09"))
+  v.release_hold("audit")
+  v.dispose(id)
+  (on, until) = (day("2027-01-07"), day("2027-01-08"))
+  expect v.register() == [
+    entry(1, "2027-01-09", :released("audit", none)),
+    entry(2, "2027-01-09", :disposed(id, ["/a", "/b"], 5, on, until, none)),
+  ]
+
+  expect_sound(v.image())
+}
+
+// The files' names aren't in the order of their ids, so a new period meets them out of order.
+test "apart from its register, a volume is laid out just as the version before did it" {
+  var v = empty(1000)
+  v.set_period("/", :days(1))
+  for n in 0..1500 { _ = create_sealed(edit v, "/{n * 7 % 1500}") }
+  v.set_period("/", :years(1))
+  v.advance_to(day("2029-01-01"))
+  for due in v.due(700) { v.dispose(due.id) }
+  var image = without_register(v.image())
+  mend_checksums(edit image)
+  expect v.free_blocks() == 963 and crc.crc32c(0, image) == 0xa3c3_9e47
 }
