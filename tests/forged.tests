@@ -4,7 +4,7 @@
 import random
 import volume { Volume, block_size }
 import ./helpers { empty, mend_checksums }
-import ./model { Model, spelled }
+import ./model { Call, Model, spelled }
 import ./random_calls { make, some_call }
 
 // Most of an image is zeros, so this aims at the bytes that are in use, and at small ids and
@@ -26,6 +26,12 @@ fn forge(edit rng: random.Rng, edit image: [u8]) {
 fn use_everything(edit rng: random.Rng, edit v: Volume, model: Model) {
   _ = v.due() catch _ { [] }
   _ = v.holds() catch _ { [] }
+  _ = v.register(path: "/") catch _ { [] }
+  _ = v.register(first_day: model.today, last_day: model.today) catch _ { [] }
+  for file in model.files {
+    _ = v.register(id: file.id) catch _ { [] }
+  }
+
   for path, _ in model.names {
     _ = (v.info(path), v.read(path)) catch _ { continue }
   }
@@ -99,4 +105,20 @@ test "a file whose block is the header can't be used to write over it" {
   expect v.write("/draft", 0, "Agenda") fails :damaged
   expect v.truncate("/draft", 1) fails :damaged
   expect v.image() == image
+}
+
+// These are the annex's size, the count of entries and the register's first root.
+test "a forged header's fields for the register cause no panic" {
+  var rng = random.new(1), v = empty(), model = Model { today: v.today() }
+  for call in [Call.set_period("", :days(1)), :create("/a", "A"), :seal("/a")] {
+    make(edit v, call)
+    model.apply(call)
+  }
+
+  var image = v.image()
+  image.store_le32(each(20, 48, 52, 56), each(0, 1, 3, 0x0100_0000, 0xffff_ffff))
+  mend_checksums(edit image)
+  var forged = Volume.mount(image) catch :damaged { return }
+  use_everything(edit rng, edit forged, model)
+  expect Volume.mount(forged.image()) succeeds
 }
