@@ -94,6 +94,7 @@ claim never uses Disk.remember except [
 ]
 
 claim never uses Disk.allocate except [contents.grow, tree.put, catalog.format]
+claim never uses Disk.allocate_in_annex except [tree.put, register.add]
 claim never uses Disk.free except [contents.free_file_block, tree.remove]
 claim never uses contents.free_file_block except [contents.shrink]
 claim never uses Disk.new except [Volume.new]

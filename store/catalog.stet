@@ -84,8 +84,11 @@ pub fn new_id(edit disk: Disk) -> Id {
 
 pub fn today(edit disk: Disk) -> Date {
   disk.load(header)
-  date_at(disk.user_header(), today_at) else fail Problem.damaged
+  date_in(disk) else fail Problem.damaged
 }
+
+// The volume's date, for a caller that has already loaded the header.
+internal fn date_in(disk: Disk) -> Date? { date_at(disk.user_header(), today_at) }
 
 pub fn set_today(edit disk: Disk, date: Date) {
   claim last_id(disk) == last_id(old disk)

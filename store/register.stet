@@ -103,6 +103,8 @@ fn part_key(number: Size, part: Size) -> List<u8> {
   concat([number_bytes(number), u32(part).be_bytes()])
 }
 
+spec fn count_in(disk: Disk) -> u64 { disk.user_header().load_le64(count_at) }
+
 // The number of the last entry.
 pub fn count(edit disk: Disk) -> Size {
   disk.load(header)
@@ -110,6 +112,11 @@ pub fn count(edit disk: Disk) -> Size {
 }
 
 fn new_number(edit disk: Disk) -> Size {
+  // Each number is the next in a count, so none is skipped or comes round again.
+  claim if succeeds {
+    result == count_in(old disk) + 1 and result == count_in(disk)
+  }
+
   number = Size.of(count(edit disk) + 1) else fail Problem.damaged
   disk.write_user_header().store_le64(count_at, u64(number))
   number
@@ -117,14 +124,42 @@ fn new_number(edit disk: Disk) -> Size {
 
 // Makes the next entry. Only call this inside the change that it tells of.
 pub fn add(edit disk: Disk, take event: Event) {
-  entry = Entry { number: new_number(edit disk), date: catalog.today(edit disk), event }
-  if entry.number == 1 { add_roots(edit disk) }
+  claim if succeeds {
+    store.calls.size == 1
+      and new_number.calls.size == 1
+      and last store(_, stored) returned _
+      and last new_number returned stored.number
+      and stored.date == catalog.date_in(old disk)
+      and stored.event == old event
+  }
+
+  // It takes nothing from the capacity or the reserve.
+  claim disk.free_blocks() == (old disk).free_blocks() and Disk.allocate never called
+
+  number = new_number(edit disk)
+  entry = Entry { number, date: catalog.date_in(disk) else fail Problem.damaged, event }
+  if number == 1 { add_roots(edit disk) }
+  store(edit disk, entry)
+  add_to_indexes(edit disk, entry)
+}
+
+fn store(edit disk: Disk, entry: Entry) {
+  // No earlier entry's row is replaced.
+  claim before tree.put(_, _, key, _) { key.be64(0) == u64(entry.number) }
+  claim disk.free_blocks() == (old disk).free_blocks()
+
   encoded = bytes.encode(entry)
   for part in 0..=encoded.size / part_size {
     value = encoded[part * part_size..].first_items(part_size)
     tree.put(edit disk, root_of(disk, :entries), part_key(entry.number, part), value, :annex)
   }
+}
 
+pub proof fn entry_reads_back(entry: Entry) {
+  claim bytes.try_decode<Entry>(bytes.encode(entry)) == entry
+}
+
+fn add_to_indexes(edit disk: Disk, entry: Entry) {
   number = number_bytes(entry.number)
   if entry.event.id() is some(id) {
     tree.put(edit disk, root_of(disk, :ids), key_of(id, number), "", :annex)
@@ -136,6 +171,8 @@ pub fn add(edit disk: Disk, take event: Event) {
 
 // For a number from 1 to the count, which has to have an entry.
 pub fn entry_at(edit disk: Disk, number: Size) -> Entry {
+  claim if succeeds { result.number == number }
+
   root = root_of(disk, :entries)
   var encoded = List<u8>()
   loop {

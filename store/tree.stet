@@ -112,6 +112,8 @@ fn scan_below(
 // Adds a key, or replaces its value. Any new pages come from `area`.
 internal fn put(edit disk: Disk, root: Block, key: [u8], value: [u8], area: Area = :main) {
   require key.size <= page.max_key_size, value.size <= page.max_value_size
+  claim if area is :annex { disk.free_blocks() == (old disk).free_blocks() }
+  claim if area is :annex { Disk.allocate never called }
 
   split = put_below(edit disk, Link { block: root }, key, value, true, area) else return
 
@@ -133,6 +135,9 @@ fn put_below(
   is_last: Bool,
   area: Area,
 ) -> Split? {
+  claim if area is :annex { disk.free_blocks() == (old disk).free_blocks() }
+  claim if area is :annex { Disk.allocate never called }
+
   load(edit disk, link)
   bytes = disk.read(link.block)
   if page.level(bytes) > 0 {
@@ -177,6 +182,8 @@ fn insert(
   is_last: Bool,
   area: Area,
 ) -> Split? {
+  claim if area is :annex { disk.free_blocks() == (old disk).free_blocks() }
+
   edit bytes = disk.write_keeping_form(block)
   if page.used(bytes) + page.cost(key, value) <= page.room {
     page.insert(edit bytes, index, key, value)
