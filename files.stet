@@ -10,7 +10,7 @@ import ./schedule
 import ./store/catalog { Id, Name, Node }
 import ./store/contents
 import ./store/disk { Disk }
-import ./store/register
+import ./store/register { Event }
 
 // The claims below are about what was last read from the disk for the same file.
 
@@ -63,6 +63,44 @@ spec fn follows_schedule(id: Id, record: Record) -> Bool {
   record.stage is not :draft
     and last schedule.term_for(_, id) returned found
     and if found is some(term) { record.is_bound_by(term) }
+}
+
+// The register was told that this record went, with its size and its dates.
+pub spec fn was_entered_as_gone(id: Id, record: Record) -> Bool {
+  record.seal is some(seal) and any register.add(_, event) returned _ {
+    event is :disposed(file, _, size, on, until, _)
+      and (file, size, on, until) == (id, record.size, seal.on, seal.until)
+  }
+}
+
+// Each file that has been sealed, and each date that has moved, has its entry.
+pub spec fn are_dates_entered() -> Bool {
+  not any catalog.replace_record(_, id, was, now) returned _ { not is_entered(id, was, now, []) }
+}
+
+// `waiting` has the extensions that are about to be entered.
+spec fn is_entered(id: Id, was: Record, now: Record, waiting: [Extension]) -> Bool {
+  if now.seal is some(seal) {
+    if was.seal is some(earlier) {
+      seal.until == earlier.until
+        or waiting.has(Extension { id, old_date: earlier.until, new_date: seal.until })
+        or register.add(_, Event.extended(id, earlier.until, seal.until)) returned _
+    } else {
+      any register.add(_, event) returned _ {
+        event is :sealed(file, _, size, until) and (file, size, until) == (id, now.size, seal.until)
+      }
+    }
+  }
+}
+
+spec fn was_extended(id: Id, old_date: Date, new_date: Date) -> Bool {
+  old_date < new_date and any catalog.replace_record(_, file, was, now) returned _ {
+    file == id and was.seal?.until == old_date and now.seal?.until == new_date
+  }
+}
+
+spec fn is_true_extension(event: Event) -> Bool {
+  event is :extended(id, old_date, new_date) and was_extended(id, old_date, new_date)
 }
 
 // Rules are checked against the file and not its name, so they're the same through every hard link.
@@ -132,6 +170,16 @@ pub fn remove_name(edit disk: Disk, name: Name, id: Id, is_replaced: Bool) {
       and (is_draft(file) or (not is_replaced and catalog.has_several_names(_, file) returned true))
   }
 
+  // There's one entry if the file is sealed, and otherwise none.
+  claim if succeeds {
+    last catalog.find_record(_, id) returned some(stored)
+      and if stored.stage is :sealed {
+        last paths.path_of(_, name) returned lost and register.has_only(:unlinked(id, lost))
+      } else {
+        register.add never called
+      }
+  }
+
   record = catalog.record_of(edit disk, id)
   is_spare = catalog.has_several_names(edit disk, id)
   if is_replaced { check(record, :rename_over) }
@@ -169,6 +217,13 @@ pub fn dispose(edit disk: Disk, id: Id, take note: Text?) {
   claim if succeeds {
     last catalog.names_of(_, id) returned own
       and every name in own { catalog.remove_name(_, name, id) returned _ }
+  }
+
+  claim if succeeds {
+    last catalog.find_record(_, id) returned some(stored)
+      and stored.seal is some(seal)
+      and last paths.paths_of(_, id) returned own
+      and register.has_only(:disposed(id, own, stored.size, seal.on, seal.until, old note))
   }
 
   record = catalog.find_record(edit disk, id) else fail Problem.missing
@@ -218,6 +273,14 @@ pub fn seal(edit disk: Disk, id: Id) -> Date {
       and result == term.end(day)
   }
 
+  claim if succeeds {
+    last catalog.replace_record(_, id, _, now) returned _
+      and last paths.paths_of(_, id) returned own
+      and register.has_only(:sealed(id, own, now.size, result))
+  }
+
+  claim if succeeds { are_dates_entered() }
+
   record = catalog.record_of(edit disk, id)
   today = catalog.today(edit disk)
   sealed = filed(edit disk, id, record).sealed(today)
@@ -240,6 +303,8 @@ pub fn retain_until(edit disk: Disk, id: Id, date: Date) {
   claim if succeeds {
     last catalog.replace_record(_, id, _, now) returned _ and now.seal?.until == date
   }
+
+  claim before register.add(_, event) { is_true_extension(event) and register.add never called }
 
   record = catalog.record_of(edit disk, id)
   kept = record.retained_until(date)
@@ -268,11 +333,23 @@ pub fn pass_down(edit disk: Disk, node: Node, period: Period?) {
     }
   }
 
+  // Each date that moves is entered, in order of id, and nothing else is.
+  claim if succeeds { are_dates_entered() }
+  claim before register.add(_, event) { is_true_extension(event) }
+  claim every register.add(_, event) returned _ { event is :extended(_, _, _) }
+  claim before enter(_, next) {
+    every enter(_, earlier) returned _ { u64(earlier.id) <= u64(next.id) }
+  }
+
   term = term_of(period else return)
   heirs = schedule.heirs_of(edit disk, node)
   var extensions = List<Extension>()
   for done, id in heirs {
     invariant every heir in heirs[..done] { was_bound_by(heir, term) }
+    invariant every made in extensions { was_extended(made.id, made.old_date, made.new_date) }
+    invariant not any catalog.replace_record(_, file, was, now) returned _ {
+      not is_entered(file, was, now, extensions)
+    }
 
     record = catalog.record_of(edit disk, id)
     bound = record.inheriting(term)
@@ -283,5 +360,13 @@ pub fn pass_down(edit disk: Disk, node: Node, period: Period?) {
   // Only the entries are put in order. Storing the records in another order would split the expiry
   // index's pages elsewhere, and so change how many blocks are free.
   extensions.sort_by(extension => u64(extension.id))
-  for extension in extensions { enter(edit disk, extension) }
+  for done, extension in extensions {
+    invariant every made in extensions[..done] {
+      register.add(_, Event.extended(made.id, made.old_date, made.new_date)) returned _
+    }
+
+    invariant every enter(_, earlier) returned _ { extensions[..done].has(earlier) }
+
+    enter(edit disk, extension)
+  }
 }

@@ -12,6 +12,17 @@ pub data Hold { name: Text, paths: List<Text> }
 pub fn place(edit disk: Disk, hold: Str, node: Node, path: Str) {
   claim if succeeds { catalog.pin(_, hold, node.id) returned _ }
 
+  // There's one entry if the pin is new, and otherwise none.
+  claim before catalog.is_pinned { catalog.pin never called }
+  claim if succeeds {
+    last catalog.is_pinned(_, hold, node.id) returned was_pinned
+      and if was_pinned {
+        register.add never called
+      } else {
+        register.has_only(:held(hold, path, if node.kind is :file { node.id } else { none }))
+      }
+  }
+
   if not 1 <= hold.size <= catalog.max_name_size or hold.has(0) { fail Problem.bad_hold_name }
   is_new = not catalog.is_pinned(edit disk, hold, node.id)
   catalog.pin(edit disk, hold, node.id)
@@ -24,6 +35,8 @@ pub fn release(edit disk: Disk, hold: Str, take note: Text?) {
     last catalog.pinned_by(_, hold) returned ids
       and every id in ids { catalog.unpin(_, hold, id) returned _ }
   }
+
+  claim if succeeds { register.has_only(:released(hold, old note)) }
 
   pinned = catalog.pinned_by(edit disk, hold)
   if pinned.is_empty() { fail Problem.no_such_hold }

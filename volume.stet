@@ -169,6 +169,37 @@ pub unique type Volume { disk: Disk }
     before catalog.add_name(_, name, node) { paths.may_take(node, name) }
   }
 
+  // No record is destroyed until its entry has been made.
+  claim every pub method {
+    before catalog.remove_record(_, id, stored) {
+      stored.stage is :draft or files.was_entered_as_gone(id, stored)
+    }
+  }
+
+  // No file is sealed, and no retention date moves, without an entry.
+  claim every pub method {
+    if succeeds { files.are_dates_entered() }
+  }
+
+  // Only these three can make several entries, and only the nine below can make any.
+  claim every pub method except [link, rename, set_period] { register.add.calls.size <= 1 }
+  claim every pub method except [
+    link,
+    rename,
+    remove,
+    seal,
+    retain_until,
+    set_period,
+    place_hold,
+    release_hold,
+    dispose,
+  ] { register.add never called }
+
+// A call's own entry comes before any other, and the rest are for the dates that it moves.
+spec fn is_next(event: Event, own: Event) -> Bool {
+  event is :extended(_, _, _) or (event == own and register.add never called)
+}
+
 // Makes an empty volume of that many blocks. A block takes no memory until it's used.
 pub fn Volume.new(blocks: Capacity, today: Date) -> Volume {
   Volume { disk: catalog.format(blocks, today) }
@@ -283,6 +314,16 @@ pub fn Volume.link(edit self, path: Str, new_path: Str) fails Problem {
       and files.pass_down(_, node, period) returned _
   }
 
+  claim before register.add(_, event) {
+    last paths.find_file(_, path) returned file and is_next(event, :linked(file, new_path))
+  }
+
+  claim if succeeds {
+    last paths.find_file(_, path) returned file
+      and last files.is_sealed(_, file) returned is_record
+      and is_record == (register.add(_, Event.linked(file, new_path)) returned _)
+  }
+
   id = paths.find_file(edit @disk, path)
   name = paths.locate_unused(edit @disk, new_path)
   node = Node { id, kind: :file }
@@ -311,6 +352,23 @@ pub fn Volume.rename(edit self, path: Str, new_path: Str) fails Problem {
         and last schedule.period_at(_, target, node) returned period
         and (files.pass_down(_, node, period) returned _
           or schedule.period_at(_, source, node) returned period))
+  }
+
+  // A move is entered just when it's of a folder or a sealed file.
+  claim before register.add(_, event) {
+    last holds.move_keeping_holds(_, node, _, _) returned _
+      and is_next(event, :moved(node.file_id(), path, new_path))
+  }
+
+  claim if succeeds {
+    after holds.move_keeping_holds(_, node, _, _) returned _ {
+      if node.kind is :folder {
+        register.add(_, Event.moved(none, path, new_path)) returned _
+      } else {
+        last files.is_sealed(_, node.id) returned is_record
+          and is_record == (register.add(_, Event.moved(node.id, path, new_path)) returned _)
+      }
+    }
   }
 
   (name, node) = paths.locate_used(edit @disk, path)
@@ -401,12 +459,21 @@ pub fn Volume.set_period(edit self, path: Str, period: Period?) fails Problem {
 
   claim before catalog.set_period(_, folder, _) { schedule.period_in(_, folder) returned _ }
 
+  // It's entered just when the folder's own period was another.
+  claim before register.add(_, event) { is_next(event, :period_set(path, period)) }
+  claim before catalog.set_period(_, folder, _) {
+    last catalog.period_of(_, folder) returned own
+      and (own != period) == (register.add(_, Event.period_set(path, period)) returned _)
+  }
+
   folder = paths.find_folder(edit @disk, path)
   old_period = schedule.period_in(edit @disk, folder)
   @disk.change((edit disk) => {
-    is_new = catalog.period_of(edit disk, folder) != period
+    if catalog.period_of(edit disk, folder) != period {
+      register.add(edit disk, :period_set(path, period))
+    }
+
     catalog.set_period(edit disk, folder, period)
-    if is_new { register.add(edit disk, :period_set(path, period)) }
     new_period = schedule.period_in(edit disk, folder)
     if new_period != old_period {
       files.pass_down(edit disk, Node { id: folder, kind: :folder }, new_period)
@@ -427,6 +494,8 @@ pub fn Volume.place_hold(edit self, name: Str, path: Str) fails Problem {
     last paths.find(_, path) returned node and catalog.pin(_, name, node.id) returned _
   }
 
+  claim before holds.place(_, hold, _, entered) { hold == name and entered == path }
+
   node = paths.find(edit @disk, path)
   @disk.change((edit disk) => holds.place(edit disk, name, node, path), may_use_reserve: true)
 }
@@ -435,6 +504,7 @@ pub fn Volume.place_hold(edit self, name: Str, path: Str) fails Problem {
 // register.
 pub fn Volume.release_hold(edit self, name: Str, note: Text? = none) fails Problem {
   claim before catalog.unpin(_, hold, _) { hold == name }
+  claim if succeeds { holds.release(_, name, note) returned _ }
 
   @disk.change((edit disk) => holds.release(edit disk, name, note))
 }
@@ -469,6 +539,8 @@ pub fn Volume.due(edit self, limit: Size? = none, after: Due? = none) -> List<Du
 // a list that has gone out of date can't destroy the wrong file. The note, such as who approved it,
 // goes in the register.
 pub fn Volume.dispose(edit self, id: FileId, note: Text? = none) fails Problem {
+  claim if succeeds { files.dispose(_, id, note) returned _ }
+
   @disk.change((edit disk) => files.dispose(edit disk, id, note))
 }
 

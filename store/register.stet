@@ -143,6 +143,9 @@ pub fn add(edit disk: Disk, take event: Event) {
   add_to_indexes(edit disk, entry)
 }
 
+// Just one entry was made, and it tells of this.
+pub spec fn has_only(event: Event) -> Bool { add.calls.size == 1 and add(_, event) returned _ }
+
 fn store(edit disk: Disk, entry: Entry) {
   // No earlier entry's row is replaced.
   claim before tree.put(_, _, key, _) { key.be64(0) == u64(entry.number) }
