@@ -559,5 +559,10 @@ pub fn Volume.register(
   after: Size = 0,
   limit: Size? = none,
 ) -> List<RegisterEntry> fails Problem {
+  claim if succeeds {
+    last search.entries(_, asked, after, limit) returned result
+      and asked == Query { kind, first_day, last_day, id, path }
+  }
+
   search.entries(edit @disk, Query { kind, first_day, last_day, id, path }, after, limit)
 }

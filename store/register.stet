@@ -205,8 +205,13 @@ fn first_row(edit disk: Disk, index: Index, first: [u8]) -> (List<u8>, List<u8>)
 
 // The number of the next entry that gives this id, of those after `last`.
 pub fn next_with_id(edit disk: Disk, id: Id, last: Size) -> Size? {
+  claim if succeeds and result is some(number) { number > last }
+
   (key, _) = try first_row(edit disk, :ids, key_of(id, number_bytes(last + 1)))
-  if key.starts_with(key_of(id)) { number_at(key, 8) } else { none }
+  if not key.starts_with(key_of(id)) { return none }
+  number = number_at(key, 8)
+  if number <= last { fail Problem.damaged }
+  number
 }
 
 // The volume's date never goes back, so each day's entries follow all those of earlier days.
