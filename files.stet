@@ -86,9 +86,8 @@ spec fn is_entered(id: Id, was: Record, now: Record, waiting: [Extension]) -> Bo
         or waiting.has(Extension { id, old_date: earlier.until, new_date: seal.until })
         or register.add(_, Event.extended(id, earlier.until, seal.until)) returned _
     } else {
-      any register.add(_, event) returned _ {
-        event is :sealed(file, _, size, until) and (file, size, until) == (id, now.size, seal.until)
-      }
+      last paths.paths_of(_, id) returned own
+        and register.add(_, Event.sealed(id, own, now.size, seal.until)) returned _
     }
   }
 }
