@@ -1,6 +1,6 @@
 # volume
 
-A simulated file system for council records, as a Stet package. Files pass from draft to append-only to sealed, and inherit retention periods from their folders. Named holds freeze whole subtrees. What's due for disposal comes from a date-ordered index on the volume's own disk.
+A simulated file system for council records, as a Stet package. Files pass from draft to append-only to sealed, and inherit retention periods from their folders. Named holds freeze whole subtrees. What's due for disposal comes from a date-ordered index on the volume's own disk. A register keeps what has happened to each record, even after it's gone.
 
 Add it to a program with `stet add PATH_TO_THIS_FOLDER council/volume`, and then:
 
@@ -19,8 +19,12 @@ fn main() {
 
   records.advance_to(Date { year: 2034, month: 1, day: 8 })
   for file in records.due() {
-    records.dispose(file.id)
-    Console.print("disposed of {file.paths.join(", ")}")
+    records.dispose(file.id, note: "Resolution 34-12")
+  }
+
+  for entry in records.register(kind: :disposed) {
+    :disposed(_, paths, _, _, _, note) = entry.event else continue
+    Console.print("{entry.date}: disposed of {paths.join(", ")}, by {note else "no one named"}")
   }
 }
 ```
@@ -38,6 +42,7 @@ demo/main.stet goes on to hard links, holds and images. Build it with `stet buil
 | Retention | `set_period` (in `:days`, `:months` or `:years`, or `:permanent`), `period`, `retain_until` |
 | Holds | `place_hold`, `release_hold`, `holds` |
 | Disposal | `due`, whole or a page at a time, and `dispose` |
+| The register | `register`. `dispose` and `release_hold` take an optional note for it, such as who approved them |
 
 volume.stet describes each. A call that's refused fails with a `Problem`, such as `:sealed` or `:held`, and changes nothing.
 
@@ -51,13 +56,42 @@ volume.stet describes each. A call that's refused fails with a `Problem`, such a
 
 The disk is in memory, so nothing lasts until you save its image, as with `io.save`. Checksums catch accidental damage, but can't repair it, and they aren't signatures: someone who can edit the saved image can forge it, and someone who has an older one can mount that.
 
+## The register
+Each entry has a `number`, counting from 1 without gaps, the volume's `date`, and one of these as its `event`. Paths are as they were at that moment, and a file's several paths are in byte order.
+
+| Event | Made when |
+|-|-|
+| `:sealed(id, paths, size, until)` | a file is sealed |
+| `:linked(id, path)` | a sealed file gains a name |
+| `:unlinked(id, path)` | a sealed file loses a spare name |
+| `:moved(id, old_path, new_path)` | a sealed file or any folder is moved. A folder has no id, and gets one entry whatever is in it |
+| `:extended(id, old_date, new_date)` | a sealed file's retention date moves later, by any route |
+| `:period_set(path, period)` | a folder's own period is set or cleared |
+| `:held(hold, path, id)` | a hold is placed. A folder has no id |
+| `:released(hold, note)` | a hold is released |
+| `:disposed(id, paths, size, sealed_on, until, note)` | a file is disposed of |
+
+Nothing else makes an entry. Nor does a hold following a move, or a call that changes nothing. Where a link, a move or a period extends records, its own entry comes first, then one for each record whose date moved, in order of id.
+
+`register` returns the entries in order of number. It takes any of these, and gives those that meet them all:
+- `kind`, such as `:disposed`.
+- `first_day` and `last_day`, which are inclusive.
+- `id`, a file's, even after its disposal.
+- `path`, which matches entries that give it or a path below it. It needn't exist now, but has to be well formed.
+- `after`, a number to start after, and `limit`, for paging.
+
+**A disposed record's names stay in the register for good,** as do notes and the names of holds. It holds no file's bytes.
+
 ## Limits
+- **The register counts against neither the capacity nor the reserve,** so it goes on growing on a full volume, and an image can be larger than its capacity. An entry with a short path takes about 150 bytes.
+- **Damage to the register costs a block at a time.** A reading fails with `:damaged` if it needs an entry in a damaged block, or a damaged page of the register's indexes. A call fails in the same way, and changes nothing, if its entry would go in one. So if the block with the newest entries is damaged, nothing more can be sealed, held, released or disposed of, though files can still be read and listed as due.
+- **An older image starts with an empty register.** Don't go back to an older version of this package after that. It knows nothing of the register, so it would enter nothing.
 - **A fiftieth of the volume, rounded down, is a reserve** for `place_hold` and `retain_until`. Any other call that would take a block and leave fewer free than that fails with `:no_space`. `free_blocks` counts the reserve too. An older image that's fuller still mounts, and regains its reserve as blocks are freed.
 - **Once the reserve is used up, those two calls can fail with `:no_space` too,** while disposal still works. A hold with a long name on each of many files can use it up, and one hold on their folder takes far less. A volume of under 50 blocks has no reserve.
 - **A damaged free block is given up, with the free blocks that could be found only through it.** Those are the ones that were freed before it and haven't been used again, so on a volume that was once full, they can be all of its free space, the reserve included. The call that meets it carries on with other blocks, and `free_blocks` then stops counting the lost ones. If too few are left, the call fails with `:no_space` and changes nothing, so they're still counted. The damaged bytes stay in the image, and `verify` goes on reporting them.
 - **Any caller may release a hold or set the date,** so the importing program must guard both. A date that's set too far ahead makes records due early, and can't be taken back. One that's left behind shortens what's sealed that day.
 - **A record is known by its id,** which `info` gives. A seal protects a file and not its path, so that a clerk can move a misfiled record and use its name again.
-- **Disposal wipes a record's bytes, but its name may linger in the image,** as a key that divides an index's pages. No call shows it.
+- **Disposal wipes a record's bytes, but not its names,** which are in the register. A removed draft's name may linger in the image too, as a key that divides an index's pages.
 
 ## What's proved
 The proofs stop at the indexes. They're about what a call does with the rows that it has just looked up, and which rows it asks to store. That an index gives back what was stored is only tested.
@@ -95,20 +129,29 @@ The proofs stop at the indexes. They're about what a call does with the rows tha
 - It has every such file, apart from those before or after the page that was asked for. That takes for granted that the index returns its rows in order and skips none.
 - Making it reads only the date, the expiry index, and files' holds and paths. It never lists a folder, or reads a file's record or bytes.
 
-**Calls that are added later** can write a block or change a row only by the routes that volume.stet lists, or `stet prove` fails. Each new method of `Volume` also has to prove the rules on names, that it changes nothing if it fails, that it leaves the reserve alone, and that it mounts no image. That doesn't stop code from replacing a whole volume with another that it's given, or stop an edit to the lists themselves.
+**The register**
+- No record is destroyed until an entry has been made with its id, size and dates. No file is sealed, and no retention date moves, without an entry that says so.
+- Sealing, disposing, releasing a hold and removing a sealed file's spare name each make just one entry, with the paths that were found and the caller's note. So does placing a hold, unless it was found to be pinned there already.
+- A link or a move gets one entry of its own if it's of a folder or of a file that was found to be sealed, and otherwise none. So does a period, if it differs from the folder's own. Any other entry that these calls or `retain_until` make is for a date that they moved later, and those are in order of id.
+- No other call makes an entry, and one that fails leaves none.
+- An entry takes the next number in a count and the volume's date, is stored only under that number, and decodes to what was encoded. Making it leaves `free_blocks` as it was, which is proved all the way down.
+- A reading has just the entries that meet what was asked, in order and within its page. It skips none that the indexes of days and ids haven't ruled out, so it fails if one of those can't be read. Which id, kind and paths an event counts as giving is only tested.
+
+**Calls that are added later** can write a block or change a row only by the routes that volume.stet lists, or `stet prove` fails. Each new method of `Volume` also has to prove the rules on names, that it changes nothing if it fails, that it leaves the reserve alone, that it mounts no image, and that it destroys, seals or extends no record without an entry. That doesn't stop code from replacing a whole volume with another that it's given, or stop an edit to the lists themselves.
 
 ## What's only tested
 - **The store:** the B+trees, the catalog's lookups and its other rows, and the allocator. So it's only tested that no block has two uses, which is what keeps a write to a draft or an index out of a sealed file. So is that the indexes agree with each other, and that their changes leave the header's date and count of ids alone.
 - **Answers:** how a path is split into names, what `read`, `info`, `list` and `holds` return, the paths and the order of a disposal list, that fair calls succeed, and that a write or a move that succeeds has been made.
-- **Cost:** that a disposal list reads few blocks.
-- **Images:** checksums, that freeing a block wipes it, that damage is still known after saving and mounting, that an image which the first version saved still means the same, and that damaged or forged ones cause no panic, with changed bytes or with indexes of any shape.
+- **The register's store:** that an entry never changes or goes away once it's stored, and that the indexes of days and ids are right. So is that a record with two names in one folder is extended only once, and that a call's own entry comes before its extensions.
+- **Cost:** that a disposal list reads few blocks, as do making an entry, one id's history and a page of the register.
+- **Images:** checksums, that freeing a block wipes it, that damage is still known after saving and mounting, that images which earlier versions saved still mean the same, that the register leaves the rest of an image as the version before laid it out, and that damaged or forged ones cause no panic, with changed bytes or with indexes of any shape.
 
 Made-up calls are compared with a plain version of the whole volume (tests/model.tests), on full disks, across mounts and with damaged free blocks too, and store/audit.tests checks the images that they leave. Those volumes are small, so other tests have hundreds of nested folders, of names for one file, and of holds and held files.
 
 Offsets and arithmetic are checked at run time where they aren't proved, as is that a block has been checked against its checksum before it's read.
 
 ## Layout and speed
-store/ has the disk, and eight B+trees on it, which store/catalog.stet lists. rules/ has the stages and periods, as pure functions. files.stet checks and makes every change to a file.
+store/ has the disk, and eight B+trees on it, which store/catalog.stet lists. store/register.stet has three more, in blocks that are extra to the capacity, and search.stet chooses among its entries. rules/ has the stages and periods, as pure functions. files.stet checks and makes every change to a file.
 
 A disposal list reads the expired end of the index, and the names above each file there. So its cost grows with the files that have expired, held or not, and hardly at all with the rest. Changing a folder's period, or moving it under another, visits the files that inherit from it.
 
@@ -121,3 +164,11 @@ test/large.stet, with the argument 1000, gave these times on one core for a mill
 | List 950,000 that are due | 2.5 s |
 | Lengthen the period of all of them | 4 s |
 | Write or read a file of 1 GB | under 1 s |
+
+A reading of the register takes about three block reads for each entry that it looks at, and twice that by id. Only a search by kind or path looks at entries that it doesn't return. test/long_register.stet, with the argument 500, gave these times for a million entries:
+
+| Step | Time |
+|-|-|
+| Mount | under 1 ms |
+| Make an entry, or read ten by number or by day | about 10 µs |
+| Search them all by path, or read them all | 0.2 s |
