@@ -132,7 +132,7 @@ The proofs stop at the indexes. They're about what a call does with the rows tha
 **The register**
 - No record is destroyed until an entry has been made with its id, size and dates. No file is sealed, and no retention date moves, without an entry that says so.
 - Sealing, disposing, releasing a hold and removing a sealed file's spare name each make just one entry, with the paths that were found and the caller's note. So does placing a hold, unless it was found to be pinned there already.
-- A link or a move gets one entry of its own if it's of a folder or of a file that was found to be sealed, and otherwise none. So does a period, if it differs from the folder's own. Any other entry that these calls or `retain_until` make is for a date that they moved later, and those are in order of id.
+- A link or a move gets one entry of its own if it's of a folder or of a file that was found to be sealed, and otherwise none. So does a period, if it differs from the folder's own. Any other entry that these calls or `retain_until` make is for a date that they moved later, and those come afterward, in order of id.
 - No other call makes an entry, and one that fails leaves none.
 - An entry takes the next number in a count and the volume's date, is stored only under that number, and decodes to what was encoded. Making it leaves `free_blocks` as it was, which is proved all the way down.
 - A reading has just the entries that meet what was asked, in order and within its page. It skips none that the indexes of days and ids haven't ruled out, so it fails if one of those can't be read. Which id, kind and paths an event counts as giving is only tested.
@@ -142,7 +142,7 @@ The proofs stop at the indexes. They're about what a call does with the rows tha
 ## What's only tested
 - **The store:** the B+trees, the catalog's lookups and its other rows, and the allocator. So it's only tested that no block has two uses, which is what keeps a write to a draft or an index out of a sealed file. So is that the indexes agree with each other, and that their changes leave the header's date and count of ids alone.
 - **Answers:** how a path is split into names, what `read`, `info`, `list` and `holds` return, the paths and the order of a disposal list, that fair calls succeed, and that a write or a move that succeeds has been made.
-- **The register's store:** that an entry never changes or goes away once it's stored, and that the indexes of days and ids are right. So is that a record with two names in one folder is extended only once, and that a call's own entry comes before its extensions.
+- **The register's store:** that an entry never changes or goes away once it's stored, and that the indexes of days and ids are right. So is that a record with two names in one folder is extended only once.
 - **Cost:** that a disposal list reads few blocks, as do making an entry, one id's history and a page of the register.
 - **Images:** checksums, that freeing a block wipes it, that damage is still known after saving and mounting, that images which earlier versions saved still mean the same, that the register leaves the rest of an image as the version before laid it out, and that damaged or forged ones cause no panic, with changed bytes or with indexes of any shape.
 

@@ -98,7 +98,7 @@ spec fn was_extended(id: Id, old_date: Date, new_date: Date) -> Bool {
   }
 }
 
-spec fn is_true_extension(event: Event) -> Bool {
+pub spec fn is_true_extension(event: Event) -> Bool {
   event is :extended(id, old_date, new_date) and was_extended(id, old_date, new_date)
 }
 
@@ -108,6 +108,10 @@ fn check(record: Record, alteration: Alteration) {
 }
 
 pub fn is_sealed(edit disk: Disk, id: Id) -> Bool {
+  claim if succeeds {
+    last catalog.find_record(_, id) returned some(record) and result == (record.seal is not none)
+  }
+
   catalog.record_of(edit disk, id).stage is :sealed
 }
 

@@ -197,7 +197,7 @@ pub unique type Volume { disk: Disk }
 
 // A call's own entry comes before any other, and the rest are for the dates that it moves.
 spec fn is_next(event: Event, own: Event) -> Bool {
-  event is :extended(_, _, _) or (event == own and register.add never called)
+  files.is_true_extension(event) or (event == own and register.add never called)
 }
 
 // Makes an empty volume of that many blocks. A block takes no memory until it's used.
@@ -435,6 +435,8 @@ pub fn Volume.retain_until(edit self, path: Str, date: Date) fails Problem {
   claim if succeeds {
     last paths.find_file(_, path) returned file and files.retain_until(_, file, date) returned _
   }
+
+  claim before register.add(_, event) { files.is_true_extension(event) }
 
   id = paths.find_file(edit @disk, path)
   @disk.change((edit disk) => files.retain_until(edit disk, id, date), may_use_reserve: true)
