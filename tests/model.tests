@@ -114,6 +114,7 @@ fn Model.own_holds(self, path: Str) -> List<Text> {
 
 fn Model.need_folder(self, path: Str) {
   if @folders.has(path) { return }
+  if not path.starts_with("/") { fail Problem.bad_path }
   @need_folder(parent(path))
   fail if @names.has(path) { Problem.not_a_folder } else { Problem.missing }
 }
