@@ -1,7 +1,7 @@
 # Notes
 
 ## Open questions about the spec
-None.
+- Should a record that's moved from /police to /parks, both under one hold, be freed when the hold is lifted from /parks alone? It isn't, since the move would then have shed the hold on /police (rule 4). So the hold follows that move too, and is listed on the record until it's lifted from there.
 
 ## Rules that must always hold
 1. Sealed bytes never change, by any route or through any name. An append-only file only grows at its end.
@@ -16,6 +16,8 @@ None.
 10. Each thing that the register lists has exactly one entry each time it happens, and a refused call has none. No record is ever destroyed without its entry.
 11. An entry, once made, never changes or goes away. A reading that needs a damaged one fails, and never alters or skips it.
 12. The register holds no file's bytes, and counts against neither the capacity nor the reserve.
+13. Lifting a hold from one file or folder takes nothing else off the list of holds.
+14. Each lifting has exactly one entry, which is never a release, and a refused one changes nothing.
 
 ## Other rules
 - A hold follows a move: what's held can be moved, and stays held. A held folder also takes in new, linked and moved files, which are frozen at once.
@@ -28,10 +30,12 @@ None.
 - A period of months or years that lands on a day the month lacks ends on that month's last day. One that runs past 9999-12-31 is permanent.
 - A sealed file stays sealed after its date, until it's disposed of. Disposal removes all of its names and wipes its blocks.
 - A held file can still be made append-only, sealed, or kept longer.
-- A hold that has followed a move stays there until the whole hold is released.
+- A hold follows whatever is moved out from under a folder that it's listed on, even if it covers the new place from another folder. It stays there until it's lifted from there or released, even if it's lifted from the folder that it came from.
+- A hold can be lifted only from a path that `holds` lists for it. Any of a file's names will do, and all of them leave the list. Lifting it from its last path ends it.
+- A lifting's path is checked first. After that, any path that isn't listed is `:no_such_hold`, even if the hold covers it from above, or no hold could have that name.
 - A path is absolute, and names are compared byte for byte. A name, or a hold's name, has 1 to 255 bytes and no zero byte, so that it fits in an index's key. There are no symbolic links.
 - `create` and `link` never replace anything, and `rename` never replaces a folder or puts one in a file's place.
-- Removing, disposing and releasing a hold work however full the volume is, as does any call that takes no block.
+- Removing, disposing, and lifting or releasing a hold work however full the volume is, as does any call that takes no block.
 - A call that both takes and frees blocks, as a move can, is judged by how many it leaves free. A move may not use the reserve even to bring its holds along.
 - A block is damaged if it fails its checksum. Where the checksums pass but the chain of free blocks makes no sense, as in a forged image, a call that needs a block fails with `:damaged`.
 - Each file that isn't empty takes at least one block, and a gap in a file takes blocks too.
