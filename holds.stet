@@ -9,6 +9,9 @@ import ./store/register
 // A hold, and the files and folders that it's pinned to.
 pub data Hold { name: Text, paths: List<Text> }
 
+// A hold, and one of those.
+data Pin { hold: Text, id: Id }
+
 pub fn place(edit disk: Disk, hold: Str, node: Node, path: Str) {
   claim if succeeds { catalog.pin(_, hold, node.id) returned _ }
 
@@ -53,29 +56,34 @@ pub fn list(edit disk: Disk) -> List<Hold> {
   })
 }
 
-// The pins on this file or folder were looked up, and each is among `holds`.
-spec fn includes_pins_on(holds: [Text], id: Id) -> Bool {
-  any catalog.pins_on(_, pinned) returned pins {
-    pinned == id and every hold in pins { holds.has(hold) }
+// The pins on this file or folder were looked up, and each is among `pins`.
+spec fn includes_pins_on(pins: [Pin], id: Id) -> Bool {
+  any catalog.pins_on(_, pinned) returned holds {
+    pinned == id and every hold in holds { pins.has(Pin { hold, id }) }
   }
 }
 
 // The same, of a folder and each one above it.
-spec fn includes_pins_over(holds: [Text], folder: Id) -> Bool {
+spec fn includes_pins_over(pins: [Pin], folder: Id) -> Bool {
   any paths.lineage(_, lowest) returned folders {
-    lowest == folder and every above in folders { includes_pins_on(holds, above) }
+    lowest == folder and every above in folders { includes_pins_on(pins, above) }
   }
 }
 
-spec fn were_all_pinned(holds: [Text]) -> Bool {
-  every hold in holds {
-    any catalog.pins_on(_, _) returned pins { pins.has(hold) }
+spec fn were_all_pinned(pins: [Pin]) -> Bool {
+  every pin in pins {
+    any catalog.pins_on(_, id) returned holds { id == pin.id and holds.has(pin.hold) }
   }
 }
 
-// The holds on a file or a folder, or on any folder above any of its names, in order.
-pub fn covering(edit disk: Disk, id: Id) -> List<Text> {
-  // No hold is missed, whichever name it's over and however far above.
+fn pins_on(edit disk: Disk, id: Id) -> List<Pin> {
+  catalog.pins_on(edit disk, id).map(hold => Pin { hold, id })
+}
+
+// The pins on a file or a folder, or on any folder above any of its names, in the order of their
+// holds. One that's over several names comes once for each.
+fn pins_over(edit disk: Disk, id: Id) -> List<Pin> {
+  // No pin is missed, whichever name it's over and however far above.
   claim if succeeds and catalog.has_pins never returned false {
     includes_pins_on(result, id) and any catalog.names_of(_, named) returned names {
       named == id and every name in names { includes_pins_over(result, name.folder) }
@@ -95,21 +103,33 @@ pub fn covering(edit disk: Disk, id: Id) -> List<Text> {
   }
 
   if not catalog.has_pins(edit disk) { return [] }
-  var holds = catalog.pins_on(edit disk, id)
+  var pins = pins_on(edit disk, id)
   names = catalog.names_of(edit disk, id)
   for done, name in names {
-    invariant includes_pins_on(holds, id) and were_all_pinned(holds)
-    invariant every earlier in names[..done] { includes_pins_over(holds, earlier.folder) }
+    invariant includes_pins_on(pins, id) and were_all_pinned(pins)
+    invariant every earlier in names[..done] { includes_pins_over(pins, earlier.folder) }
 
     folders = paths.lineage(edit disk, name.folder)
     for height, folder in folders {
-      invariant every lower in folders[..height] { includes_pins_on(holds, lower) }
+      invariant every lower in folders[..height] { includes_pins_on(pins, lower) }
 
-      holds.append(catalog.pins_on(edit disk, folder))
+      pins.append(pins_on(edit disk, folder))
     }
   }
 
-  holds.sort()
+  pins.sort_by(pin => pin.hold[..])
+  pins
+}
+
+// The holds on a file or a folder, or on any folder above any of its names, in order.
+pub fn covering(edit disk: Disk, id: Id) -> List<Text> {
+  claim if succeeds {
+    last pins_over(_, id) returned pins
+      and (every pin in pins { result.has(pin.hold) })
+      and every hold in result { pins.any(pin => pin.hold == hold) }
+  }
+
+  var holds = pins_over(edit disk, id).map(pin => pin.hold)
   holds.dedup()
   holds
 }
@@ -118,34 +138,35 @@ pub fn check_not_held(edit disk: Disk, id: Id) {
   if not covering(edit disk, id).is_empty() { fail Problem.held }
 }
 
-spec fn is_shed(hold: Text, id: Id) -> Bool {
-  not (last covering(_, id) returned found and found.has(hold))
-    and catalog.pin(_, hold, id) never returned _
+spec fn is_shed(pin: Pin, id: Id) -> Bool {
+  not (last pins_over(_, id) returned found and found.has(pin))
+    and catalog.pin(_, pin.hold, id) never returned _
 }
 
-// Changes a name, and pins to the file or folder each hold that it would otherwise leave behind.
+// Changes a name, and pins to the file or folder the hold of each pin that it leaves behind. That
+// the same hold covers its new place isn't enough, since it could be lifted from there alone.
 pub fn move_keeping_holds(edit disk: Disk, node: Node, name: Name, new_name: Name) {
   // What loses its name gets the new one, so a move can't be a way to remove a record.
   claim before catalog.remove_name(_, _, id) { id == node.id }
   claim if succeeds { catalog.add_name(_, new_name, node) returned _ }
 
-  // The holds are looked up before the move and after it, and none of the first goes missing.
-  claim before catalog.remove_name { covering(_, node.id) returned _ }
+  // The pins are looked up before the move and after it, and none of the first goes missing.
+  claim before catalog.remove_name { pins_over(_, node.id) returned _ }
   claim if succeeds {
-    after catalog.add_name returned _ { covering(_, node.id) returned _ }
+    after catalog.add_name returned _ { pins_over(_, node.id) returned _ }
   }
 
   claim if succeeds {
-    not any covering(_, _) returned found {
-      any hold in found { is_shed(hold, node.id) }
+    not any pins_over(_, _) returned found {
+      any pin in found { is_shed(pin, node.id) }
     }
   }
 
-  had = covering(edit disk, node.id)
+  had = pins_over(edit disk, node.id)
   catalog.remove_name(edit disk, name, node.id)
   catalog.add_name(edit disk, new_name, node)
-  kept = covering(edit disk, node.id)
-  for hold in had {
-    if not kept.has(hold) { catalog.pin(edit disk, hold, node.id) }
+  kept = Set.of(pins_over(edit disk, node.id))
+  for pin in had {
+    if not kept.has(pin) { catalog.pin(edit disk, pin.hold, node.id) }
   }
 }

@@ -24,6 +24,8 @@ pub fn expect_same(edit v: Volume, model: Model) {
   expected = due.map(index => (model.files[index].until() else model.today, model.paths_of(index)))
   expect v.due().map(item => (item.retained_until, item.paths)).sorted() == expected.sorted()
   expect v.register() == model.register
+  expect v.holds().flat_map(hold => hold.paths.map(path => (hold.name, path)))
+    == model.listed().map(((hold, path)) => (hold, "{spelled(path)}"))
 }
 
 // Returns how each call ended.

@@ -59,6 +59,23 @@ test "a hold follows a file or a folder that's moved out from under it" {
   expect v.due().size == 1
 }
 
+test "it follows even if it covers the new place from another folder" {
+  var v = volume_with_bids()
+  folders: List<Text> = each(["/", "/roads"], ["/roads", "/web"])
+  for folder in folders { v.place_hold("audit", folder) }
+  v.rename("/roads/bids", "/web/bids")
+  expect v.holds() == [Hold { name: "audit", paths: folders + ["/web/bids"] }]
+}
+
+test "it doesn't follow what stays under its folder, by any name" {
+  var v = volume_with_bids()
+  v.place_hold("audit", "/roads")
+  v.rename("/roads/bids", "/roads/unused/bids")
+  v.link("/web/sealed", "/roads/spare")
+  v.rename("/roads/spare", "/spare")
+  expect v.holds() == [Hold { name: "audit", paths: ["/roads"] }]
+}
+
 test "a held folder still takes in files and seals them, and they're held at once" {
   var v = volume_with_bids()
   v.place_hold("audit", "/roads")

@@ -99,17 +99,29 @@ fn Model.enter(edit self, take event: Event) {
   @register.push(RegisterEntry { number: @register.size + 1, date: @today, event })
 }
 
-// The holds on what has this path that aren't pinned to a folder above any of its names.
-fn Model.own_holds(self, path: Str) -> List<Text> {
-  (holds, paths): (List<Text>, List<Text>) = if @names.get(path) is some(index) {
-    (@files[index].holds.keys(), @paths_of(index))
-  } else {
-    (@folders[path].holds.keys(), [path])
+// The holds on each folder that was above the path `from`, and isn't above any name of what's now
+// at `to`.
+fn Model.holds_left(self, from: Str, to: Str) -> List<Text> {
+  paths: List<Text> = if @names.get(to) is some(index) { @paths_of(index) } else { [to] }
+  left = @folders.keys().filter(top => {
+    is_within(from, top) and not paths.any(name => is_within(name, top))
+  })
+
+  left.flat_map(top => @folders[top].pins.keys())
+}
+
+// Each hold with each path that it's listed on, in order.
+pub fn Model.listed(self) -> List<(Text, Text)> {
+  var listed = List<(Text, Text)>()
+  for path, folder in @folders {
+    for hold in folder.pins { listed.push((hold, path)) }
   }
 
-  holds.filter(hold => not @folders.any((top, folder) => {
-    folder.pins.has(hold) and paths.any(name => is_within(parent(name), top))
-  }))
+  for path, index in @names {
+    for hold in @files[index].pins { listed.push((hold, path)) }
+  }
+
+  listed.sorted()
 }
 
 fn Model.need_folder(self, path: Str) {
@@ -158,7 +170,7 @@ fn Model.rename(edit self, path: Str, to: Str) {
 
   @names = Map.of_pairs(@names.map((name, file) => (moved(name, path, to), file)))
   @folders = Map.of_pairs(@folders.map((name, folder) => (moved(name, path, to), folder)))
-  followers = @own_holds(to)
+  followers = @holds_left(path, to)
   if @names.get(to) is some(index) {
     @files[index].pins.extend(followers)
     if @files[index].stage is :sealed { @enter(:moved(@files[index].id, path, to)) }
