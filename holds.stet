@@ -47,6 +47,12 @@ pub fn release(edit disk: Disk, hold: Str, take note: Text?) {
   register.add(edit disk, :released(hold, note))
 }
 
+pub fn lift(edit disk: Disk, hold: Str, node: Node, path: Str, take note: Text?) {
+  if not catalog.is_pinned(edit disk, hold, node.id) { fail Problem.no_such_hold }
+  catalog.unpin(edit disk, hold, node.id)
+  register.add(edit disk, :lifted(hold, path, node.file_id(), note))
+}
+
 pub fn list(edit disk: Disk) -> List<Hold> {
   var names = catalog.hold_of_each_pin(edit disk)
   names.dedup()

@@ -55,7 +55,7 @@ claim never uses catalog.add_name except [
 claim never uses files.remove_name except [Volume.remove, Volume.rename]
 claim never uses files.remove_folder except [Volume.remove]
 claim never uses catalog.set_period except [Volume.set_period, files.remove_folder]
-claim never uses catalog.unpin except [Volume.release_hold]
+claim never uses catalog.unpin except [Volume.release_hold, Volume.lift_hold]
 claim never uses catalog.set_today except [Volume.new, Volume.advance_to]
 
 // Nor can it go underneath them, to a file's list of blocks, the rows of an index or the disk.
@@ -157,8 +157,8 @@ pub unique type Volume { disk: Disk }
     before catalog.remove_name(_, name, id) { paths.is_name_of(name, id) }
   }
 
-  // No other call lifts a hold or moves the date, even by calling one of these two.
-  claim every pub method except [release_hold] { catalog.unpin never called }
+  // No other call lifts a hold or moves the date, even by calling one of these three.
+  claim every pub method except [release_hold, lift_hold] { catalog.unpin never called }
   claim every pub method except [advance_to] { catalog.set_today never called }
 
   // Nor does one mount an older image in the volume's place, which would undo seals and holds.
@@ -181,7 +181,7 @@ pub unique type Volume { disk: Disk }
     if succeeds { files.are_dates_entered() }
   }
 
-  // Only these three can make several entries, and only the nine below can make any.
+  // Only these three can make several entries, and only the ten below can make any.
   claim every pub method except [link, rename, set_period] { register.add.calls.size <= 1 }
   claim every pub method except [
     link,
@@ -192,6 +192,7 @@ pub unique type Volume { disk: Disk }
     set_period,
     place_hold,
     release_hold,
+    lift_hold,
     dispose,
   ] { register.add never called }
 
@@ -489,8 +490,8 @@ pub fn Volume.period(edit self, path: Str) -> Period? fails Problem {
   schedule.period_in(edit @disk, folder)
 }
 
-// Freezes a file, or a folder and all below it, until the hold is released. One hold can be placed
-// on many paths, and one path can be under many holds.
+// Freezes a file, or a folder and all below it, until the hold is lifted or released. One hold can
+// be placed on many paths, and one path can be under many holds.
 pub fn Volume.place_hold(edit self, name: Str, path: Str) fails Problem {
   claim if succeeds {
     last paths.find(_, path) returned node and catalog.pin(_, name, node.id) returned _
@@ -502,13 +503,21 @@ pub fn Volume.place_hold(edit self, name: Str, path: Str) fails Problem {
   @disk.change((edit disk) => holds.place(edit disk, name, node, path), may_use_reserve: true)
 }
 
-// Lifts a hold from everything that it covers. The note, such as who approved it, goes in the
+// Ends a hold, on everything that it covers. The note, such as who approved it, goes in the
 // register.
 pub fn Volume.release_hold(edit self, name: Str, note: Text? = none) fails Problem {
   claim before catalog.unpin(_, hold, _) { hold == name }
   claim if succeeds { holds.release(_, name, note) returned _ }
 
   @disk.change((edit disk) => holds.release(edit disk, name, note))
+}
+
+// Lifts a hold from one path that `holds` lists for it, and leaves it on the others, even those
+// above or below. Any of a file's names will do, and all of them leave the list. The note, such as
+// the court's order, goes in the register.
+pub fn Volume.lift_hold(edit self, name: Str, path: Str, note: Text? = none) fails Problem {
+  node = paths.find(edit @disk, path)
+  @disk.change((edit disk) => holds.lift(edit disk, name, node, path, note))
 }
 
 // Returns each hold, with the paths that it was placed on and those that it has followed a move to.

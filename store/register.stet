@@ -21,6 +21,7 @@ pub type Event =
   | held(hold: Text, path: Text, id: Id?)
   | released(hold: Text, note: Text?)
   | disposed(id: Id, paths: List<Text>, size: Size, sealed_on: Date, until: Date, note: Text?)
+  | lifted(hold: Text, path: Text, id: Id?, note: Text?)
 
 pub type EventKind =
   | sealed
@@ -32,6 +33,7 @@ pub type EventKind =
   | held
   | released
   | disposed
+  | lifted
 
 pub table Event.kind(self) -> EventKind {
   :sealed(_, _, _, _)         => :sealed
@@ -43,6 +45,7 @@ pub table Event.kind(self) -> EventKind {
   :held(_, _, _)              => :held
   :released(_, _)             => :released
   :disposed(_, _, _, _, _, _) => :disposed
+  :lifted(_, _, _, _)         => :lifted
 }
 
 // The file's id, if the event gives one.
@@ -50,7 +53,7 @@ pub fn Event.id(self) -> Id? {
   match self {
     :sealed(id, _, _, _) | :disposed(id, _, _, _, _, _) => id
     :linked(id, _) | :unlinked(id, _) | :extended(id, _, _) => id
-    :moved(id, _, _) | :held(_, _, id) => id
+    :moved(id, _, _) | :held(_, _, id) | :lifted(_, _, id, _) => id
     :period_set(_, _) | :released(_, _) => none
   }
 }
@@ -59,7 +62,8 @@ pub fn Event.id(self) -> Id? {
 pub fn Event.paths(self) -> List<Text> {
   match self {
     :sealed(_, paths, _, _) | :disposed(_, paths, _, _, _, _) => paths
-    :linked(_, path) | :unlinked(_, path) | :period_set(path, _) | :held(_, path, _) => [path]
+    :linked(_, path) | :unlinked(_, path) | :period_set(path, _) => [path]
+    :held(_, path, _) | :lifted(_, path, _, _) => [path]
     :moved(_, old_path, new_path) => [old_path, new_path]
     :extended(_, _, _) | :released(_, _) => []
   }

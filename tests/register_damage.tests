@@ -44,6 +44,17 @@ test "a record isn't destroyed if damage stops its entry" {
   expect v.image() == before and v.read("/memo") == "Salt the roads." and v.due().size == 1
 }
 
+test "a hold isn't lifted if damage stops its entry" {
+  var v = empty()
+  v.create("/memo")
+  for path in ["/", "/memo"] { v.place_hold("audit", path) }
+  v.lift_hold("audit", "/", "Order 27-3")
+  v = mount_altered(v, "Order 27-3", "Order 27-4")
+  before = v.image()
+  expect v.lift_hold("audit", "/memo") fails :damaged
+  expect v.image() == before and v.info("/memo").holds == ["audit"]
+}
+
 test "damage to an old entry stops only the readings that need its block, and no new entry" {
   var v = empty()
   for n in 1..=300 {

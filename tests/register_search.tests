@@ -74,6 +74,7 @@ fn subject_of(event: Event) -> (FileId?, List<Text>) {
     :held(_, path, id) => (id, [path])
     :released(_, _) => (none, [])
     :disposed(id, paths, _, _, _, _) => (id, paths)
+    :lifted(_, path, id, _) => (id, [path])
   }
 }
 
