@@ -39,7 +39,8 @@ fn compare(seed: u32, blocks: Int) -> List<(Call, Problem?)> {
     (expected, actual) = (outcome(() => changed.apply(call)), outcome(() => make(edit v, call)))
     is_full = blocks == 20 and actual == :no_space
     if is_full {
-      expect expected is none and call is not (:remove(_) | :dispose(_) | :release_hold(_))
+      expect expected is none
+      expect call is not (:remove(_) | :dispose(_) | :lift_hold(_, _) | :release_hold(_))
     } else {
       expect (call, actual) == (call, expected)
     }
@@ -65,6 +66,7 @@ test "the made-up calls reach disposals, and every refusal that a rule can give"
     List.filled_by(6, seed => compare(u32(seed), if seed < 2 { 20 } else { 1000 })).flatten()
   expect outcomes.any(((call, problem)) => call is :dispose(_) and problem is none)
   expect outcomes.any(((call, problem)) => call is :dispose(_) and problem == :held)
+  expect outcomes.any(((call, problem)) => call is :lift_hold(_, _) and problem is none)
   unmet = Problem.all.filter(problem => not outcomes.any(ended => ended.1 == problem))
   expect unmet == [:bad_path, :bad_hold_name, :not_a_volume, :damaged]
 }

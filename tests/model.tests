@@ -11,7 +11,7 @@ pub data File {
   periods: List<Period> = [],
   sealed_on: Date? = none,
   asked_until: Date? = none,
-  holds: Set<Text> = Set(),  // Every hold that has ever covered it, and hasn't been released.
+  holds: Set<Text> = Set(),  // Each hold that has ever covered it, until lifted or released.
   pins: Set<Text> = Set(),   // Those that were placed on it, or have followed it.
 }
 
@@ -41,6 +41,7 @@ pub type Call =
   | retain_until(Text, Date)
   | set_period(Text, Period?)
   | place_hold(Text, Text)
+  | lift_hold(Text, Text)
   | release_hold(Text)
   | advance_to(Date)
   | dispose(Text)
@@ -199,6 +200,28 @@ fn Model.remove(edit self, path: Str) {
   @folders.swap_remove(path)
 }
 
+// What's still under one of the hold's other folders gets it back from `settle`.
+fn Model.lift(edit self, hold: Str, path: Str) {
+  if @folders.has(path) {
+    if not @folders[path].pins.swap_remove(hold) { fail Problem.no_such_hold }
+    @enter(:lifted(hold, spelled(path), none, none))
+  } else {
+    index = @file_at(path)
+    if not @files[index].pins.swap_remove(hold) { fail Problem.no_such_hold }
+    @enter(:lifted(hold, path, @files[index].id, none))
+  }
+
+  for name in @folders.keys() {
+    edit folder = @folders[name]
+    if is_within(name, path) and not folder.pins.has(hold) { folder.holds.swap_remove(hold) }
+  }
+
+  for name, index in @names {
+    edit file = @files[index]
+    if is_within(name, path) and not file.pins.has(hold) { file.holds.swap_remove(hold) }
+  }
+}
+
 // This may leave the model half changed when it fails, so call it on a copy.
 pub fn Model.apply(edit self, call: Call) {
   old_dates = @files.map(file => file.until())
@@ -266,6 +289,7 @@ pub fn Model.apply(edit self, call: Call) {
       @files[index].holds.add(hold)
       @files[index].pins.add(hold)
     }
+    :lift_hold(hold, path) => @lift(hold, path)
     :release_hold(hold) => {
       is_known = @files.any(file => file.holds.has(hold))
         or @folders.any((_, folder) => folder.holds.has(hold))

@@ -23,6 +23,12 @@ fn some_path(edit rng: Rng, model: Model) -> Text {
   }
 }
 
+fn some_listed_path(edit rng: Rng, model: Model) -> Text {
+  listed = model.listed()
+  if listed.is_empty() or rng.below(5) == 0 { return some_path(edit rng, model) }
+  listed[rng.below(listed.size)].1
+}
+
 fn some_period(edit rng: Rng) -> Period? {
   match rng.below(30) {
     0 => :permanent
@@ -38,7 +44,7 @@ pub fn some_call(edit rng: Rng, model: Model) -> Call {
   text = "{rng.below(10)}".repeat(if rng.below(8) == 0 { 4097 } else { rng.below(3) })
   hold = "h".repeat(1 + rng.below(3))
   date = model.today.plus_days(rng.below(25) - 3) else model.today
-  match rng.below(28) {
+  match rng.below(32) {
     0 | 1 => :make_folder(new_path(edit rng, model))
     2..=5 => :create(new_path(edit rng, model), text)
     6 => :write(path, rng.below(4), text)
@@ -53,8 +59,10 @@ pub fn some_call(edit rng: Rng, model: Model) -> Call {
     19 => :retain_until(path, date)
     20 | 21 => :set_period(some_folder(edit rng, model), some_period(edit rng))
     22 => :place_hold(hold, path)
-    23 | 24 => :release_hold(hold)
-    25 => :advance_to(date)
+    23 => :place_hold(hold, some_folder(edit rng, model))
+    24..=26 => :lift_hold(hold, some_listed_path(edit rng, model))
+    27 | 28 => :release_hold(hold)
+    29 => :advance_to(date)
     else => :dispose(path)
   }
 }
@@ -74,6 +82,7 @@ pub fn make(edit v: Volume, call: Call) {
     :retain_until(path, date) => v.retain_until(spelled(path), date)
     :set_period(path, period) => v.set_period(spelled(path), period)
     :place_hold(hold, path) => v.place_hold(hold, spelled(path))
+    :lift_hold(hold, path) => v.lift_hold(hold, spelled(path))
     :release_hold(hold) => v.release_hold(hold)
     :advance_to(date) => v.advance_to(date)
     :dispose(path) => {

@@ -67,6 +67,24 @@ test "holds can use up the reserve, and releasing and disposing still work" {
   v.create("/new", "x")
 }
 
+test "with the reserve used up, a hold is lifted from each of its many paths in turn" {
+  var v = empty(1000), held = List<Text>()
+  hold = "h".repeat(255)
+  for path in fill(edit v) {
+    v.place_hold(hold, path) catch :no_space { break }
+    held.push(path)
+  }
+
+  held.sort()
+  expect v.free_blocks() < 4
+  for lifted, path in held {
+    expect v.holds().flat_map(listed => listed.paths) == held[lifted..]
+    v.lift_hold(hold, path)
+  }
+
+  expect v.holds().is_empty() and v.free_blocks() >= 20
+}
+
 test "a file that would leave less than the reserve is refused" {
   var v = empty(1000)
   expect v.free_blocks() == 991
@@ -135,6 +153,7 @@ test "a call is refused just when it would take a block that it may not have" (s
   for _ in 0..150 {
     call = match some_call(edit rng, model) {
       :place_hold(hold, path) => Call.place_hold(hold.repeat(85), path)
+      :lift_hold(hold, path) => Call.lift_hold(hold.repeat(85), path)
       :release_hold(hold) => Call.release_hold(hold.repeat(85))
       other => other
     }
