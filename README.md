@@ -40,9 +40,9 @@ demo/main.stet goes on to hard links, holds and images. Build it with `stet buil
 | Bytes | `create`, `read`, `write`, `append`, `truncate`, `info` |
 | Stages | `make_append_only`, `seal` |
 | Retention | `set_period` (in `:days`, `:months` or `:years`, or `:permanent`), `period`, `retain_until` |
-| Holds | `place_hold`, `release_hold`, `holds` |
+| Holds | `place_hold`, `lift_hold` (from one path), `release_hold` (from all), `holds` |
 | Disposal | `due`, whole or a page at a time, and `dispose` |
-| The register | `register`. `dispose` and `release_hold` take an optional note for it, such as who approved them |
+| The register | `register`. `dispose`, `lift_hold` and `release_hold` take an optional note for it, such as who approved them |
 
 volume.stet describes each. A call that's refused fails with a `Problem`, such as `:sealed` or `:held`, and changes nothing.
 
@@ -56,6 +56,11 @@ volume.stet describes each. A call that's refused fails with a `Problem`, such a
 
 The disk is in memory, so nothing lasts until you save its image, as with `io.save`. Checksums catch accidental damage, but can't repair it, and they aren't signatures: someone who can edit the saved image can forge it, and someone who has an older one can mount that.
 
+## Narrowing a hold
+`records.lift_hold("suit", "/parks", note: "Order 27-3")` takes a hold off one path that `holds` lists for it. For a file, any of its names will do, and all of them leave the list. Any other path that exists is refused as `:no_such_hold`, even if the hold covers it from above. The hold stays on its other paths, including those above and below, and ends with its last. Lifting works however full the volume is.
+
+**A hold follows whatever is moved out from under a folder that it's on,** even into another folder that it's on. So if "suit" is on /parks and /police, a record that's moved from /police to /parks is listed too, and lifting the hold from /parks doesn't free it. Lift it from the record as well.
+
 ## The register
 Each entry has a `number`, counting from 1 without gaps, the volume's `date`, and one of these as its `event`. Paths are as they were at that moment, and a file's several paths are in byte order.
 
@@ -68,6 +73,7 @@ Each entry has a `number`, counting from 1 without gaps, the volume's `date`, an
 | `:extended(id, old_date, new_date)` | a sealed file's retention date moves later, by any route |
 | `:period_set(path, period)` | a folder's own period is set or cleared |
 | `:held(hold, path, id)` | a hold is placed. A folder has no id |
+| `:lifted(hold, path, id, note)` | a hold is lifted from one path, even its last. A folder has no id |
 | `:released(hold, note)` | a hold is released |
 | `:disposed(id, paths, size, sealed_on, until, note)` | a file is disposed of |
 
@@ -84,8 +90,9 @@ Nothing else makes an entry. Nor does a hold following a move, or a call that ch
 
 ## Limits
 - **The register counts against neither the capacity nor the reserve,** so it goes on growing on a full volume, and an image can be larger than its capacity. An entry with a short path takes about 150 bytes.
-- **Damage to the register costs a block at a time.** A reading fails with `:damaged` if it needs an entry in a damaged block, or a damaged page of the register's indexes. A call fails in the same way, and changes nothing, if its entry would go in one. So if the block with the newest entries is damaged, nothing more can be sealed, held, released or disposed of, though files can still be read and listed as due.
-- **An older image starts with an empty register.** Don't go back to an older version of this package after that. It knows nothing of the register, so it would enter nothing.
+- **Damage to the register costs a block at a time.** A reading fails with `:damaged` if it needs an entry in a damaged block, or a damaged page of the register's indexes. A call fails in the same way, and changes nothing, if its entry would go in one. So if the block with the newest entries is damaged, nothing more can be sealed, held, lifted, released or disposed of, though files can still be read and listed as due.
+- **An older image starts with an empty register.** Don't go back to an older version of this package after that. It knows nothing of the register, so it would enter nothing. One that has the register but no lifting fails with `:damaged` when it reads a `:lifted` entry.
+- **Versions before lifting didn't list what was moved between two folders of one hold.** What they moved is held only by the folder that it's in now, and is freed with that. `register(:moved, path: …)` shows the records and folders that were moved there.
 - **A fiftieth of the volume, rounded down, is a reserve** for `place_hold` and `retain_until`. Any other call that would take a block and leave fewer free than that fails with `:no_space`. `free_blocks` counts the reserve too. An older image that's fuller still mounts, and regains its reserve as blocks are freed.
 - **Once the reserve is used up, those two calls can fail with `:no_space` too,** while disposal still works. A hold with a long name on each of many files can use it up, and one hold on their folder takes far less. A volume of under 50 blocks has no reserve.
 - **A damaged free block is given up, with the free blocks that could be found only through it.** Those are the ones that were freed before it and haven't been used again, so on a volume that was once full, they can be all of its free space, the reserve included. The call that meets it carries on with other blocks, and `free_blocks` then stops counting the lost ones. If too few are left, the call fails with `:no_space` and changes nothing, so they're still counted. The damaged bytes stay in the image, and `verify` goes on reporting them.
@@ -113,8 +120,8 @@ The proofs stop at the indexes. They're about what a call does with the rows tha
 **Holds**
 - The search for a file's holds takes in the file itself, each of its names, and each folder from there up to the root. It reports every hold that's pinned to those, and no other. It's skipped if the index says that there are no pins at all.
 - Nothing is written, truncated, removed or destroyed if a hold was found on it.
-- Each hold that's found on something before a move is found on it afterward, or is pinned to it. A folder that's moved gives up its old name first, and isn't put inside itself.
-- Only `release_hold` lifts a hold, and only the one that it's given.
+- Each hold that's found on something before a move is found on it afterward from the same file or folder, or is pinned to it. A folder that's moved gives up its old name first, and isn't put inside itself.
+- Only `release_hold` and `lift_hold` take a hold off anything, and only the one that they're given. `lift_hold` takes it off just the file or folder that the path led to, and succeeds only if it was found to be pinned there.
 
 **The reserve**
 - Every call but `place_hold` and `retain_until` leaves `free_blocks` at a fiftieth of the volume or more, or else no lower than it was. This is proved all the way down. It's only tested that the count is right, that those two can use the reserve, and that the others are refused just when they should be.
@@ -131,7 +138,7 @@ The proofs stop at the indexes. They're about what a call does with the rows tha
 
 **The register**
 - No record is destroyed until an entry has been made with its id, size and dates. No file is sealed, and no retention date moves, without an entry that says so.
-- Sealing, disposing, releasing a hold and removing a sealed file's spare name each make just one entry, with the paths that were found and the caller's note. So does placing a hold, unless it was found to be pinned there already.
+- Sealing, disposing, lifting or releasing a hold and removing a sealed file's spare name each make just one entry, with the paths that were given or found and the caller's note. So does placing a hold, unless it was found to be pinned there already.
 - A link or a move gets one entry of its own if it's of a folder or of a file that was found to be sealed, and otherwise none. So does a period, if it differs from the folder's own. Any other entry that these calls or `retain_until` make is for a date that they moved later, and those come afterward, in order of id.
 - No other call makes an entry, and one that fails leaves none.
 - An entry takes the next number in a count and the volume's date, is stored only under that number, and decodes to what was encoded. Making it leaves `free_blocks` as it was, which is proved all the way down.
@@ -141,7 +148,7 @@ The proofs stop at the indexes. They're about what a call does with the rows tha
 
 ## What's only tested
 - **The store:** the B+trees, the catalog's lookups and its other rows, and the allocator. So it's only tested that no block has two uses, which is what keeps a write to a draft or an index out of a sealed file. So is that the indexes agree with each other, and that their changes leave the header's date and count of ids alone.
-- **Answers:** how a path is split into names, what `read`, `info`, `list` and `holds` return, the paths and the order of a disposal list, that fair calls succeed, and that a write or a move that succeeds has been made.
+- **Answers:** how a path is split into names, what `read`, `info`, `list` and `holds` return, the paths and the order of a disposal list, that fair calls succeed, such as lifting a hold on a full volume, which problem a refused lifting gets, and that a write or a move that succeeds has been made.
 - **The register's store:** that an entry never changes or goes away once it's stored, and that the indexes of days and ids are right. So is that a record with two names in one folder is extended only once.
 - **Cost:** that a disposal list reads few blocks, as do making an entry, one id's history and a page of the register.
 - **Images:** checksums, that freeing a block wipes it, that damage is still known after saving and mounting, that images which earlier versions saved still mean the same, that the register leaves the rest of an image as the version before laid it out, and that damaged or forged ones cause no panic, with changed bytes or with indexes of any shape.

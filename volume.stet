@@ -516,6 +516,23 @@ pub fn Volume.release_hold(edit self, name: Str, note: Text? = none) fails Probl
 // above or below. Any of a file's names will do, and all of them leave the list. The note, such as
 // the court's order, goes in the register.
 pub fn Volume.lift_hold(edit self, name: Str, path: Str, note: Text? = none) fails Problem {
+  // No other hold and no other path leaves the list, and nothing joins it.
+  claim before catalog.unpin(_, hold, id) {
+    hold == name and last paths.find(_, path) returned node and id == node.id
+  }
+
+  claim catalog.pin never called
+
+  // The hold was pinned just there, is unpinned, and gets one entry.
+  claim if succeeds {
+    last paths.find(_, path) returned node
+      and catalog.is_pinned(_, name, node.id) returned true
+      and catalog.unpin(_, name, node.id) returned _
+      and register.has_only(
+        :lifted(name, path, if node.kind is :file { node.id } else { none }, note)
+      )
+  }
+
   node = paths.find(edit @disk, path)
   @disk.change((edit disk) => holds.lift(edit disk, name, node, path, note))
 }

@@ -63,6 +63,17 @@ fn main() {
   })
 
   check(v.due().is_empty() and v.read(path_of(150)) == "Motion 150 carried.", "what's left")
+
+  // The hold is narrowed from a folder to each of its records, and then to none.
+  held = List.filled_by(records, n => n).filter(n => n % 1000 / 50 == 3).map(n => path_of(n))
+  for path in held { v.place_hold("audit", path) }
+  v.lift_hold("audit", "/council/committee 3")
+  check(v.due().is_empty(), "the list after lifting the hold from the folder")
+  timed(edit v, "lift a hold from each of {held.size}", (edit w) => {
+    for path in held { w.lift_hold("audit", path) }
+  })
+
+  check(v.due().size == held.size and v.holds().is_empty(), "the list after the last lifting")
   bytes = List.filled_by(records * 1000, n => u8(n % 251))
   timed(edit v, "write one file of {count} MB", (edit w) => w.create("/recording", bytes))
   timed(edit v, "read it", (edit w) => check(w.read("/recording") == bytes, "the large file"))
