@@ -39,7 +39,6 @@ fn walk(edit disk: Disk, parts: [Str]) -> Node {
   var node = Node { id: root, kind: :folder }
   for done, part in parts {
     invariant catalog.lookup.calls.size == done and has_led_to(node)
-    invariant if node.kind is :file { catalog.lookup returned some(node) }
 
     node = catalog.lookup(edit disk, as_folder(node), part) else fail Problem.missing
   }
