@@ -32,6 +32,7 @@ internal fn count(page: [u8]) -> Int { page.load_le16(2) }
 
 // Whether bytes from an image are laid out as the rest of this module takes for granted.
 internal fn is_well_formed(page: [u8]) -> Bool {
+  if page.size != block_size { return false }
   cells = count(page)
   offsets_end = offsets_at + 2 * cells
   if offsets_end > block_size or level(page) > max_level { return false }

@@ -43,3 +43,11 @@ test "a page can be filled to its last byte" {
   remove(edit page, 0)
   expect key_at(page, 0) == [u8(1); 500] and value_at(page, 3) == "ab"
 }
+
+test "bytes that aren't just one block aren't a page" {
+  var page = List.filled(block_size, u8(0))
+  for key in ["a", "b"] { push(edit page, key, "") }
+  expect is_well_formed(page)
+  page.grow_by(8, 0)
+  expect not is_well_formed(page[..each(block_size + 8, block_size - 1, 0)])
+}
