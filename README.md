@@ -101,34 +101,38 @@ Nothing else makes an entry. Nor does a hold following a move, or a call that ch
 - **Disposal wipes a record's bytes, but not its names,** which are in the register. A removed draft's name may linger in the image too, as a key that divides an index's pages.
 
 ## What's proved
-The proofs stop at the indexes. They're about what a call does with the rows that it has just looked up, and which rows it asks to store. That an index gives back what was stored is only tested.
+The proofs are about one call at a time: what it decides from what it has just looked up, and what it asks to store. **Storing and looking up are only tested.** So it isn't proved that a seal, a hold, an entry or the volume's date is stored as asked and found again, or that a path leads to the right file. A rule that's marked "in full" is proved down to the disk's bytes, without that gap.
 
 **Alteration**
 - Bytes are written only to a draft, or past the end of an append-only file. Only a draft is truncated or renamed over.
-- A write alters no byte of the disk outside the blocks that are listed for that file, and none of the file's before its offset. Cutting a file frees none of another file's blocks, nor any that it keeps. Growing one only adds newly allocated blocks at its end.
+- A write's bytes go only in the blocks that are listed for that file, and none goes before its offset. Cutting a file frees only its own blocks past the cut, apart from pages of an index. Growing one only adds newly allocated blocks at its end.
 - No call takes a name that's in use, unless it has first removed that name under these rules. A name that's removed belongs to the file that was checked.
 - A file is destroyed, or loses its last name, only if it's a draft, or is sealed and its date has passed.
-- A call that fails leaves every byte of the disk's blocks as it was. No call overwrites the mark that `mount` knows a volume by, even in a forged image. These two are proved all the way down.
+- A call that fails leaves every byte of the disk's blocks as it was (in full).
+- No call overwrites the mark that `mount` knows a volume by, even in a forged image (in full).
 
 **Dates**
-- A file's stage never goes back, a sealed file's size and day of sealing never change, and its retention date only moves later. Nor does the volume's date go back. A new file's record is stored under the next id in a count that doesn't wrap round.
-- Only `seal` seals a file. If it, `make_append_only` or `retain_until` returns, it has asked to store the change for the file that the path led to.
-- `seal` stamps a file with the volume's date, and keeps it at least as long, by the calendar, as the nearest period above each of the file's names.
-- A link, a move or a new period binds each file that it brings under a different period, at any depth, unless that's a draft.
-- Records and dates decode to what was encoded. Storing a new date takes the old row out of the expiry index and puts the new one in, and those rows' keys sort by date.
+- A file's stage never goes back, a sealed file's size and day of sealing never change, and its retention date only moves later.
+- The volume's date is never set back.
+- A new file gets the next id in a count that doesn't wrap round.
+- If `seal`, `make_append_only` or `retain_until` succeeds, it has asked to store its change.
+- Sealing stamps a file with the volume's date, and keeps it at least as long, by the calendar, as the nearest period above each of the file's names. That no call but `seal` seals a file is only tested.
+- When a link, a move or a new period brings a file under a different period, at any depth, the file is kept for at least that period, unless it's a draft.
+- A file's stage, size and dates decode to what was encoded. A new retention date takes the old one's place in the expiry index, whose keys sort by date.
 
 **Holds**
-- The search for a file's holds takes in the file itself, each of its names, and each folder from there up to the root. It reports every hold that's pinned to those, and no other. It's skipped if the index says that there are no pins at all.
+- The search for a file's holds takes in the file itself, and every folder above each of its names. It reports every hold that's listed on those, and no other. It's skipped if the index says that there are no holds at all.
 - Nothing is written, truncated, removed or destroyed if a hold was found on it.
-- Each hold that's found on something before a move is found on it afterward from the same file or folder, or is pinned to it. A folder that's moved gives up its old name first, and isn't put inside itself.
-- Only `release_hold` and `lift_hold` take a hold off anything, and only the one that they're given. `lift_hold` takes it off just the file or folder that the path led to, and succeeds only if it was found to be pinned there.
+- When a file or a folder is moved, each hold that was found on it either still covers it from the same folder as before, or is listed on it. **It isn't proved that the hold outlasts later moves and liftings,** and for a file with several names it may not. REVIEWS.md has the case.
+- A folder that's moved gives up its old name first, and isn't put inside itself.
+- Only `release_hold` and `lift_hold` take a hold off anything, and only the one that they're given. `lift_hold` takes it off just one file or folder, the one that the path led to, and succeeds only if the hold was listed there.
 
 **The reserve**
-- Every call but `place_hold` and `retain_until` leaves `free_blocks` at a fiftieth of the volume or more, or else no lower than it was. This is proved all the way down. It's only tested that the count is right, that those two can use the reserve, and that the others are refused just when they should be.
+- Every call but `place_hold` and `retain_until` leaves `free_blocks` at a fiftieth of the volume or more, or else no lower than it was (in full). It's only tested that the count is right, that those two can use the reserve, and that the others are refused just when they should be.
 
 **Damage**
-- No write starts on a block that fails its checksum, which would give the damaged bytes a new one. That leaves out the header, which `mount` checks, and a write that says it will wipe the block, as freeing one does.
-- The check of a block fails if it's damaged, and leaves it known as damaged. The check of the whole disk, which `verify` makes, fails just when some block is.
+- No write starts on a block that fails its checksum, which would give the damaged bytes a new one. That leaves out the header, and wiping a block as it's freed.
+- The check of a block fails if it's damaged, and leaves it known as damaged. The check of the whole disk fails just when some block is. It's only tested that `verify` makes that check, and that `mount` checks the header.
 - When the next free block is damaged, the allocator gives out one that has never been used, and fails with `:no_space` just when there's none.
 
 **Disposal lists**
@@ -138,18 +142,19 @@ The proofs stop at the indexes. They're about what a call does with the rows tha
 
 **The register**
 - No record is destroyed until an entry has been made with its id, size and dates. No file is sealed, and no retention date moves, without an entry that says so.
-- Sealing, disposing, lifting or releasing a hold and removing a sealed file's spare name each make just one entry, with the paths that were given or found and the caller's note. So does placing a hold, unless it was found to be pinned there already.
+- Sealing, disposing, lifting or releasing a hold and removing a sealed file's spare name each make just one entry, with the paths that were given or found and the caller's note. So does placing a hold, unless it was listed there already.
 - A link or a move gets one entry of its own if it's of a folder or of a file that was found to be sealed, and otherwise none. So does a period, if it differs from the folder's own. Any other entry that these calls or `retain_until` make is for a date that they moved later, and those come afterward, in order of id.
 - No other call makes an entry, and one that fails leaves none.
-- An entry takes the next number in a count and the volume's date, is stored only under that number, and decodes to what was encoded. Making it leaves `free_blocks` as it was, which is proved all the way down.
+- An entry takes the next number and the volume's date, is stored under no other number, and decodes to what was encoded.
+- Making an entry leaves `free_blocks` as it was (in full).
 - A reading has just the entries that meet what was asked, in order and within its page. It skips none that the indexes of days and ids haven't ruled out, so it fails if one of those can't be read. Which id, kind and paths an event counts as giving is only tested.
 
-**Calls that are added later** can write a block or change a row only by the routes that volume.stet lists, or `stet prove` fails. Each new method of `Volume` also has to prove the rules on names, that it changes nothing if it fails, that it leaves the reserve alone, that it mounts no image, and that it destroys, seals or extends no record without an entry. That doesn't stop code from replacing a whole volume with another that it's given, or stop an edit to the lists themselves.
+**Calls that are added later** can write a block or change an index only by the routes that volume.stet lists, or `stet prove` fails. Each new public method of `Volume` also has to prove the rules on names, that it changes nothing if it fails, that it leaves the reserve alone, that it mounts no image, and that it destroys, seals or extends no record without an entry. That doesn't stop code from replacing a whole volume with another that it's given, or stop an edit to the lists themselves.
 
 ## What's only tested
 - **The store:** the B+trees, the catalog's lookups and its other rows, and the allocator. So it's only tested that no block has two uses, which is what keeps a write to a draft or an index out of a sealed file. So is that the indexes agree with each other, and that their changes leave the header's date and count of ids alone.
-- **Answers:** how a path is split into names, what `read`, `info`, `list` and `holds` return, the paths and the order of a disposal list, that fair calls succeed, such as lifting a hold on a full volume, which problem a refused lifting gets, and that a write or a move that succeeds has been made.
-- **The register's store:** that an entry never changes or goes away once it's stored, and that the indexes of days and ids are right. So is that a record with two names in one folder is extended only once.
+- **Answers:** which file or folder a path leads to, what `read`, `info`, `list` and `holds` return, the paths and the order of a disposal list, that fair calls succeed, such as lifting a hold on a full volume, which problem a refused lifting gets, and that a write or a move that succeeds has been made.
+- **The register's store:** that an entry is stored whole, that it never changes or goes away, and that the indexes of days and ids are right. So is that a record with two names in one folder is extended only once.
 - **Cost:** that a disposal list reads few blocks, as do making an entry, one id's history and a page of the register.
 - **Images:** checksums, that freeing a block wipes it, that damage is still known after saving and mounting, that images which earlier versions saved still mean the same, that the register leaves the rest of an image as the version before laid it out, and that damaged or forged ones cause no panic, with changed bytes or with indexes of any shape.
 
