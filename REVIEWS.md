@@ -38,3 +38,37 @@ I saw each of these. They follow from what README.md or NOTES.md says, but could
 - **Mounting an older image undoes a later hold,** with no warning.
 - **A list of one passes over every held file that has expired.** With 200,000 of them, it took 0.1 s under one hold, and 6 s under 1,000.
 - **Two that the last ticket accepts are still there.** One flipped bit in the register's newest block stops holds, liftings and disposals, as does one in the root of its entries or of its days. And the version before the register disposes of records in a new image without entering them.
+
+## 2027-01-07, at c8e0c28
+A second review of the same code, which looked where the first didn't. One more bug found. The bug and the gaps above are still open.
+
+### Bug: an unrelated hold makes renaming or removing a record's many names take minutes
+One notice is filed under each of a city's parcels. On a new volume of 100,000 blocks:
+
+1. Give / seven years, make /parcels and /police, and create and seal /notice.
+2. Place "suit" on /police, which is empty.
+3. For each N from 0 to 19,999, make /parcels/N, and link /notice as /parcels/N/notice.
+4. Rename each of those to /parcels/N/rezoning.
+5. Remove each of those.
+
+**The right answer:** steps 4 and 5 take seconds at most. The hold covers none of these names, and without step 2 they take 0.1 s and 0.05 s. README.md and NOTES.md give no limit on a file's names, and no such cost.
+
+**What it did:** step 4 took 328 s and 7.2 billion block reads, against 1.3 million without the hold. Step 5 took 79 s. The results were right. Twice the names take four times as long: step 4 took 0.6 s for 1,000, 2.4 s for 2,000 and 10 s for 4,000.
+
+### What I tried, and found right
+All of it went through callers that aren't committed.
+- Working on after damage. I flipped a bit in each of 1,990 blocks in turn, and made 1,000 random calls with a remount. Each call and each final answer matched an undamaged copy's, or failed as `:damaged`.
+- Three million random calls on volumes of every size from 16 to 315 blocks, beside a roomy one. None misused the reserve, no removal, disposal, lifting or release was refused for space, and emptying a volume gave back every block.
+- 60 images that three earlier versions saved after random calls. Each had the same files, holds and disposal list, took more calls, and had all its holds lifted with one entry each.
+- A record of 4.4 GB, saved, mounted, read, disposed of and wiped, and an image kept as a file in a volume.
+- Every Unicode character that's allowed alone as a file's name, as that, a hold's name and a note.
+- Made-up ids and folders' ids, reaching the disk or the catalog from an importing program, and that program's own tests and release.
+
+### Gaps for the owner to decide
+I saw each of these. None goes against what the owner has asked for, but each could hurt a user.
+- **A refused lifting says that the hold doesn't exist.** With "suit" on /parks, lifting it from /parks/a is rightly `:no_such_hold`. But that prints as "there's no hold of that name", though there is one, and it covers that record.
+- **One flipped bit in the table of checksums loses the whole volume.** `mount` refused a flip in each of the table's 56 bytes, though every block was sound. Damage to a file's block costs only that file.
+- **A damaged file can be sealed, with no warning.** With one bit flipped in an append-only file, `seal` succeeds, and `read` fails as `:damaged`. A clerk could take the seal as a sign that the original can go.
+- **A hold that a clerk places can be missing from the register.** With "suit" on /police, move the draft /police/d to /d, place "suit" on /d, and lift it from /police. /d is still held, but its id and its path give no entry, so to an auditor the hold has ended.
+- **A wrong period is final.** Giving / 70 years, and at once seven, left its record kept until 2097. And an append-only file that was moved into a permanent folder and straight back was later sealed until 9999-12-31, with no entry to say why.
+- **A date that's left behind shortens retention.** A record sealed for a year while the volume said 2027-01-07 was due as soon as the date was brought up to 2028-02-01.
