@@ -143,3 +143,46 @@ test "a record doesn't shed a hold by moving to a folder from which it's then li
   v.lift_hold("suit", "/parks/moved")
   expect v.due().size == 2
 }
+
+// One record, whose date has passed, is named both /police/b and /police/old/b.
+fn named_twice_under_suit() -> Volume {
+  var v = empty(1000)
+  v.set_period("/", :days(1))
+  for path in ["/police", "/parks", "/police/old"] { v.make_folder(path) }
+  _ = create_sealed(edit v, "/police/b")
+  v.link("/police/b", "/police/old/b")
+  v.place_hold("suit", "/police")
+  v.advance_to(day("2027-01-09"))
+  v
+}
+
+test "a hold follows a name that's moved out, though the record has another in the folder" {
+  var v = named_twice_under_suit()
+  v.rename("/police/b", "/parks/b")
+  expect v.holds() == [suit_on(["/parks/b", "/police", "/police/old/b"])]
+  v.rename("/police/old", "/old")
+  v.lift_hold("suit", "/old")
+  if each(false, true) { v = Volume.mount(v.image()) }
+  expect v.holds() == [suit_on(["/old/b", "/parks/b", "/police"])] and v.due().is_empty()
+  expect v.dispose(v.info("/parks/b").id) fails :held
+  v.lift_hold("suit", "/parks/b")
+  expect due_paths(edit v) == ["/old/b", "/parks/b"]
+}
+
+test "it stays on that record when it's lifted from the folder, and following makes no entry" {
+  var v = named_twice_under_suit()
+  v.rename("/police/b", "/parks/b")
+  v.lift_hold("suit", "/police")
+  expect v.holds() == [suit_on(["/parks/b", "/police/old/b"])] and v.due().is_empty()
+  expect v.register(:held).size == 1
+}
+
+test "a hold doesn't follow a name that stays in its folder, or one that was never in it" {
+  var v = named_twice_under_suit()
+  v.rename("/police/b", "/police/old/c")
+  v.link("/police/old/c", "/parks/b")
+  v.rename("/parks/b", "/b")
+  expect v.holds() == [suit_on(["/police"])]
+  v.lift_hold("suit", "/police")
+  expect due_paths(edit v) == ["/b", "/police/old/b", "/police/old/c"]
+}
