@@ -144,6 +144,33 @@ pub fn check_not_held(edit disk: Disk, id: Id) {
   if not covering(edit disk, id).is_empty() { fail Problem.held }
 }
 
+// Whatever has lost one name and gained another has taken along the holds of the folders it left.
+pub spec fn have_followed_moves() -> Bool {
+  catalog.has_pins returned false or not any catalog.remove_name(_, name, id) returned _ {
+    any catalog.add_name(_, new_name, node) returned _ {
+      node.id == id and not has_taken_holds(id, name.folder, new_name.folder)
+    }
+  }
+}
+
+spec fn has_taken_holds(id: Id, source: Id, target: Id) -> Bool {
+  any paths.lineage(_, lowest) returned folders {
+    lowest == source
+      and every folder in folders { is_within(target, folder) or has_holds_of(id, folder) }
+  }
+}
+
+spec fn is_within(folder: Id, top: Id) -> Bool {
+  any paths.lineage(_, lowest) returned folders { lowest == folder and folders.has(top) }
+}
+
+// The holds on the folder were looked up, and each has been pinned to `id`.
+spec fn has_holds_of(id: Id, folder: Id) -> Bool {
+  any catalog.pins_on(_, pinned) returned holds {
+    pinned == folder and every hold in holds { catalog.pin(_, hold, id) returned _ }
+  }
+}
+
 spec fn is_shed(pin: Pin, id: Id) -> Bool {
   not (last pins_over(_, id) returned found and found.has(pin))
     and catalog.pin(_, pin.hold, id) never returned _

@@ -100,14 +100,9 @@ fn Model.enter(edit self, take event: Event) {
   @register.push(RegisterEntry { number: @register.size + 1, date: @today, event })
 }
 
-// The holds on each folder that was above the path `from`, and isn't above any name of what's now
-// at `to`.
+// The holds that are listed on a folder above the path `from`, unless it's above `to` as well.
 fn Model.holds_left(self, from: Str, to: Str) -> List<Text> {
-  paths: List<Text> = if @names.get(to) is some(index) { @paths_of(index) } else { [to] }
-  left = @folders.keys().filter(top => {
-    is_within(from, top) and not paths.any(name => is_within(name, top))
-  })
-
+  left = @folders.keys().filter(top => is_within(from, top) and not is_within(to, top))
   left.flat_map(top => @folders[top].pins.keys())
 }
 
