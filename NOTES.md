@@ -1,7 +1,7 @@
 # Notes
 
 ## Open questions about the spec
-- Should a record that's moved from /police to /parks, both under one hold, be freed when the hold is lifted from /parks alone? It isn't, since the move would then have shed the hold on /police (rule 4). So the hold follows that move too, and is listed on the record until it's lifted from there.
+None.
 
 ## Rules that must always hold
 1. Sealed bytes never change, by any route or through any name. An append-only file only grows at its end.
@@ -18,6 +18,7 @@
 12. The register holds no file's bytes, and counts against neither the capacity nor the reserve.
 13. Lifting a hold from one file or folder takes nothing else off the list of holds.
 14. Each lifting has exactly one entry, which is never a release, and a refused one changes nothing.
+15. What's moved out from under a folder that a hold is listed on, by any of its names, stays held until that hold is lifted from what was moved, or released.
 
 ## Other rules
 - A hold follows a move: what's held can be moved, and stays held. A held folder also takes in new, linked and moved files, which are frozen at once.
@@ -30,7 +31,7 @@
 - A period of months or years that lands on a day the month lacks ends on that month's last day. One that runs past 9999-12-31 is permanent.
 - A sealed file stays sealed after its date, until it's disposed of. Disposal removes all of its names and wipes its blocks.
 - A held file can still be made append-only, sealed, or kept longer.
-- A hold follows whatever is moved out from under a folder that it's listed on, even if it covers the new place from another folder. It stays there until it's lifted from there or released, even if it's lifted from the folder that it came from.
+- A hold follows whenever a name is moved out from under a folder that it's listed on, even if it covers the new place from another folder, or the file has other names that stay. A move within that folder lists nothing.
 - A hold can be lifted only from a path that `holds` lists for it. Any of a file's names will do, and all of them leave the list. Lifting it from its last path ends it.
 - A lifting's path is checked first. After that, any path that isn't listed is `:no_such_hold`, even if the hold covers it from above, or no hold could have that name.
 - A path is absolute, and names are compared byte for byte. A name, or a hold's name, has 1 to 255 bytes and no zero byte, so that it fits in an index's key. There are no symbolic links.

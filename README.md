@@ -59,7 +59,7 @@ The disk is in memory, so nothing lasts until you save its image, as with `io.sa
 ## Narrowing a hold
 `records.lift_hold("suit", "/parks", note: "Order 27-3")` takes a hold off one path that `holds` lists for it. For a file, any of its names will do, and all of them leave the list. Any other path that exists is refused as `:no_such_hold`, even if the hold covers it from above. The hold stays on its other paths, including those above and below, and ends with its last. Lifting works however full the volume is.
 
-**A hold follows whatever is moved out from under a folder that it's on,** even into another folder that it's on. So if "suit" is on /parks and /police, a record that's moved from /police to /parks is listed too, and lifting the hold from /parks doesn't free it. Lift it from the record as well.
+**A hold follows whatever is moved out from under a folder that it's on,** even into another folder that it's on. So if "suit" is on /parks and /police, a record that's moved from /police to /parks is listed too, and lifting the hold from /parks doesn't free it. Lift it from the record as well. The same goes when one of a file's names is moved out and others stay. A move within the folder lists nothing.
 
 ## The register
 Each entry has a `number`, counting from 1 without gaps, the volume's `date`, and one of these as its `event`. Paths are as they were at that moment, and a file's several paths are in byte order.
@@ -93,6 +93,7 @@ Nothing else makes an entry. Nor does a hold following a move, or a call that ch
 - **Damage to the register costs a block at a time.** A reading fails with `:damaged` if it needs an entry in a damaged block, or a damaged page of the register's indexes. A call fails in the same way, and changes nothing, if its entry would go in one. So if the block with the newest entries is damaged, nothing more can be sealed, held, lifted, released or disposed of, though files can still be read and listed as due.
 - **An older image starts with an empty register.** Don't go back to an older version of this package after that. It knows nothing of the register, so it would enter nothing. One that has the register but no lifting fails with `:damaged` when it reads a `:lifted` entry.
 - **Versions before lifting didn't list what was moved between two folders of one hold.** What they moved is held only by the folder that it's in now, and is freed with that. `register(:moved, path: …)` shows the records and folders that were moved there.
+- **Moves in older images stay as they were saved.** Earlier versions didn't list a file when one of its names was moved out of a held folder and another stayed. Such a file is held only through the name that stayed, and is freed with that. Place the hold on the file to keep it.
 - **A fiftieth of the volume, rounded down, is a reserve** for `place_hold` and `retain_until`. Any other call that would take a block and leave fewer free than that fails with `:no_space`. `free_blocks` counts the reserve too. An older image that's fuller still mounts, and regains its reserve as blocks are freed.
 - **Once the reserve is used up, those two calls can fail with `:no_space` too,** while disposal still works. A hold with a long name on each of many files can use it up, and one hold on their folder takes far less. A volume of under 50 blocks has no reserve.
 - **A damaged free block is given up, with the free blocks that could be found only through it.** Those are the ones that were freed before it and haven't been used again, so on a volume that was once full, they can be all of its free space, the reserve included. The call that meets it carries on with other blocks, and `free_blocks` then stops counting the lost ones. If too few are left, the call fails with `:no_space` and changes nothing, so they're still counted. The damaged bytes stay in the image, and `verify` goes on reporting them.
@@ -123,7 +124,7 @@ The proofs are about one call at a time: what it decides from what it has just l
 **Holds**
 - The search for a file's holds takes in the file itself, and every folder above each of its names. It reports every hold that's listed on those, and no other. It's skipped if the index says that there are no holds at all.
 - Nothing is written, truncated, removed or destroyed if a hold was found on it.
-- When a file or a folder is moved, each hold that was found on it either still covers it from the same folder as before, or is listed on it. **It isn't proved that the hold outlasts later moves and liftings,** and for a file with several names it may not. REVIEWS.md has the case.
+- When any call moves a name, each hold that's found on a folder that the name leaves is listed on the file or folder itself, whatever its other names. It's only tested that a move lists no other hold.
 - A folder that's moved gives up its old name first, and isn't put inside itself.
 - Only `release_hold` and `lift_hold` take a hold off anything, and only the one that they're given. `lift_hold` takes it off just one file or folder, the one that the path led to, and succeeds only if the hold was listed there.
 
@@ -149,7 +150,7 @@ The proofs are about one call at a time: what it decides from what it has just l
 - Making an entry leaves `free_blocks` as it was (in full).
 - A reading has just the entries that meet what was asked, in order and within its page. It skips none that the indexes of days and ids haven't ruled out, so it fails if one of those can't be read. Which id, kind and paths an event counts as giving is only tested.
 
-**Calls that are added later** can write a block or change an index only by the routes that volume.stet lists, or `stet prove` fails. Each new public method of `Volume` also has to prove the rules on names, that it changes nothing if it fails, that it leaves the reserve alone, that it mounts no image, and that it destroys, seals or extends no record without an entry. That doesn't stop code from replacing a whole volume with another that it's given, or stop an edit to the lists themselves.
+**Calls that are added later** can write a block or change an index only by the routes that volume.stet lists, or `stet prove` fails. Each new public method of `Volume` also has to prove the rules on names, that it changes nothing if it fails, that it leaves the reserve alone, that it mounts no image, that holds follow what it moves, and that it destroys, seals or extends no record without an entry. That doesn't stop code from replacing a whole volume with another that it's given, or stop an edit to the lists themselves.
 
 ## What's only tested
 - **The store:** the B+trees, the catalog's lookups and its other rows, and the allocator. So it's only tested that no block has two uses, which is what keeps a write to a draft or an index out of a sealed file. So is that the indexes agree with each other, and that their changes leave the header's date and count of ids alone.

@@ -148,7 +148,7 @@ pub fn check_not_held(edit disk: Disk, id: Id) {
 pub spec fn have_followed_moves() -> Bool {
   catalog.has_pins returned false or not any catalog.remove_name(_, name, id) returned _ {
     any catalog.add_name(_, new_name, node) returned _ {
-      node.id == id and not has_taken_holds(id, name.folder, new_name.folder)
+      node.id == id and new_name != name and not has_taken_holds(id, name.folder, new_name.folder)
     }
   }
 }
@@ -171,35 +171,51 @@ spec fn has_holds_of(id: Id, folder: Id) -> Bool {
   }
 }
 
-spec fn is_shed(pin: Pin, id: Id) -> Bool {
-  not (last pins_over(_, id) returned found and found.has(pin))
-    and catalog.pin(_, pin.hold, id) never returned _
+// `target` is in this folder too, or else the folder's holds were looked up, and are among `holds`.
+spec fn is_kept_or_listed(folder: Id, target: Id, holds: [Text]) -> Bool {
+  is_within(target, folder) or any catalog.pins_on(_, pinned) returned found {
+    pinned == folder and every hold in found { holds.has(hold) }
+  }
 }
 
-// Changes a name, and pins to the file or folder the hold of each pin that it leaves behind. That
-// the same hold covers its new place isn't enough, since it could be lifted from there alone.
+// The holds on the folders that a name leaves by moving from `source` to `target`, in order.
+fn left_behind(edit disk: Disk, source: Id, target: Id) -> List<Text> {
+  claim if succeeds and catalog.has_pins never returned false {
+    any paths.lineage(_, lowest) returned folders {
+      lowest == source and every folder in folders { is_kept_or_listed(folder, target, result) }
+    }
+  }
+
+  if not catalog.has_pins(edit disk) { return [] }
+  kept = Set.of(paths.lineage(edit disk, target))
+  folders = paths.lineage(edit disk, source)
+  var holds = List<Text>()
+  for height, folder in folders {
+    invariant every lower in folders[..height] { is_kept_or_listed(lower, target, holds) }
+
+    if not kept.has(folder) { holds.append(catalog.pins_on(edit disk, folder)) }
+  }
+
+  holds.sorted()
+}
+
+// Changes a name, and pins to the file or folder each hold that the name leaves behind. That the
+// hold covers its new place or another of its names isn't enough, since it could be lifted from
+// there alone.
 pub fn move_keeping_holds(edit disk: Disk, node: Node, name: Name, new_name: Name) {
   // What loses its name gets the new one, so a move can't be a way to remove a record.
   claim before catalog.remove_name(_, _, id) { id == node.id }
   claim if succeeds { catalog.add_name(_, new_name, node) returned _ }
-
-  // The pins are looked up before the move and after it, and none of the first goes missing.
-  claim before catalog.remove_name { pins_over(_, node.id) returned _ }
-  claim if succeeds {
-    after catalog.add_name returned _ { pins_over(_, node.id) returned _ }
+  claim if succeeds and catalog.has_pins never returned false {
+    has_taken_holds(node.id, name.folder, new_name.folder)
   }
 
-  claim if succeeds {
-    not any pins_over(_, _) returned found {
-      any pin in found { is_shed(pin, node.id) }
-    }
-  }
-
-  had = pins_over(edit disk, node.id)
+  following = left_behind(edit disk, name.folder, new_name.folder)
   catalog.remove_name(edit disk, name, node.id)
   catalog.add_name(edit disk, new_name, node)
-  kept = Set.of(pins_over(edit disk, node.id))
-  for pin in had {
-    if not kept.has(pin) { catalog.pin(edit disk, pin.hold, node.id) }
+  for done, hold in following {
+    invariant every earlier in following[..done] { catalog.pin(_, earlier, node.id) returned _ }
+
+    catalog.pin(edit disk, hold, node.id)
   }
 }

@@ -169,8 +169,8 @@ pub unique type Volume { disk: Disk }
     before catalog.add_name(_, name, node) { paths.may_take(node, name) }
   }
 
-  // Whatever is moved out from under a folder has that folder's holds listed on it. So it stays held
-  // until they're lifted from it or released, whatever becomes of its other names.
+  // Whatever is moved out from under a folder has that folder's holds listed on it. So it stays
+  // held until they're lifted from it or released, whatever becomes of its other names.
   claim every pub method {
     if succeeds { holds.have_followed_moves() }
   }

@@ -67,13 +67,15 @@ test "it follows even if it covers the new place from another folder" {
   expect v.holds() == [Hold { name: "audit", paths: folders + ["/web/bids"] }]
 }
 
-test "it doesn't follow what stays under its folder, by any name" {
+test "it doesn't follow a move within its folder, but does follow a spare name out" {
   var v = volume_with_bids()
   v.place_hold("audit", "/roads")
   v.rename("/roads/bids", "/roads/unused/bids")
   v.link("/web/sealed", "/roads/spare")
-  v.rename("/roads/spare", "/spare")
   expect v.holds() == [Hold { name: "audit", paths: ["/roads"] }]
+  v.rename("/roads/spare", "/spare")
+  paths: List<Text> = ["/roads", "/roads/unused/bids/sealed", "/spare", "/web/sealed"]
+  expect v.holds() == [Hold { name: "audit", paths }]
 }
 
 test "a held folder still takes in files and seals them, and they're held at once" {
