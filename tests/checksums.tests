@@ -1,0 +1,68 @@
+// Damage to the table of checksums that ends an image.
+
+import volume { Problem, Volume, block_size }
+import ./helpers { empty, outcome }
+import ./register { create_sealed }
+
+const table_at = 14 * block_size
+
+fn two_motions() -> List<u8> {
+  var v = empty(1000)
+  v.set_period("/", :years(7))
+  _ = create_sealed(edit v, "/a", "Motion carried.")
+  _ = create_sealed(edit v, "/b", "Motion failed.")
+  image = v.image()
+  expect image.size == table_at + 60
+  image
+}
+
+fn flipped(take image: List<u8>, at: Int, bit: Int) -> List<u8> {
+  image[at] ^= 1 << bit
+  image
+}
+
+// What stops each of the two motions from being read, if anything does.
+fn readings(edit v: Volume) -> List<Problem?> {
+  [("/a", "Motion carried."), ("/b", "Motion failed.")].map(((path, text)) => outcome(() => {
+    bytes = v.read(path)
+    expect bytes == text
+  }))
+}
+
+test "a flipped bit in the first block's checksum stops a volume from mounting" {
+  expect Volume.mount(flipped(two_motions(), table_at + each(0..4), each(0..8))) fails :damaged
+}
+
+test "one in any other block's checksum stops just the readings that need that block" {
+  (image, block, byte) = (two_motions(), each(1..14), each(0..4))
+  bit = (block + byte) % 8
+  var v = Volume.mount(flipped(image, table_at + 4 * block + byte, bit))
+  var twin = Volume.mount(flipped(image, block * block_size + byte, bit))
+  for _ in 0..2 {
+    expect v.verify() fails :damaged
+    expect readings(edit v) == readings(edit twin)
+    if image.find_bytes("Motion carried.") == block * block_size {
+      expect readings(edit v) == [Problem.damaged, none]
+    }
+
+    v = Volume.mount(v.image())
+  }
+}
+
+test "one in the last four bytes stops nothing, and is reported until the next mount" {
+  image = two_motions()
+  var v = Volume.mount(flipped(image, image.size - each(1..=4), each(0..8)))
+  for _ in 0..2 {
+    expect readings(edit v) == [none, none] and v.image() == image
+    expect v.verify() fails :damaged
+  }
+
+  v = Volume.mount(v.image())
+  expect v.verify() succeeds
+}
+
+test "an image that has lost or gained the size of whole blocks is refused" {
+  (image, size) = (two_motions(), each(1..14) * (block_size + 4))
+  expect Volume.mount(image[..image.size - size]) fails :damaged
+  expect Volume.mount(image + List.filled(size, u8(0))) fails :damaged
+}
