@@ -112,7 +112,18 @@ pub fn Disk.new(capacity: Capacity) -> Disk {
   }
 }
 
+// The image has a size that its header allows, and the header is what its checksum says.
+spec fn can_be_mounted(image: [u8]) -> Bool {
+  blocks = image[..image.size / (block_size + 4) * block_size]
+  image.size % (block_size + 4) == 4
+    and has_sound_header(blocks)
+    and image.load_le32(blocks.size) == crc.crc32(0, blocks[..block_size])
+}
+
 pub fn Disk.mount(take image: List<u8>) -> Disk {
+  // No damage to any other byte puts the whole disk out of reach.
+  claim succeeds == can_be_mounted(old image)
+
   if not image.starts_with(magic) { fail Problem.not_a_volume }
   extent = (image.size - 4) / (block_size + 4)
   if image.size != extent * (block_size + 4) + 4 { fail Problem.damaged }

@@ -56,9 +56,10 @@ test "a change to any byte of an image is noticed" (place: u32, flipped: u8) {
   var image = sample().image()
   at = each(Int(place) % image.size, image.size - 1 - Int(place) % 60)
   image[at] ^= max(flipped, 1)
+  table_at = image.size / block_size * block_size
   if at < 8 {
     expect Volume.mount(image) fails :not_a_volume
-  } else if at < block_size or at >= image.size / block_size * block_size {
+  } else if at < block_size or table_at <= at < table_at + 4 {
     expect Volume.mount(image) fails :damaged
   } else {
     var v = Volume.mount(image)
