@@ -19,6 +19,7 @@ None.
 13. Lifting a hold from one file or folder takes nothing else off the list of holds.
 14. Each lifting has exactly one entry, which is never a release, and a refused one changes nothing.
 15. What's moved out from under a folder that a hold is listed on, by any of its names, stays held until that hold is lifted from what was moved, or released.
+16. One flipped bit stops an image from mounting only if it's in the first block or that block's checksum. Verifying reports any other.
 
 ## Other rules
 - A hold follows a move: what's held can be moved, and stays held. A held folder also takes in new, linked and moved files, which are frozen at once.

@@ -56,6 +56,8 @@ volume.stet describes each. A call that's refused fails with a `Problem`, such a
 
 The disk is in memory, so nothing lasts until you save its image, as with `io.save`. Checksums catch accidental damage, but can't repair it, and they aren't signatures: someone who can edit the saved image can forge it, and someone who has an older one can mount that.
 
+An image ends with a checksum for each block, and four bytes that check those. `mount` refuses one that's cut short or lengthened, or whose first block fails its checksum. Damage to any other block's checksum costs just what damage to that block does. Damage to the last four bytes costs nothing, though `verify` reports it until the volume is saved and mounted again.
+
 ## Narrowing a hold
 `records.lift_hold("suit", "/parks", note: "Order 27-3")` takes a hold off one path that `holds` lists for it. For a file, any of its names will do, and all of them leave the list. Any other path that exists is refused as `:no_such_hold`, even if the hold covers it from above. The hold stays on its other paths, including those above and below, and ends with its last. Lifting works however full the volume is.
 
@@ -133,7 +135,8 @@ The proofs are about one call at a time: what it decides from what it has just l
 
 **Damage**
 - No write starts on a block that fails its checksum, which would give the damaged bytes a new one. That leaves out the header, and wiping a block as it's freed.
-- The check of a block fails if it's damaged, and leaves it known as damaged. The check of the whole disk fails just when some block is. It's only tested that `verify` makes that check, and that `mount` checks the header.
+- The check of a block fails if it's damaged, and leaves it known as damaged. The check of the whole disk fails just when some block is, or the table of checksums is known as broken. It's only tested that `verify` makes that check, and when the table counts as broken.
+- The disk opens an image just when its size is one that its first block allows, and that block is a volume's and passes its checksum (in full). It's only tested that `mount` asks no more, and that this refuses an image that has lost or gained whole blocks.
 - When the next free block is damaged, the allocator gives out one that has never been used, and fails with `:no_space` just when there's none.
 
 **Disposal lists**
@@ -157,7 +160,7 @@ The proofs are about one call at a time: what it decides from what it has just l
 - **Answers:** which file or folder a path leads to, what `read`, `info`, `list` and `holds` return, the paths and the order of a disposal list, that fair calls succeed, such as lifting a hold on a full volume, which problem a refused lifting gets, and that a write or a move that succeeds has been made.
 - **The register's store:** that an entry is stored whole, that it never changes or goes away, and that the indexes of days and ids are right. So is that a record with two names in one folder is extended only once.
 - **Cost:** that a disposal list reads few blocks, as do making an entry, one id's history and a page of the register.
-- **Images:** checksums, that freeing a block wipes it, that damage is still known after saving and mounting, that images which earlier versions saved still mean the same, that the register leaves the rest of an image as the version before laid it out, and that damaged or forged ones cause no panic, with changed bytes or with indexes of any shape.
+- **Images:** checksums, that freeing a block wipes it, that damage is still known after saving and mounting, that a damaged checksum costs what a damaged block does, that images which earlier versions saved still mean the same, that the register leaves the rest of an image as the version before laid it out, and that damaged or forged ones cause no panic, with changed bytes or with indexes of any shape.
 
 Made-up calls are compared with a plain version of the whole volume (tests/model.tests), on full disks, across mounts and with damaged free blocks too, and store/audit.tests checks the images that they leave. Those volumes are small, so other tests have hundreds of nested folders, of names for one file, and of holds and held files.
 

@@ -222,7 +222,8 @@ pub fn Volume.mount(take image: List<u8>) -> Volume fails Problem {
 pub fn Volume.image(self) -> List<u8> { @disk.image() }
 
 // Checks every block of a mounted image against its checksum now, and not when it's needed.
-// That includes free blocks, even a damaged one that other calls have got past.
+// That includes free blocks, even a damaged one that other calls have got past. It also fails if
+// the image's last four bytes were damaged, which no other call minds.
 pub fn Volume.verify(edit self) fails Problem { @disk.check_all() }
 
 pub fn Volume.today(edit self) -> Date fails Problem { catalog.today(edit @disk) }

@@ -2,7 +2,8 @@
 //
 // Its image is the blocks that have been allocated, then a CRC-32 for each, then a CRC-32 of those.
 // A block of a mounted image is checked when it's first used, so mounting doesn't scan the disk,
-// and damage to one file doesn't put the others out of reach.
+// and damage to one file doesn't put the others out of reach. A block whose checksum has changed
+// can't be told from one whose bytes have, so it's damaged too.
 
 import crc
 import ../problem { Problem }
@@ -35,7 +36,8 @@ pub type Disk {
   bytes: List<u8>,
   states: List<State>,
   checksums: List<u32> = [],  // From the image that was mounted.
-  is_vetted: List<Bool>,      // Which blocks have passed `vet` since they were last overwritten.
+  is_vetted: List<Bool>,  // Which blocks have passed `vet` since they were last overwritten.
+  broken_table: List<u8>? = none,  // All that followed the image's blocks, unless it was intact.
   undo: Undo,
   pub readonly reads: Int = 0,
   committed: ProofOnly<List<u8>>,  // The bytes as the last change left them.
@@ -112,6 +114,11 @@ pub fn Disk.new(capacity: Capacity) -> Disk {
   }
 }
 
+// Whether a table of checksums matches its own, which is its last four bytes.
+fn is_intact(table: [u8]) -> Bool {
+  table.size >= 4 and crc.crc32(0, table[..table.size - 4]) == table.load_le32(table.size - 4)
+}
+
 // The image has a size that its header allows, and the header is what its checksum says.
 spec fn can_be_mounted(image: [u8]) -> Bool {
   blocks = image[..image.size / (block_size + 4) * block_size]
@@ -127,9 +134,9 @@ pub fn Disk.mount(take image: List<u8>) -> Disk {
   if not image.starts_with(magic) { fail Problem.not_a_volume }
   extent = (image.size - 4) / (block_size + 4)
   if image.size != extent * (block_size + 4) + 4 { fail Problem.damaged }
-  table = image[extent * block_size..image.size - 4]
-  if crc.crc32(0, table) != image.load_le32(image.size - 4) { fail Problem.damaged }
-  checksums = table.load_le32s(checksum => checksum)
+  table = image[extent * block_size..]
+  broken_table = if is_intact(table) { none } else { copy table }
+  checksums = table[..table.size - 4].load_le32s(checksum => checksum)
   image.truncate(extent * block_size)
   if max_extent(image) < extent { fail Problem.damaged }
   states = List.filled(extent, State.unchecked)
@@ -138,10 +145,12 @@ pub fn Disk.mount(take image: List<u8>) -> Disk {
     bytes: image,
     states,
     checksums,
+    broken_table,
     is_vetted: List.filled(extent, false),
     undo: Undo { extent },
   }
 
+  // This also refuses an image that has lost or gained whole blocks, since its table has moved.
   disk.check(header)
   disk
 }
@@ -171,10 +180,23 @@ fn Disk.check(edit self, block: Block) {
   @states[block] = :clean
 }
 
-pub fn Disk.check_all(edit self) {
-  claim fails == any block in 0..@states.size { (old self).is_damaged(block) }
+fn Disk.has_broken_table(self) -> Bool { @broken_table is some(table) and not is_intact(table) }
 
+pub fn Disk.check_all(edit self) {
+  claim fails
+    == ((old self).has_broken_table()
+      or any block in 0..@states.size { (old self).is_damaged(block) })
+
+  if @has_broken_table() { fail Problem.damaged }
   for block in 0..@states.size { @check(u32(block)) }
+}
+
+// Wiping a block ends any damage to it, so it has to end any to its checksum too. What's then still
+// wrong with the table is somewhere else, such as its last four bytes.
+fn Disk.mend_table(edit self, block: Block) {
+  if @broken_table is none or @states[block] is not :unchecked { return }
+  checksum = @checksum(block)
+  if edit @broken_table is some(table) { table.store_le32(4 * Int(block), checksum) }
 }
 
 pub fn Disk.capacity(self) -> Int { @bytes.load_le32(capacity_at) }
@@ -312,6 +334,7 @@ pub fn Disk.free(edit self, block: Block) {
   if block == header or block >= @states.size { fail Problem.damaged }
   next = @bytes.load_le32(first_free_at)
   count = u32.of(Int(@bytes.load_le32(free_count_at)) + 1) else fail Problem.damaged
+  @mend_table(block)
   @remember(block, will_wipe: true)
   @is_vetted[block] = false
   edit bytes = @bytes.chunk(block, block_size)
