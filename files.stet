@@ -283,6 +283,9 @@ pub fn seal(edit disk: Disk, id: Id) -> Date {
   }
 
   claim if succeeds { are_dates_entered() }
+  claim if succeeds {
+    not any catalog.replace_record(_, file, _, now) returned _ { not contents.was_sound(file, now.size) }
+  }
 
   record = catalog.record_of(edit disk, id)
   today = catalog.today(edit disk)

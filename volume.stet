@@ -187,6 +187,13 @@ pub unique type Volume { disk: Disk }
     if succeeds { files.are_dates_entered() }
   }
 
+  // No call but `seal` seals a file, so none gets round its check for damage.
+  claim every pub method except [seal] {
+    before catalog.replace_record(_, _, was, now) {
+      now.stage is not :sealed or was.stage is :sealed
+    }
+  }
+
   // Only these three can make several entries, and only the ten below can make any.
   claim every pub method except [link, rename, set_period] { register.add.calls.size <= 1 }
   claim every pub method except [

@@ -17,6 +17,16 @@ pub fn read(edit disk: Disk, id: Id, start: Int, end: Int) -> List<u8> {
   bytes
 }
 
+// Each block that the catalog gave for a file of this size has passed its check.
+pub spec fn was_sound(id: Id, size: Size) -> Bool {
+  any catalog.blocks_of(_, file, first, end) returned blocks {
+    file == id
+      and first == 0
+      and end * block_size >= size
+      and every block in blocks { Disk.check(_, block) returned _ }
+  }
+}
+
 // The catalog gave this block as one of the file's, and the byte at `within` it as one from `start`
 // on.
 spec fn is_in_tail(id: Id, start: Int, block: Int, within: Int) -> Bool {

@@ -1,7 +1,8 @@
 // Sealing a file that's damaged.
 
-import volume { Volume }
-import ./helpers { day, empty }
+import random
+import volume { Problem, Volume, block_size }
+import ./helpers { day, empty, outcome }
 
 // The log's only block is damaged, as is the last of the three that /d has.
 fn with_two_damaged() -> Volume {
@@ -21,4 +22,41 @@ test "a damaged file isn't sealed, and a sound one beside it is" {
   expect v.info("/log").stage is :append_only and v.info("/d").stage is :draft
   expect v.register().size == 1 and v.image() == before
   expect v.seal("/e") == day("2034-01-07")
+}
+
+// Each block of each file starts with a label, so that it can be found in the image.
+fn label(file: Int, position: Int) -> Text { "<{file}:{position}>" }
+
+test "sealing goes as on a sound volume, except that no damaged file is sealed" (seed: u32) {
+  var rng = random.new(seed), sound = empty(1000), paths = List<Text>()
+  sound.make_folder("/kept")
+  sound.set_period("/kept", :years(7))
+  for file in 0..8 {
+    path = "{if rng.below(4) == 0 { "" } else { "/kept" }}/{file}"
+    text = List.filled_by(rng.below(5), at => label(file, at).pad_end(block_size)).join("")
+    sound.create(path, if rng.below(2) == 0 { text[..] } else { text.trim_end() })
+    if rng.below(2) == 0 { sound.make_append_only(path) }
+    if rng.below(4) == 0 {
+      _ = outcome(() => { _ = sound.seal(path) })
+    }
+
+    paths.push(path)
+  }
+
+  // The flip is anywhere in the block, even past the file's end, or else in its checksum.
+  var image = sound.image(), damaged = Set<Text>()
+  table_at = image.size / (block_size + 4) * block_size
+  for file, path in paths {
+    start = image.find_bytes(label(file, rng.below(4))) else continue
+    places = [start + rng.below(block_size), table_at + start / block_size * 4]
+    image[places[rng.below(2)]] ^= 1 << rng.below(8)
+    damaged.add(path)
+  }
+
+  var v = Volume.mount(image)
+  for path in paths {
+    var expected = outcome(() => { _ = sound.seal(path) })
+    if expected is none and damaged.has(path) { expected = Problem.damaged }
+    expect outcome(() => { _ = v.seal(path) }) == expected
+  }
 }
