@@ -20,6 +20,7 @@ None.
 14. Each lifting has exactly one entry, which is never a release, and a refused one changes nothing.
 15. What's moved out from under a folder that a hold is listed on, by any of its names, stays held until that hold is lifted from what was moved, or released.
 16. One flipped bit stops an image from mounting only if it's in the first block or that block's checksum. Verifying reports any other.
+17. No damaged file is sealed unless the caller accepts the damage.
 
 ## Other rules
 - A hold follows a move: what's held can be moved, and stays held. A held folder also takes in new, linked and moved files, which are frozen at once.
@@ -27,7 +28,8 @@ None.
 - The period that counts is that of the nearest folder above a name that has one, even if a higher folder's is longer. A record keeps the longest that any of its names has had.
 - A disposal list may pass over held files one by one, so if every file has expired under a hold, even a list of one visits them all.
 - A file is kept through the whole of its retention date, and is due from the next day.
-- A draft can be sealed directly. Sealing is refused if the file has inherited no period, or is sealed already.
+- A draft can be sealed directly. Sealing is refused if the file has inherited no period, or is sealed already. Those refusals come before the one for damage, as does `:no_space`.
+- A sealing's entry doesn't say whether damage was accepted.
 - A record gains a longer period when it's linked or moved under one, or its folder's is changed. The new date still counts from the day of sealing. A draft isn't bound by where it has been.
 - A period of months or years that lands on a day the month lacks ends on that month's last day. One that runs past 9999-12-31 is permanent.
 - A sealed file stays sealed after its date, until it's disposed of. Disposal removes all of its names and wipes its blocks.

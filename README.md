@@ -58,6 +58,8 @@ The disk is in memory, so nothing lasts until you save its image, as with `io.sa
 
 An image ends with a checksum for each block, and four bytes that check those. `mount` refuses one that's cut short or lengthened, or whose first block fails its checksum. Damage to any other block's checksum costs just what damage to that block does. Damage to the last four bytes costs nothing, though `verify` reports it until the volume is saved and mounted again.
 
+`seal` refuses a file with any damaged block as `:damaged`, if it has no other reason to. `seal(path, accept_damage: true)` seals it all the same, which is the only way to dispose of a damaged append-only file. Its damaged bytes still can't be read.
+
 ## Narrowing a hold
 `records.lift_hold("suit", "/parks", note: "Order 27-3")` takes a hold off one path that `holds` lists for it. For a file, any of its names will do, and all of them leave the list. Any other path that exists is refused as `:no_such_hold`, even if the hold covers it from above. The hold stays on its other paths, including those above and below, and ends with its last. Lifting works however full the volume is.
 
@@ -119,7 +121,7 @@ The proofs are about one call at a time: what it decides from what it has just l
 - The volume's date is never set back.
 - A new file gets the next id in a count that doesn't wrap round.
 - If `seal`, `make_append_only` or `retain_until` succeeds, it has asked to store its change.
-- Sealing stamps a file with the volume's date, and keeps it at least as long, by the calendar, as the nearest period above each of the file's names. That no call but `seal` seals a file is only tested.
+- Sealing stamps a file with the volume's date, and keeps it at least as long, by the calendar, as the nearest period above each of the file's names. No call but `seal` seals a file.
 - When a link, a move or a new period brings a file under a different period, at any depth, the file is kept for at least that period, unless it's a draft.
 - A file's stage, size and dates decode to what was encoded. A new retention date takes the old one's place in the expiry index, whose keys sort by date.
 
@@ -137,6 +139,7 @@ The proofs are about one call at a time: what it decides from what it has just l
 - No write starts on a block that fails its checksum, which would give the damaged bytes a new one. That leaves out the header, and wiping a block as it's freed.
 - The check of a block fails if it's damaged, and leaves it known as damaged. The check of the whole disk fails just when some block is, or the table of checksums is known as broken. It's only tested that `verify` makes that check, and when the table counts as broken.
 - The disk opens an image just when its size is one that its first block allows, and that block is a volume's and passes its checksum (in full). It's only tested that `mount` asks no more, and that this refuses an image that has lost or gained whole blocks.
+- Unless the caller accepts damage, a file is sealed only if every block that's listed for it has passed its check.
 - When the next free block is damaged, the allocator gives out one that has never been used, and fails with `:no_space` just when there's none.
 
 **Disposal lists**
@@ -157,7 +160,7 @@ The proofs are about one call at a time: what it decides from what it has just l
 
 ## What's only tested
 - **The store:** the B+trees, the catalog's lookups and its other rows, and the allocator. So it's only tested that no block has two uses, which is what keeps a write to a draft or an index out of a sealed file. So is that the indexes agree with each other, and that their changes leave the header's date and count of ids alone.
-- **Answers:** which file or folder a path leads to, what `read`, `info`, `list` and `holds` return, the paths and the order of a disposal list, that fair calls succeed, such as lifting a hold on a full volume, which problem a refused lifting gets, and that a write or a move that succeeds has been made.
+- **Answers:** which file or folder a path leads to, what `read`, `info`, `list` and `holds` return, the paths and the order of a disposal list, that fair calls succeed, such as lifting a hold on a full volume, which problem a refused lifting or sealing gets, and that a write or a move that succeeds has been made.
 - **The register's store:** that an entry is stored whole, that it never changes or goes away, and that the indexes of days and ids are right. So is that a record with two names in one folder is extended only once.
 - **Cost:** that a disposal list reads few blocks, as do making an entry, one id's history and a page of the register.
 - **Images:** checksums, that freeing a block wipes it, that damage is still known after saving and mounting, that a damaged checksum costs what a damaged block does, that images which earlier versions saved still mean the same, that the register leaves the rest of an image as the version before laid it out, and that damaged or forged ones cause no panic, with changed bytes or with indexes of any shape.

@@ -258,12 +258,13 @@ pub fn make_append_only(edit disk: Disk, id: Id) {
   claim before catalog.replace_record(_, _, _, now) { now.stage is :append_only }
   claim before catalog.replace_record(_, file, _, now) { follows_schedule(file, now) }
   claim if succeeds { catalog.replace_record(_, id) returned _ }
+  claim if succeeds { are_dates_entered() }
 
   record = catalog.record_of(edit disk, id)
   catalog.replace_record(edit disk, id, record, filed(edit disk, id, record))
 }
 
-pub fn seal(edit disk: Disk, id: Id) -> Date {
+pub fn seal(edit disk: Disk, id: Id, accept_damage: Bool) -> Date {
   claim before catalog.replace_record(_, file, was, now) { only_advances(file, was, now) }
   claim before catalog.replace_record(_, file, _, now) { follows_schedule(file, now) }
 
@@ -283,8 +284,10 @@ pub fn seal(edit disk: Disk, id: Id) -> Date {
   }
 
   claim if succeeds { are_dates_entered() }
-  claim if succeeds {
-    not any catalog.replace_record(_, file, _, now) returned _ { not contents.was_sound(file, now.size) }
+  claim if succeeds and not accept_damage {
+    not any catalog.replace_record(_, file, _, now) returned _ {
+      not contents.was_sound(file, now.size)
+    }
   }
 
   record = catalog.record_of(edit disk, id)
@@ -294,6 +297,10 @@ pub fn seal(edit disk: Disk, id: Id) -> Date {
   until = sealed.seal?.until else panic("a sealed record has a date")
   known_as = paths.paths_of(edit disk, id)
   register.add(edit disk, :sealed(id, known_as, sealed.size, until))
+
+  // Every other refusal comes before damage, even the one that would wait for the change to end.
+  if disk.is_using_reserve() { fail Problem.no_space }
+  if not accept_damage { contents.check(edit disk, id, sealed.size) }
   until
 }
 

@@ -436,13 +436,18 @@ pub fn Volume.make_append_only(edit self, path: Str) fails Problem {
 
 // Fixes the bytes of a draft or an append-only file for good. Returns its retention date, which is
 // today plus the longest period that it has inherited.
-pub fn Volume.seal(edit self, path: Str) -> Date fails Problem {
+//
+// A file with a damaged block is refused, if nothing else refuses it first. `accept_damage` seals
+// it all the same, so that it can be disposed of in time. It still can't be read.
+pub fn Volume.seal(edit self, path: Str, accept_damage: Bool = false) -> Date fails Problem {
   claim if succeeds {
     last paths.find_file(_, path) returned file and files.seal(_, file) returned result
   }
 
+  claim before files.seal(_, _, is_accepted) { is_accepted == accept_damage }
+
   id = paths.find_file(edit @disk, path)
-  @disk.change((edit disk) => files.seal(edit disk, id))
+  @disk.change((edit disk) => files.seal(edit disk, id, accept_damage))
 }
 
 // Moves a sealed file's retention date later.

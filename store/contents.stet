@@ -27,6 +27,18 @@ pub spec fn was_sound(id: Id, size: Size) -> Bool {
   }
 }
 
+// Fails if any block of a file of this size is damaged.
+pub fn check(edit disk: Disk, id: Id, size: Size) {
+  claim if succeeds { was_sound(id, size) }
+
+  blocks = catalog.blocks_of(edit disk, id, 0, size.ceil_div(block_size))
+  for done, block in blocks {
+    invariant every earlier in blocks[..done] { Disk.check(_, earlier) returned _ }
+
+    disk.load(block)
+  }
+}
+
 // The catalog gave this block as one of the file's, and the byte at `within` it as one from `start`
 // on.
 spec fn is_in_tail(id: Id, start: Int, block: Int, within: Int) -> Bool {

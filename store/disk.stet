@@ -216,6 +216,9 @@ pub fn Disk.free_blocks(self) -> Int {
 // How many of the free blocks are kept for changes that `may_use_reserve`.
 fn Disk.reserve(self) -> Int { @capacity() / 50 }
 
+// Whether the change in progress has taken a block, and left less than the reserve free.
+pub fn Disk.is_using_reserve(self) -> Bool { @undo.has_allocated and @free_blocks() < @reserve() }
+
 // Gets a block ready for `read`. They're two calls because one that edits the disk could only lend
 // the block for editing, and such an edit couldn't be rolled back.
 pub fn Disk.load(edit self, block: Block) {
@@ -367,7 +370,7 @@ pub fn Disk.change<R>(
   }
 
   // This waits for the end, since a change may free blocks after it has taken some.
-  if @undo.has_allocated and not may_use_reserve and @free_blocks() < @reserve() {
+  if not may_use_reserve and @is_using_reserve() {
     @roll_back()
     fail Problem.no_space
   }

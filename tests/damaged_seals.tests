@@ -3,6 +3,7 @@
 import random
 import volume { Problem, Volume, block_size }
 import ./helpers { day, empty, outcome }
+import ./register { entry }
 
 // The log's only block is damaged, as is the last of the three that /d has.
 fn with_two_damaged() -> Volume {
@@ -22,6 +23,36 @@ test "a damaged file isn't sealed, and a sound one beside it is" {
   expect v.info("/log").stage is :append_only and v.info("/d").stage is :draft
   expect v.register().size == 1 and v.image() == before
   expect v.seal("/e") == day("2034-01-07")
+}
+
+test "a caller that accepts the damage can seal the file, and in time dispose of it" {
+  var v = with_two_damaged()
+  _ = v.seal("/e")
+  (id, until) = (v.info("/log").id, day("2034-01-07"))
+  expect v.seal("/log", accept_damage: true) == until
+  expect v.register(after: 2) == [entry(3, "2027-01-07", :sealed(id, ["/log"], 9, until))]
+  expect v.read("/log") fails :damaged
+  expect v.seal("/log", accept_damage: each(false, true)) fails :sealed
+  v.advance_to(day("2034-01-08"))
+  v.dispose(id)
+  expect v.read("/log") fails :missing
+}
+
+// The smaller volume has no reserve, and the larger has nothing else left.
+test "a damaged file that there's no room to seal is refused for space" {
+  capacity = each(49, 100)
+  var v = empty(capacity)
+  v.set_period("/", :years(7))
+  v.create("/log", "Paid 100.")
+  for n in 0..300 { v.create("/{n}") }
+  v.create("/filler", List.filled((v.free_blocks() - capacity / 50) * block_size, u8(1)))
+  for n in 0..300 {
+    _ = v.seal("/{n}") catch :no_space { break }
+  }
+
+  v = Volume.mount(v.image().replace("Paid 100.", "Paid 900."))
+  expect v.read("/log") fails :damaged
+  expect v.seal("/log") fails :no_space
 }
 
 // Each block of each file starts with a label, so that it can be found in the image.
