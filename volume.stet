@@ -386,6 +386,10 @@ pub fn Volume.rename(edit self, path: Str, new_path: Str) fails Problem {
     }
   }
 
+  // It lists the names only of folders and of a draft that it replaces, so it costs no more for a
+  // file that has thousands.
+  claim never uses catalog.names_of except [paths.lineage, files.remove_name]
+
   (name, node) = paths.locate_used(edit @disk, path)
   (new_name, occupant) = paths.locate(edit @disk, new_path)
   if new_name == name { return }

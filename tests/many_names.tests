@@ -1,5 +1,6 @@
 // What it costs to rename or remove one of a file's many names.
 
+import random
 import volume { Problem, Volume }
 import ./helpers { empty }
 import ./register { create_sealed }
@@ -39,4 +40,34 @@ test "renaming a name costs about the same however many the file has, held or no
 
 test "so does removing one, with a hold elsewhere" {
   expect_linear("/police", (edit v, folder) => v.remove("{folder}/notice"))
+}
+
+// A search above each of the 60 or more names that are left would read several blocks for each.
+test "whatever else is held or done, only a file's first removal costs more for its names" (
+  seed: u32,
+) {
+  var rng = random.new(seed), v = with_parcels(80, "/police")
+  v.create("/map")
+  for n in 0..80 { v.link("/map", "/parcels/{n}/map") }
+  for n in 0..rng.below(100) {
+    v.make_folder("/police/{n}")
+    if rng.below(4) == 0 { v.place_hold("case {n}", "/police/{n}") }
+  }
+
+  v.create("/other")
+  for path in ["/notice", "/map"] { v.remove(path) }
+  for n in 0..20 {
+    match rng.below(4) {
+      0 => v.create("/police/report {n}")
+      1 => v.link("/other", "/parcels/{n}/other")
+      2 => v.place_hold("audit {n}", "/other")
+      else => v.make_folder("/parcels/{n}/deeds")
+    }
+
+    for name in ["notice", "map"] {
+      before = v.blocks_read()
+      v.remove("/parcels/{n}/{name}")
+      expect v.blocks_read() - before < 100
+    }
+  }
 }
