@@ -128,6 +128,7 @@ The proofs are about one call at a time: what it decides from what it has just l
 **Holds**
 - The search for a file's holds takes in the file itself, and every folder above each of its names. It reports every hold that's listed on those, and no other. It's skipped if the index says that there are no holds at all.
 - Nothing is written, truncated, removed or destroyed if a hold was found on it.
+- A spare name is removed without a new search only if an earlier one found no hold on its file, and since then neither that file nor any folder has been held, moved or linked. That nothing else can bring a file under a hold rests on the store, which is only tested. Destroying a file always takes a new search.
 - When any call moves a name, each hold that's found on a folder that the name leaves is listed on the file or folder itself, whatever its other names. It's only tested that a move lists no other hold.
 - A folder that's moved gives up its old name first, and isn't put inside itself.
 - Only `release_hold` and `lift_hold` take a hold off anything, and only the one that they're given. `lift_hold` takes it off just one file or folder, the one that the path led to, and succeeds only if the hold was listed there.
@@ -156,13 +157,13 @@ The proofs are about one call at a time: what it decides from what it has just l
 - Making an entry leaves `free_blocks` as it was (in full).
 - A reading has just the entries that meet what was asked, in order and within its page. It skips none that the indexes of days and ids haven't ruled out, so it fails if one of those can't be read. Which id, kind and paths an event counts as giving is only tested.
 
-**Calls that are added later** can write a block or change an index only by the routes that volume.stet lists, or `stet prove` fails. Each new public method of `Volume` also has to prove the rules on names, that it changes nothing if it fails, that it leaves the reserve alone, that it mounts no image, that holds follow what it moves, and that it destroys, seals or extends no record without an entry. That doesn't stop code from replacing a whole volume with another that it's given, or stop an edit to the lists themselves.
+**Calls that are added later** can write a block or change an index only by the routes that volume.stet lists, or `stet prove` fails. Each new public method of `Volume` also has to prove the rules on names, that it changes nothing if it fails, that it leaves the reserve alone, that it mounts no image, that holds follow what it moves, that it keeps no search that it has put out of date, and that it destroys, seals or extends no record without an entry. That doesn't stop code from replacing a whole volume with another that it's given, or stop an edit to the lists themselves.
 
 ## What's only tested
 - **The store:** the B+trees, the catalog's lookups and its other rows, and the allocator. So it's only tested that no block has two uses, which is what keeps a write to a draft or an index out of a sealed file. So is that the indexes agree with each other, and that their changes leave the header's date and count of ids alone.
 - **Answers:** which file or folder a path leads to, what `read`, `info`, `list` and `holds` return, the paths and the order of a disposal list, that fair calls succeed, such as lifting a hold on a full volume, which problem a refused lifting or sealing gets, and that a write or a move that succeeds has been made.
 - **The register's store:** that an entry is stored whole, that it never changes or goes away, and that the indexes of days and ids are right. So is that a record with two names in one folder is extended only once.
-- **Cost:** that a disposal list reads few blocks, as do making an entry, one id's history and a page of the register.
+- **Cost:** that a disposal list reads few blocks, as do making an entry, one id's history, a page of the register, and renaming or removing one of many names.
 - **Images:** checksums, that freeing a block wipes it, that damage is still known after saving and mounting, that a damaged checksum costs what a damaged block does, that images which earlier versions saved still mean the same, that the register leaves the rest of an image as the version before laid it out, and that damaged or forged ones cause no panic, with changed bytes or with indexes of any shape.
 
 Made-up calls are compared with a plain version of the whole volume (tests/model.tests), on full disks, across mounts and with damaged free blocks too, and store/audit.tests checks the images that they leave. Those volumes are small, so other tests have hundreds of nested folders, of names for one file, and of holds and held files.
@@ -183,6 +184,8 @@ test/large.stet, with the argument 1000, gave these times on one core for a mill
 | List 950,000 that are due | 2.5 s |
 | Lengthen the period of all of them | 4 s |
 | Write or read a file of 1 GB | under 1 s |
+
+Renaming one name costs about the same however many the file has, held or not. While the volume has any hold, removing one searches above all of the file's names, as do writing to it and renaming over it. A removal that finds no hold is remembered, so the next are quick. That lasts until the file or any folder is held or moved, the file is linked, or the volume is mounted again. So a run of removals is slow if each follows one of those, or is refused as held. test/many_names.stet renames 20,000 names in 0.07 s, and removes them in 0.05 s.
 
 A reading of the register takes about three block reads for each entry that it looks at, and twice that by id. Only a search by kind or path looks at entries that it doesn't return. test/long_register.stet, with the argument 500, gave these times for a million entries:
 

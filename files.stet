@@ -165,12 +165,20 @@ pub fn resize(edit disk: Disk, id: Id, size: Size) {
 }
 
 // A draft goes with its last name. `is_replaced` says that another file is about to take the name.
-pub fn remove_name(edit disk: Disk, name: Name, id: Id, is_replaced: Bool) {
+// `unheld` has the files that are known to be under no hold.
+pub fn remove_name(edit disk: Disk, edit unheld: Set<Id>, name: Name, id: Id, is_replaced: Bool) {
   claim before destroy(_, file, _) { is_draft(file) and is_unheld(file) }
   claim before destroy(_, file, _) { catalog.has_several_names(_, file) returned false }
   claim before catalog.remove_name(_, _, file) {
-    is_unheld(file)
+    (is_unheld(file) or (old unheld).has(file))
       and (is_draft(file) or (not is_replaced and catalog.has_several_names(_, file) returned true))
+  }
+
+  claim before catalog.remove_name(_, lost, file) { lost == name and file == id }
+
+  // Only a search that found no hold adds to what's known.
+  claim every file in unheld {
+    (old unheld).has(file) or holds.covering(_, file) returned []
   }
 
   // There's one entry if the file is sealed, and otherwise none.
@@ -187,7 +195,8 @@ pub fn remove_name(edit disk: Disk, name: Name, id: Id, is_replaced: Bool) {
   is_spare = catalog.has_several_names(edit disk, id)
   if is_replaced { check(record, :rename_over) }
   check(record, if is_spare { :remove_spare_name } else { :remove_last_name })
-  holds.check_not_held(edit disk, id)
+  if not (is_spare and unheld.has(id)) { holds.check_not_held(edit disk, id) }
+  if is_spare { unheld.add(id) } else { unheld.swap_remove(id) }
   catalog.remove_name(edit disk, name, id)
   if not is_spare { destroy(edit disk, id, record) }
   if record.stage is :sealed {

@@ -144,6 +144,23 @@ pub fn check_not_held(edit disk: Disk, id: Id) {
   if not covering(edit disk, id).is_empty() { fail Problem.held }
 }
 
+// The file itself was forgotten, or a folder was, which could be above it.
+pub spec fn was_forgotten(file: Id) -> Bool {
+  any forget(_, node) returned _ { node.kind is :folder or node.id == file }
+}
+
+// Drops each file that could come under a hold when the node is given one, or a new name.
+pub fn forget(edit unheld: Set<Id>, node: Node) {
+  claim every id in unheld {
+    (old unheld).has(id) and node.kind is :file and id != node.id
+  }
+
+  match node.kind {
+    :file => _ = unheld.swap_remove(node.id)
+    :folder => unheld = Set()
+  }
+}
+
 // Whatever has lost one name and gained another has taken along the holds of the folders it left.
 pub spec fn have_followed_moves() -> Bool {
   catalog.has_pins returned false or not any catalog.remove_name(_, name, id) returned _ {
@@ -204,8 +221,12 @@ fn left_behind(edit disk: Disk, source: Id, target: Id) -> List<Text> {
 // there alone.
 pub fn move_keeping_holds(edit disk: Disk, node: Node, name: Name, new_name: Name) {
   // What loses its name gets the new one, so a move can't be a way to remove a record.
-  claim before catalog.remove_name(_, _, id) { id == node.id }
+  claim before catalog.remove_name(_, lost, id) { lost == name and id == node.id }
+  claim before catalog.add_name(_, gained, named) { gained == new_name and named == node }
   claim if succeeds { catalog.add_name(_, new_name, node) returned _ }
+
+  // The holds follow it, and nothing else.
+  claim before catalog.pin(_, _, id) { id == node.id }
   claim if succeeds and catalog.has_pins never returned false {
     has_taken_holds(node.id, name.folder, new_name.folder)
   }

@@ -134,7 +134,13 @@ pub data Info {
 }
 
 // Calls that only read also take `edit self`, because the disk keeps track of what's been read.
-pub unique type Volume { disk: Disk }
+pub unique type Volume {
+  disk: Disk,
+
+  // Files that were searched for holds when they lost a spare name, and had none. Losing a name
+  // can't bring a file under a hold, so its next spare name goes without another search.
+  unheld: Set<FileId> = Set(),
+}
   // No write is left outside a change, and a call that fails leaves every byte as it was.
   claim @disk.is_settled()
   claim every pub method {
@@ -173,6 +179,31 @@ pub unique type Volume { disk: Disk }
   // held until they're lifted from it or released, whatever becomes of its other names.
   claim every pub method {
     if succeeds { holds.have_followed_moves() }
+  }
+
+  // A file is known as unheld only after a full search, and only until it's forgotten.
+  claim every pub method {
+    every id in @unheld {
+      ((old @unheld).has(id) or holds.covering(_, id) returned []) and not holds.was_forgotten(id)
+    }
+  }
+
+  // That comes before each of the two ways to fall under a hold, which are a pin and a new name.
+  claim every pub method {
+    before catalog.pin(_, _, id) { last holds.forget(_, node) returned _ and node.id == id }
+  }
+
+  claim every pub method {
+    before catalog.add_name(_, _, node) {
+      catalog.new_id returned node.id or holds.forget(_, node) returned _
+    }
+  }
+
+  // A removal goes by what was known when the call began, and comes before either of those.
+  claim every pub method {
+    before files.remove_name(unheld: known) {
+      known == old @unheld and catalog.pin never called and catalog.add_name never called
+    }
   }
 
   // No record is destroyed until its entry has been made.
@@ -216,12 +247,16 @@ spec fn is_next(event: Event, own: Event) -> Bool {
 
 // Makes an empty volume of that many blocks. A block takes no memory until it's used.
 pub fn Volume.new(blocks: Capacity, today: Date) -> Volume {
+  claim result.unheld.is_empty()
+
   Volume { disk: catalog.format(blocks, today) }
 }
 
 // Opens the bytes that `image` returned. It reads only the header and the table of checksums, and
 // each other block is checked when a call first needs it.
 pub fn Volume.mount(take image: List<u8>) -> Volume fails Problem {
+  claim if succeeds { result.unheld.is_empty() }
+
   Volume { disk: Disk.mount(image) }
 }
 
@@ -343,6 +378,7 @@ pub fn Volume.link(edit self, path: Str, new_path: Str) fails Problem {
   name = paths.locate_unused(edit @disk, new_path)
   node = Node { id, kind: :file }
   period = schedule.period_in(edit @disk, name.folder)
+  holds.forget(edit @unheld, node)
   @disk.change((edit disk) => {
     catalog.add_name(edit disk, name, node)
     if files.is_sealed(edit disk, id) { register.add(edit disk, :linked(id, new_path)) }
@@ -357,7 +393,7 @@ pub fn Volume.rename(edit self, path: Str, new_path: Str) fails Problem {
   claim before holds.move_keeping_holds(_, _, _, target) {
     last paths.locate returned (found, holder)
       and found == target
-      and if holder is some(file) { files.remove_name(_, target, file.id, true) returned _ }
+      and if holder is some(file) { files.remove_name(_, _, target, file.id, true) returned _ }
   }
 
   // What's moved takes on the period of its new place, unless it had the same in its old one.
@@ -400,10 +436,11 @@ pub fn Volume.rename(edit self, path: Str, new_path: Str) fails Problem {
   @disk.change((edit disk) => {
     if occupant is some(replaced) {
       if node.kind is :folder or replaced.kind is :folder { fail Problem.exists }
-      files.remove_name(edit disk, new_name, replaced.id, is_replaced: true)
+      files.remove_name(edit disk, edit @unheld, new_name, replaced.id, is_replaced: true)
     }
 
     old_period = schedule.period_at(edit disk, name, node)
+    holds.forget(edit @unheld, node)
     holds.move_keeping_holds(edit disk, node, name, new_name)
     if node.kind is :folder or files.is_sealed(edit disk, node.id) {
       register.add(edit disk, :moved(node.file_id(), path, new_path))
@@ -423,7 +460,7 @@ pub fn Volume.remove(edit self, path: Str) fails Problem {
 
   (name, node) = paths.locate_used(edit @disk, path)
   @disk.change((edit disk) => match node.kind {
-    :file => files.remove_name(edit disk, name, node.id, is_replaced: false)
+    :file => files.remove_name(edit disk, edit @unheld, name, node.id, is_replaced: false)
     :folder => files.remove_folder(edit disk, name, node.id)
   })
 }
@@ -523,6 +560,7 @@ pub fn Volume.place_hold(edit self, name: Str, path: Str) fails Problem {
   claim before holds.place(_, hold, _, entered) { hold == name and entered == path }
 
   node = paths.find(edit @disk, path)
+  holds.forget(edit @unheld, node)
   @disk.change((edit disk) => holds.place(edit disk, name, node, path), may_use_reserve: true)
 }
 

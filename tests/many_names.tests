@@ -3,6 +3,8 @@
 import random
 import volume { Problem, Volume }
 import ./helpers { empty }
+import ./model { Call }
+import ./random_calls { make }
 import ./register { create_sealed }
 
 // One notice is filed under each parcel.
@@ -70,4 +72,29 @@ test "whatever else is held or done, only a file's first removal costs more for 
       expect v.blocks_read() - before < 100
     }
   }
+}
+
+test "a file that comes under a hold between two removals, by any route, keeps its next name" {
+  var v = with_parcels(3, "/police")
+  v.remove("/parcels/0/notice")
+  make(
+    edit v,
+    each(
+      Call.place_hold("audit", "/parcels/1/notice"),
+      :place_hold("audit", "/parcels"),
+      :link("/notice", "/police/notice"),
+      :rename("/parcels/1/notice", "/police/notice"),
+      :rename("/parcels", "/police/parcels"),
+    ),
+  )
+
+  for _ in 0..2 { expect v.remove("/notice") fails :held }
+}
+
+test "a name that's under a hold isn't removed because another file's was" {
+  var v = with_parcels(1, "/parcels")
+  v.create("/map")
+  for path in ["/a", "/b"] { v.link("/map", path) }
+  v.remove("/a")
+  expect v.remove("/notice") fails :held
 }
