@@ -2,7 +2,7 @@
 
 import volume { Hold, Volume, block_size }
 import ../store/audit { expect_sound }
-import ./helpers { day, empty }
+import ./helpers { day, empty, outcome }
 import ./register { create_sealed, entry }
 import ./register_search { numbers }
 
@@ -185,4 +185,20 @@ test "a hold doesn't follow a name that stays in its folder, or one that was nev
   expect v.holds() == [suit_on(["/police"])]
   v.lift_hold("suit", "/police")
   expect due_paths(edit v) == ["/b", "/police/old/b", "/police/old/c"]
+}
+
+test "a refusal doesn't say that a hold is absent, since it may only be unlisted on that path" {
+  var v = empty(1000)
+  v.make_folder("/parks")
+  v.create("/parks/a")
+  v.place_hold("suit", "/parks")
+  refusals = [
+    outcome(() => v.lift_hold("suit", "/parks/a")),
+    outcome(() => v.release_hold("audit")),
+  ]
+  for refusal in refusals {
+    expect refusal is some(problem)
+      and problem is :no_such_hold
+      and "{problem}" == "there's no hold of that name, or it isn't listed on that path"
+  }
 }
