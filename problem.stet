@@ -15,7 +15,7 @@ pub table Problem | message: Str {
   earlier_date    | "that date is earlier than the one that it would replace"
   not_due         | "the file's retention date hasn't passed"
   held            | "it's under a hold"
-  no_such_hold    | "there's no hold of that name"
+  no_such_hold    | "there's no hold of that name, or it isn't listed on that path"
   bad_hold_name   | "a hold's name has 1 to 255 bytes, none of them zero"
   no_space        | "the volume is full"
   not_a_volume    | "that isn't the image of a volume in this format"
