@@ -387,6 +387,7 @@ pub fn pass_down(edit disk: Disk, node: Node, period: Period?) {
       register.add(_, Event.extended(made.id, made.old_date, made.new_date)) returned _
     }
 
+    // The list is sorted, so this puts the entries in order of id.
     invariant every enter(_, earlier) returned _ { extensions[..done].has(earlier) }
 
     enter(edit disk, extension)
