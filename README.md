@@ -139,7 +139,7 @@ The proofs are about one call at a time: what it decides from what it has just l
 **Damage**
 - No write starts on a block that fails its checksum, which would give the damaged bytes a new one. That leaves out the header, and wiping a block as it's freed.
 - The check of a block fails if it's damaged, and leaves it known as damaged. The check of the whole disk fails just when some block is, or the table of checksums is known as broken. It's only tested that `verify` makes that check, and when the table counts as broken.
-- The disk opens an image just when its size is one that its first block allows, and that block is a volume's and passes its checksum (in full). It's only tested that `mount` asks no more, and that this refuses an image that has lost or gained whole blocks.
+- The disk opens an image just when its size is one that its first block allows, and that block is a volume's and passes its checksum (in full). It's only tested that `mount` goes by that alone, and that this refuses an image that has lost or gained whole blocks.
 - Unless the caller accepts damage, a file is sealed only if every block that's listed for it has passed its check.
 - When the next free block is damaged, the allocator gives out one that has never been used, and fails with `:no_space` just when there's none.
 

@@ -558,6 +558,7 @@ pub fn Volume.place_hold(edit self, name: Str, path: Str) fails Problem {
   }
 
   claim before holds.place(_, hold, _, entered) { hold == name and entered == path }
+  claim before holds.forget(_, node) { last paths.find(_, path) returned node }
 
   node = paths.find(edit @disk, path)
   holds.forget(edit @unheld, node)
