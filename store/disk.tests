@@ -68,6 +68,23 @@ test "putting back a damaged block doesn't hide the damage" {
   expect disk.image() == image
 }
 
+test "putting back a wiped block doesn't hide the damage to its checksum" {
+  var disk = Disk.new(16)
+  block = disk.change((edit d) => d.add(7))
+  var image = disk.image()
+  image[image.size - 8] ^= 1  // It's the last block, so only the table's own checksum comes after.
+  disk = Disk.mount(image)
+  before = disk.image()
+  expect disk.change((edit d) => {
+    d.free(block)
+    for _ in 0..16 { _ = d.add(4) }
+  }) fails :no_space
+
+  expect disk.load(block) fails :damaged
+  expect disk.check_all() fails :damaged
+  expect disk.image() == before
+}
+
 test "a change that takes a block is judged by how many it leaves free" {
   var disk = Disk.new(150)
   blocks = disk.change((edit d) => List.filled_by(146, _ => d.add(7)))

@@ -123,3 +123,32 @@ test "whatever is called, a damaged checksum costs just what its damaged block d
     expect outcome(() => { _ = v.read(path) }) == outcome(() => { _ = twin.read(path) })
   }
 }
+
+test "emptying a draft ends the damage to its checksum, but not to the last four bytes" {
+  var v = empty(1000)
+  v.create("/d", "Draft.")
+  var image = v.image()
+  expect image.size == 10 * block_size + 44
+  image = flipped(image, 10 * block_size + 4 * 9, 0)
+  is_end_damaged = each(false, true)
+  if is_end_damaged { image = flipped(image, image.size - 1, 0) }
+  v = Volume.mount(image)
+  expect v.read("/d") fails :damaged
+  expect v.truncate("/d", 1) fails :damaged
+  expect v.verify() fails :damaged
+  v.truncate("/d", 0)
+  expect outcome(() => v.verify()) == if is_end_damaged { Problem.damaged } else { none }
+  v = Volume.mount(v.image())
+  expect v.verify() succeeds
+}
+
+test "with one checksum and another block damaged, verifying fails until the next mount" {
+  image = two_motions()
+  (a, b) = (try image.find_bytes("Motion carried."), try image.find_bytes("Motion failed."))
+  var v = Volume.mount(flipped(flipped(image, table_at + a / block_size * 4, 0), b, 0))
+  v.advance_to(try v.today().plus_months(85))
+  for path in each(["/a", "/b"], ["/b", "/a"]) { v.dispose(v.info(path).id) }
+  expect v.verify() fails :damaged
+  v = Volume.mount(v.image())
+  expect v.verify() succeeds
+}

@@ -202,3 +202,65 @@ test "a refusal doesn't say that a hold is absent, since it may only be unlisted
       and "{problem}" == "there's no hold of that name, or it isn't listed on that path"
   }
 }
+
+test "narrowing a hold frees what was moved out of the narrower folder beforehand" {
+  var v = empty(1000)
+  v.set_period("/", :days(1))
+  for path in ["/police", "/parks"] { v.make_folder(path) }
+  _ = create_sealed(edit v, "/police/b")
+  v.place_hold("suit", "/")
+  v.rename("/police/b", "/parks/b")
+  v.place_hold("suit", "/police")
+  v.lift_hold("suit", "/")
+  expect v.holds() == [suit_on(["/police"])]
+  v.advance_to(day("2027-01-09"))
+  expect due_paths(edit v) == ["/parks/b"]
+}
+
+test "a held file that isn't sealed can be moved aside and its name reused, with no entry" {
+  var v = empty(1000)
+  v.create("/log", "Paid 100.")
+  v.make_append_only("/log")
+  v.place_hold("suit", "/log")
+  first = v.info("/log").id
+  v.rename("/log", "/old")
+  v.create("/log", "Paid 900.")
+  expect v.holds() == [suit_on(["/old"])]
+  expect v.append("/old", " Paid 5.") fails :held
+  v.append("/log", " Paid 5.")
+  expect v.register() == [entry(1, "2027-01-07", :held("suit", "/log", first))]
+}
+
+test "placing a hold where it has followed a move makes no entry" {
+  var v = empty(1000)
+  v.make_folder("/police")
+  v.create("/police/d")
+  v.place_hold("suit", "/police")
+  v.rename("/police/d", "/d")
+  v.place_hold("suit", "/d")
+  v.lift_hold("suit", "/police")
+  expect v.holds() == [suit_on(["/d"])]
+  expect v.remove("/d") fails :held
+  expect v.register() == [
+    entry(1, "2027-01-07", :held("suit", "/police", none)),
+    entry(2, "2027-01-07", :lifted("suit", "/police", none, none)),
+  ]
+}
+
+test "a move is refused if its holds could follow only by using the reserve" {
+  var v = empty(100)
+  v.make_folder("/police")
+  v.create("/police/a")
+  names = "abcdefghij".char_list().map(letter => "{letter}".repeat(255))
+  for name in names { v.place_hold(name, "/police") }
+  v.create("/big", List.filled(89 * block_size, u8(1)))
+  expect v.free_blocks() == 2
+  before = v.image()
+  expect v.rename("/police/a", "/a") fails :no_space
+  expect v.image() == before
+
+  v.rename("/police/a", "/police/b")
+  v.remove("/big")
+  v.rename("/police/b", "/b")
+  expect v.holds() == names.map(name => Hold { name, paths: ["/b", "/police"] })
+}

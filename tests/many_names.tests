@@ -98,3 +98,18 @@ test "a name that's under a hold isn't removed because another file's was" {
   v.remove("/a")
   expect v.remove("/notice") fails :held
 }
+
+test "a draft that comes under a hold after one of its names is replaced keeps the next" {
+  var v = empty(1000)
+  v.make_folder("/police")
+  v.place_hold("suit", "/police")
+  v.create("/a")
+  for path in ["/b", "/c"] { v.link("/a", path) }
+  for path in ["/x", "/y"] { v.create(path) }
+  v.rename("/x", "/a")
+  v.link("/b", "/police/b")
+  expect v.rename("/y", "/c") fails :held
+  v.lift_hold("suit", "/police")
+  v.rename("/y", "/c")
+  expect v.info("/b").paths == ["/b", "/police/b"]
+}

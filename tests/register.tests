@@ -208,3 +208,18 @@ test "a moved folder gets one entry, and a record that's in it under two names i
   expect events(edit v)[4..]
     == [:moved(none, "/short", "/long/short"), :extended(id, day("2028-01-07"), day("2037-01-07"))]
 }
+
+test "a record that replaces a draft has its move entered, and the draft goes with no entry" {
+  var v = empty(1000)
+  v.set_period("/", :years(7))
+  id = create_sealed(edit v, "/a", "Motion carried.")
+  v.create("/d", "Draft.")
+  expect v.free_blocks() == 989
+  v.rename("/a", "/d")
+  expect v.free_blocks() == 990 and v.read("/d") == "Motion carried."
+  expect events(edit v) == [
+    :period_set("/", :years(7)),
+    :sealed(id, ["/a"], 15, day("2034-01-07")),
+    :moved(id, "/a", "/d"),
+  ]
+}

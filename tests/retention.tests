@@ -133,3 +133,24 @@ test "the longest period counts, whichever of a file's many names has it" {
   v.set_period("/short/{each(0, 35, 69)}", :years(7))
   expect v.seal("/short/a") == day("2034-01-07")
 }
+
+test "a period that's too long can't be taken back from a file that it reached, unless it's a draft" {
+  var v = empty(1000)
+  v.set_period("/", :years(7))
+  v.make_folder("/deeds")
+  v.set_period("/deeds", :permanent)
+  v.create("/a")
+  _ = v.seal("/a")
+  v.set_period("/", :years(70))
+  v.set_period("/", :years(7))
+  expect v.info("/a").retained_until == day("2097-01-07")
+
+  for path in ["/log", "/d"] { v.create(path) }
+  v.make_append_only("/log")
+  for path in ["/log", "/d"] {
+    v.rename(path, "/deeds{path}")
+    v.rename("/deeds{path}", path)
+  }
+
+  expect v.seal("/log") == day("9999-12-31") and v.seal("/d") == day("2034-01-07")
+}
