@@ -1,6 +1,7 @@
 // Every change to a file's bytes or its record, and every removal, is checked and made here.
 
 import time { Date }
+import ./hold_cache { HoldCache }
 import ./holds
 import ./paths
 import ./problem { Problem }
@@ -13,10 +14,6 @@ import ./store/disk { Disk }
 import ./store/register { Event }
 
 // The claims below are about what was last read from the disk for the same file.
-
-spec fn is_unheld(id: Id) -> Bool {
-  last holds.covering(_, id) returned found and found.is_empty()
-}
 
 spec fn is_draft(id: Id) -> Bool {
   last catalog.find_record(_, id) returned some(record) and record.stage is :draft
@@ -125,10 +122,13 @@ pub fn create(edit disk: Disk, name: Name, bytes: [u8]) {
 // With no offset, this writes at the end.
 pub fn write(edit disk: Disk, id: Id, offset: Size?, bytes: [u8]) {
   claim before contents.overwrite(_, file, start, _) {
-    is_open_from(file, start) and is_unheld(file)
+    is_open_from(file, start) and holds.found_none_on(file)
   }
 
-  claim before contents.grow(_, file, start, _) { is_open_from(file, start) and is_unheld(file) }
+  claim before contents.grow(_, file, start, _) {
+    is_open_from(file, start) and holds.found_none_on(file)
+  }
+
   claim before contents.grow(_, file, start, _) { ends_at(file, start) }
   claim before catalog.replace_record(_, file, was, now) { advances_in_stage(file, was, now) }
 
@@ -147,8 +147,8 @@ pub fn write(edit disk: Disk, id: Id, offset: Size?, bytes: [u8]) {
 }
 
 pub fn resize(edit disk: Disk, id: Id, size: Size) {
-  claim before contents.shrink(_, file, _, _) { is_draft(file) and is_unheld(file) }
-  claim before contents.grow(_, file, _, _) { is_draft(file) and is_unheld(file) }
+  claim before contents.shrink(_, file, _, _) { is_draft(file) and holds.found_none_on(file) }
+  claim before contents.grow(_, file, _, _) { is_draft(file) and holds.found_none_on(file) }
   claim before contents.grow(_, file, start, _) { ends_at(file, start) }
   claim before catalog.replace_record(_, file, was, now) { advances_in_stage(file, was, now) }
 
@@ -164,21 +164,14 @@ pub fn resize(edit disk: Disk, id: Id, size: Size) {
   catalog.replace_record(edit disk, id, record, Record { ..record, size })
 }
 
-// A draft goes with its last name. `is_replaced` says that another file is about to take the name.
-// `unheld` has the files that are known to be under no hold.
-pub fn remove_name(edit disk: Disk, edit unheld: Set<Id>, name: Name, id: Id, is_replaced: Bool) {
-  claim before destroy(_, file, _) { is_draft(file) and is_unheld(file) }
+// A draft goes with its last name.
+pub fn remove_name(edit disk: Disk, edit cache: HoldCache, name: Name, id: Id) {
+  claim before destroy(_, file, _) { is_draft(file) and holds.found_none_on(file) }
   claim before destroy(_, file, _) { catalog.has_several_names(_, file) returned false }
-  claim before catalog.remove_name(_, _, file) {
-    (is_unheld(file) or (old unheld).has(file))
-      and (is_draft(file) or (not is_replaced and catalog.has_several_names(_, file) returned true))
-  }
-
   claim before catalog.remove_name(_, lost, file) { lost == name and file == id }
-
-  // Only a search that found no hold adds to what's known.
-  claim every file in unheld {
-    (old unheld).has(file) or holds.covering(_, file) returned []
+  claim before catalog.remove_name(_, _, file) {
+    (holds.found_none_on(file) or (old cache).unheld.has(file))
+      and (is_draft(file) or catalog.has_several_names(_, file) returned true)
   }
 
   // There's one entry if the file is sealed, and otherwise none.
@@ -192,22 +185,59 @@ pub fn remove_name(edit disk: Disk, edit unheld: Set<Id>, name: Name, id: Id, is
   }
 
   record = catalog.record_of(edit disk, id)
-  is_spare = catalog.has_several_names(edit disk, id)
-  if is_replaced { check(record, :rename_over) }
-  check(record, if is_spare { :remove_spare_name } else { :remove_last_name })
-  if not (is_spare and unheld.has(id)) { holds.check_not_held(edit disk, id) }
-  if is_spare { unheld.add(id) } else { unheld.swap_remove(id) }
-  catalog.remove_name(edit disk, name, id)
-  if not is_spare { destroy(edit disk, id, record) }
+  if not catalog.has_several_names(edit disk, id) {
+    return remove_last_name(edit disk, edit cache, name, id, record)
+  }
+
+  remove_spare_name(edit disk, edit cache, name, id, record)
   if record.stage is :sealed {
     path = paths.path_of(edit disk, name)
     register.add(edit disk, :unlinked(id, path))
   }
 }
 
+// Takes a name from a draft, for another file that's being renamed over it.
+pub fn vacate_name(edit disk: Disk, edit cache: HoldCache, name: Name, id: Id) {
+  claim before destroy(_, file, _) { is_draft(file) and holds.found_none_on(file) }
+  claim before destroy(_, file, _) { catalog.has_several_names(_, file) returned false }
+  claim before catalog.remove_name(_, lost, file) { lost == name and file == id }
+  claim before catalog.remove_name(_, _, file) {
+    (holds.found_none_on(file) or (old cache).unheld.has(file)) and is_draft(file)
+  }
+
+  // Only a draft gives way, so there's no entry.
+  claim if succeeds { is_draft(id) }
+  claim register.add never called
+
+  record = catalog.record_of(edit disk, id)
+  is_spare = catalog.has_several_names(edit disk, id)
+  check(record, :rename_over)
+  if is_spare {
+    remove_spare_name(edit disk, edit cache, name, id, record)
+  } else {
+    remove_last_name(edit disk, edit cache, name, id, record)
+  }
+}
+
+// Losing a name can't bring a file under a hold, so the cache's answer stays good for its next.
+fn remove_spare_name(edit disk: Disk, edit cache: HoldCache, name: Name, id: Id, record: Record) {
+  check(record, :remove_spare_name)
+  cache.check_not_held(edit disk, id)
+  catalog.remove_name(edit disk, name, id)
+}
+
+// This destroys the file, so it makes a new search for holds whatever the cache says.
+fn remove_last_name(edit disk: Disk, edit cache: HoldCache, name: Name, id: Id, record: Record) {
+  check(record, :remove_last_name)
+  holds.check_not_held(edit disk, id)
+  cache.forget(Node { id, kind: :file })
+  catalog.remove_name(edit disk, name, id)
+  destroy(edit disk, id, record)
+}
+
 pub fn remove_folder(edit disk: Disk, name: Name, id: Id) {
   claim before catalog.remove_name(_, _, folder) {
-    is_unheld(folder) and catalog.has_children(_, folder) returned false
+    holds.found_none_on(folder) and catalog.has_children(_, folder) returned false
   }
 
   claim before catalog.set_period(_, folder, _) { catalog.has_children(_, folder) returned false }
@@ -220,12 +250,12 @@ pub fn remove_folder(edit disk: Disk, name: Name, id: Id) {
 
 // Removes all the names of a file that's due, and wipes its bytes.
 pub fn dispose(edit disk: Disk, id: Id, take note: Text?) {
-  claim before destroy(_, file, _) { has_expired(file) and is_unheld(file) }
+  claim before destroy(_, file, _) { has_expired(file) and holds.found_none_on(file) }
   claim before destroy(_, file, stored) {
     file == id and last catalog.find_record(_, id) returned some(stored)
   }
 
-  claim before catalog.remove_name(_, _, file) { has_expired(file) and is_unheld(file) }
+  claim before catalog.remove_name(_, _, file) { has_expired(file) and holds.found_none_on(file) }
   claim if succeeds {
     last catalog.names_of(_, id) returned own
       and every name in own { catalog.remove_name(_, name, id) returned _ }

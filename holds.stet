@@ -144,21 +144,9 @@ pub fn check_not_held(edit disk: Disk, id: Id) {
   if not covering(edit disk, id).is_empty() { fail Problem.held }
 }
 
-// The file itself was forgotten, or a folder was, which could be above it.
-pub spec fn was_forgotten(file: Id) -> Bool {
-  any forget(_, node) returned _ { node.kind is :folder or node.id == file }
-}
-
-// Drops each file that could come under a hold when the node is given one, or a new name.
-pub fn forget(edit unheld: Set<Id>, node: Node) {
-  claim every id in unheld {
-    (old unheld).has(id) and node.kind is :file and id != node.id
-  }
-
-  match node.kind {
-    :file => _ = unheld.swap_remove(node.id)
-    :folder => unheld = Set()
-  }
+// This call's last search for the holds on a file or a folder found none.
+pub spec fn found_none_on(id: Id) -> Bool {
+  last covering(_, id) returned found and found.is_empty()
 }
 
 // Whatever has lost one name and gained another has taken along the holds of the folders it left.

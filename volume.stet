@@ -8,6 +8,7 @@ pub module
 import time { Date }
 import ./disposal
 import ./files
+import ./hold_cache { HoldCache }
 import ./holds
 import ./paths
 import ./problem
@@ -27,7 +28,7 @@ claim never uses contents.overwrite except [files.write, contents.shrink]
 claim never uses contents.grow except [files.write, files.resize]
 claim never uses contents.shrink except [files.resize, files.destroy]
 claim never uses catalog.remove_record except [files.destroy]
-claim never uses files.destroy except [files.remove_name, files.dispose]
+claim never uses files.destroy except [files.remove_name, files.vacate_name, files.dispose]
 
 claim never uses catalog.replace_record except [
   files.write,
@@ -40,6 +41,7 @@ claim never uses catalog.replace_record except [
 
 claim never uses catalog.remove_name except [
   files.remove_name,
+  files.vacate_name,
   files.dispose,
   holds.move_keeping_holds,
   files.remove_folder,
@@ -52,7 +54,8 @@ claim never uses catalog.add_name except [
   Volume.rename,
 ]
 
-claim never uses files.remove_name except [Volume.remove, Volume.rename]
+claim never uses files.remove_name except [Volume.remove]
+claim never uses files.vacate_name except [Volume.rename]
 claim never uses files.remove_folder except [Volume.remove]
 claim never uses catalog.set_period except [Volume.set_period, files.remove_folder]
 claim never uses catalog.unpin except [Volume.release_hold, Volume.lift_hold]
@@ -134,13 +137,7 @@ pub data Info {
 }
 
 // Calls that only read also take `edit self`, because the disk keeps track of what's been read.
-pub unique type Volume {
-  disk: Disk,
-
-  // Files that were searched for holds when they lost a spare name, and had none. Losing a name
-  // can't bring a file under a hold, so its next spare name goes without another search.
-  unheld: Set<FileId> = Set(),
-}
+pub unique type Volume { disk: Disk, cache: HoldCache }
   // No write is left outside a change, and a call that fails leaves every byte as it was.
   claim @disk.is_settled()
   claim every pub method {
@@ -183,27 +180,35 @@ pub unique type Volume {
 
   // A file is known as unheld only after a full search, and only until it's forgotten.
   claim every pub method {
-    every id in @unheld {
-      ((old @unheld).has(id) or holds.covering(_, id) returned []) and not holds.was_forgotten(id)
+    every id in @cache.unheld {
+      ((old @cache).unheld.has(id) or holds.covering(_, id) returned [])
+        and not hold_cache.was_forgotten(id)
     }
   }
 
   // That comes before each of the two ways to fall under a hold, which are a pin and a new name.
   claim every pub method {
-    before catalog.pin(_, _, id) { last holds.forget(_, node) returned _ and node.id == id }
+    before catalog.pin(_, _, id) { last HoldCache.forget(_, node) returned _ and node.id == id }
   }
 
   claim every pub method {
     before catalog.add_name(_, _, node) {
-      catalog.new_id returned node.id or holds.forget(_, node) returned _
+      catalog.new_id returned node.id or HoldCache.forget(_, node) returned _
     }
   }
 
   // A removal goes by what was known when the call began, and comes before either of those.
   claim every pub method {
-    before files.remove_name(unheld: known) {
-      known == old @unheld and catalog.pin never called and catalog.add_name never called
-    }
+    before files.remove_name(cache: known) { hold_cache.is_as_it_began(known, old @cache) }
+  }
+
+  claim every pub method {
+    before files.vacate_name(cache: known) { hold_cache.is_as_it_began(known, old @cache) }
+  }
+
+  // The cache learns nothing after a call's first write, so a failure can't put it out of date.
+  claim every pub method {
+    before HoldCache.check_not_held { Disk.remember never called }
   }
 
   // No record is destroyed until its entry has been made.
@@ -247,17 +252,17 @@ spec fn is_next(event: Event, own: Event) -> Bool {
 
 // Makes an empty volume of that many blocks. A block takes no memory until it's used.
 pub fn Volume.new(blocks: Capacity, today: Date) -> Volume {
-  claim result.unheld.is_empty()
+  claim result.cache.unheld.is_empty()
 
-  Volume { disk: catalog.format(blocks, today) }
+  Volume { disk: catalog.format(blocks, today), cache: HoldCache.new() }
 }
 
 // Opens the bytes that `image` returned. It reads only the header and the table of checksums, and
 // each other block is checked when a call first needs it.
 pub fn Volume.mount(take image: List<u8>) -> Volume fails Problem {
-  claim if succeeds { result.unheld.is_empty() }
+  claim if succeeds { result.cache.unheld.is_empty() }
 
-  Volume { disk: Disk.mount(image) }
+  Volume { disk: Disk.mount(image), cache: HoldCache.new() }
 }
 
 // Returns the whole volume as bytes, for the caller to save.
@@ -378,7 +383,7 @@ pub fn Volume.link(edit self, path: Str, new_path: Str) fails Problem {
   name = paths.locate_unused(edit @disk, new_path)
   node = Node { id, kind: :file }
   period = schedule.period_in(edit @disk, name.folder)
-  holds.forget(edit @unheld, node)
+  @cache.forget(node)
   @disk.change((edit disk) => {
     catalog.add_name(edit disk, name, node)
     if files.is_sealed(edit disk, id) { register.add(edit disk, :linked(id, new_path)) }
@@ -393,7 +398,7 @@ pub fn Volume.rename(edit self, path: Str, new_path: Str) fails Problem {
   claim before holds.move_keeping_holds(_, _, _, target) {
     last paths.locate returned (found, holder)
       and found == target
-      and if holder is some(file) { files.remove_name(_, _, target, file.id, true) returned _ }
+      and if holder is some(file) { files.vacate_name(_, _, target, file.id) returned _ }
   }
 
   // What's moved takes on the period of its new place, unless it had the same in its old one.
@@ -424,7 +429,7 @@ pub fn Volume.rename(edit self, path: Str, new_path: Str) fails Problem {
 
   // It lists the names only of folders and of a draft that it replaces, so it costs no more for a
   // file that has thousands.
-  claim never uses catalog.names_of except [paths.lineage, files.remove_name]
+  claim never uses catalog.names_of except [paths.lineage, files.vacate_name]
 
   (name, node) = paths.locate_used(edit @disk, path)
   (new_name, occupant) = paths.locate(edit @disk, new_path)
@@ -436,11 +441,11 @@ pub fn Volume.rename(edit self, path: Str, new_path: Str) fails Problem {
   @disk.change((edit disk) => {
     if occupant is some(replaced) {
       if node.kind is :folder or replaced.kind is :folder { fail Problem.exists }
-      files.remove_name(edit disk, edit @unheld, new_name, replaced.id, is_replaced: true)
+      files.vacate_name(edit disk, edit @cache, new_name, replaced.id)
     }
 
     old_period = schedule.period_at(edit disk, name, node)
-    holds.forget(edit @unheld, node)
+    @cache.forget(node)
     holds.move_keeping_holds(edit disk, node, name, new_name)
     if node.kind is :folder or files.is_sealed(edit disk, node.id) {
       register.add(edit disk, :moved(node.file_id(), path, new_path))
@@ -460,7 +465,7 @@ pub fn Volume.remove(edit self, path: Str) fails Problem {
 
   (name, node) = paths.locate_used(edit @disk, path)
   @disk.change((edit disk) => match node.kind {
-    :file => files.remove_name(edit disk, edit @unheld, name, node.id, is_replaced: false)
+    :file => files.remove_name(edit disk, edit @cache, name, node.id)
     :folder => files.remove_folder(edit disk, name, node.id)
   })
 }
@@ -558,10 +563,10 @@ pub fn Volume.place_hold(edit self, name: Str, path: Str) fails Problem {
   }
 
   claim before holds.place(_, hold, _, entered) { hold == name and entered == path }
-  claim before holds.forget(_, node) { last paths.find(_, path) returned node }
+  claim before HoldCache.forget(_, node) { last paths.find(_, path) returned node }
 
   node = paths.find(edit @disk, path)
-  holds.forget(edit @unheld, node)
+  @cache.forget(node)
   @disk.change((edit disk) => holds.place(edit disk, name, node, path), may_use_reserve: true)
 }
 
