@@ -9,9 +9,6 @@ import ./store/register
 // A hold, and the files and folders that it's pinned to.
 pub data Hold { name: Text, paths: List<Text> }
 
-// A hold, and one of those.
-data Pin { hold: Text, id: Id }
-
 pub fn place(edit disk: Disk, hold: Str, node: Node, path: Str) {
   claim if succeeds { catalog.pin(_, hold, node.id) returned _ }
 
@@ -62,42 +59,37 @@ pub fn list(edit disk: Disk) -> List<Hold> {
   })
 }
 
-// The pins on this file or folder were looked up, and each is among `pins`.
-spec fn includes_pins_on(pins: [Pin], id: Id) -> Bool {
-  any catalog.pins_on(_, pinned) returned holds {
-    pinned == id and every hold in holds { pins.has(Pin { hold, id }) }
+// The holds on this file or folder were looked up, and each is among `holds`.
+spec fn includes_holds_on(holds: [Text], id: Id) -> Bool {
+  any catalog.pins_on(_, pinned) returned found {
+    pinned == id and every hold in found { holds.has(hold) }
   }
 }
 
 // The same, of a folder and each one above it.
-spec fn includes_pins_over(pins: [Pin], folder: Id) -> Bool {
+spec fn includes_holds_over(holds: [Text], folder: Id) -> Bool {
   any paths.lineage(_, lowest) returned folders {
-    lowest == folder and every above in folders { includes_pins_on(pins, above) }
+    lowest == folder and every above in folders { includes_holds_on(holds, above) }
   }
 }
 
-spec fn were_all_pinned(pins: [Pin]) -> Bool {
-  every pin in pins {
-    any catalog.pins_on(_, id) returned holds { id == pin.id and holds.has(pin.hold) }
+spec fn were_all_found(holds: [Text]) -> Bool {
+  every hold in holds {
+    any catalog.pins_on returned found { found.has(hold) }
   }
 }
 
-fn pins_on(edit disk: Disk, id: Id) -> List<Pin> {
-  catalog.pins_on(edit disk, id).map(hold => Pin { hold, id })
-}
-
-// The pins on a file or a folder, or on any folder above any of its names, in the order of their
-// holds. One that's over several names comes once for each.
-fn pins_over(edit disk: Disk, id: Id) -> List<Pin> {
-  // No pin is missed, whichever name it's over and however far above.
+// The holds on a file or a folder, or on any folder above any of its names, in order.
+pub fn covering(edit disk: Disk, id: Id) -> List<Text> {
+  // No hold is missed, whichever name it's over and however far above.
   claim if succeeds and catalog.has_pins never returned false {
-    includes_pins_on(result, id) and any catalog.names_of(_, named) returned names {
-      named == id and every name in names { includes_pins_over(result, name.folder) }
+    includes_holds_on(result, id) and any catalog.names_of(_, named) returned names {
+      named == id and every name in names { includes_holds_over(result, name.folder) }
     }
   }
 
   // Nor is one made up, or taken from elsewhere, which would keep a file from being offered.
-  claim if succeeds { were_all_pinned(result) }
+  claim if succeeds { were_all_found(result) }
   claim before catalog.pins_on(_, pinned) {
     pinned == id or (last paths.lineage returned folders and folders.has(pinned))
   }
@@ -109,33 +101,21 @@ fn pins_over(edit disk: Disk, id: Id) -> List<Pin> {
   }
 
   if not catalog.has_pins(edit disk) { return [] }
-  var pins = pins_on(edit disk, id)
+  var holds = catalog.pins_on(edit disk, id)
   names = catalog.names_of(edit disk, id)
   for done, name in names {
-    invariant includes_pins_on(pins, id) and were_all_pinned(pins)
-    invariant every earlier in names[..done] { includes_pins_over(pins, earlier.folder) }
+    invariant includes_holds_on(holds, id) and were_all_found(holds)
+    invariant every earlier in names[..done] { includes_holds_over(holds, earlier.folder) }
 
     folders = paths.lineage(edit disk, name.folder)
     for height, folder in folders {
-      invariant every lower in folders[..height] { includes_pins_on(pins, lower) }
+      invariant every lower in folders[..height] { includes_holds_on(holds, lower) }
 
-      pins.append(pins_on(edit disk, folder))
+      holds.append(catalog.pins_on(edit disk, folder))
     }
   }
 
-  pins.sort_by(pin => pin.hold[..])
-  pins
-}
-
-// The holds on a file or a folder, or on any folder above any of its names, in order.
-pub fn covering(edit disk: Disk, id: Id) -> List<Text> {
-  claim if succeeds {
-    last pins_over(_, id) returned pins
-      and (every pin in pins { result.has(pin.hold) })
-      and every hold in result { pins.any(pin => pin.hold == hold) }
-  }
-
-  var holds = pins_over(edit disk, id).map(pin => pin.hold)
+  holds.sort()
   holds.dedup()
   holds
 }
@@ -178,9 +158,7 @@ spec fn has_holds_of(id: Id, folder: Id) -> Bool {
 
 // `target` is in this folder too, or else the folder's holds were looked up, and are among `holds`.
 spec fn is_kept_or_listed(folder: Id, target: Id, holds: [Text]) -> Bool {
-  is_within(target, folder) or any catalog.pins_on(_, pinned) returned found {
-    pinned == folder and every hold in found { holds.has(hold) }
-  }
+  is_within(target, folder) or includes_holds_on(holds, folder)
 }
 
 // The holds on the folders that a name leaves by moving from `source` to `target`, in order.
