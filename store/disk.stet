@@ -1,12 +1,13 @@
 // A simulated disk: numbered blocks in memory, an allocator, and changes that are all or nothing.
 //
-// Its image is the blocks that have been allocated, then a CRC-32 for each, then a CRC-32 of those.
+// Its image is the blocks that have been allocated, and then a table of their checksums.
 // A block of a mounted image is checked when it's first used, so mounting doesn't scan the disk,
 // and damage to one file doesn't put the others out of reach. A block whose checksum has changed
 // can't be told from one whose bytes have, so it's damaged too.
 
 import crc
 import ../problem { Problem }
+import ./checksums { Table, checksum_size }
 
 pub const block_size = 4096
 
@@ -35,9 +36,8 @@ const user_header_at = 32
 pub type Disk {
   bytes: List<u8>,
   states: List<State>,
-  checksums: List<u32> = [],  // From the image that was mounted.
+  table: Table,           // From the image that was mounted.
   is_vetted: List<Bool>,  // Which blocks have passed `vet` since they were last overwritten.
-  broken_table: List<u8>? = none,  // All that followed the image's blocks, unless it was intact.
   undo: Undo,
   pub readonly reads: Int = 0,
   committed: ProofOnly<List<u8>>,  // The bytes as the last change left them.
@@ -87,7 +87,7 @@ pub spec fn Disk.contents(self) -> [u8] { @bytes }
 spec fn Disk.is_damaged(self, block: Int) -> Bool {
   0 <= block < @states.size
     and @states[block] is :unchecked
-    and @checksums.get(block) != crc.crc32(0, @bytes[block * block_size..(block + 1) * block_size])
+    and not @table.gives(block, crc.crc32(0, @bytes[block * block_size..(block + 1) * block_size]))
 }
 
 // A dirty block has been written by the change in progress, which knows how to put it back.
@@ -109,20 +109,21 @@ pub fn Disk.new(capacity: Capacity) -> Disk {
     committed: proof_only(bytes),
     bytes,
     states: [:clean],
+    table: Table.empty(),
     is_vetted: [false],
     undo: Undo { extent: 1 },
   }
 }
 
-// Whether a table of checksums matches its own, which is its last four bytes.
-fn is_intact(table: [u8]) -> Bool {
-  table.size >= 4 and crc.crc32(0, table[..table.size - 4]) == table.load_le32(table.size - 4)
-}
+// What each block adds to an image. The only other bytes are the table's own checksum.
+const image_bytes_per_block = block_size + checksum_size
+
+fn image_size(extent: Int) -> Int { extent * image_bytes_per_block + checksum_size }
 
 // The image has a size that its header allows, and the header is what its checksum says.
 spec fn can_be_mounted(image: [u8]) -> Bool {
-  blocks = image[..image.size / (block_size + 4) * block_size]
-  image.size % (block_size + 4) == 4
+  blocks = image[..image.size / image_bytes_per_block * block_size]
+  image.size % image_bytes_per_block == checksum_size
     and has_sound_header(blocks)
     and image.load_le32(blocks.size) == crc.crc32(0, blocks[..block_size])
 }
@@ -132,11 +133,9 @@ pub fn Disk.mount(take image: List<u8>) -> Disk {
   claim succeeds == can_be_mounted(old image)
 
   if not image.starts_with(magic) { fail Problem.not_a_volume }
-  extent = (image.size - 4) / (block_size + 4)
-  if image.size != extent * (block_size + 4) + 4 { fail Problem.damaged }
-  table = image[extent * block_size..]
-  broken_table = if is_intact(table) { none } else { copy table }
-  checksums = table[..table.size - 4].load_le32s(checksum => checksum)
+  extent = image.size / image_bytes_per_block
+  if image.size != image_size(extent) { fail Problem.damaged }
+  table = Table.from_bytes(image[extent * block_size..])
   image.truncate(extent * block_size)
   if max_extent(image) < extent { fail Problem.damaged }
   states = List.filled(extent, State.unchecked)
@@ -144,8 +143,7 @@ pub fn Disk.mount(take image: List<u8>) -> Disk {
     committed: proof_only(image),
     bytes: image,
     states,
-    checksums,
-    broken_table,
+    table,
     is_vetted: List.filled(extent, false),
     undo: Undo { extent },
   }
@@ -157,11 +155,11 @@ pub fn Disk.mount(take image: List<u8>) -> Disk {
 
 pub fn Disk.image(self) -> List<u8> {
   var image = List<u8>()
-  image.reserve_exact(@states.size * (block_size + 4) + 4)
+  image.reserve_exact(image_size(@states.size))
   image.extend(@bytes)
   for block, state in @states {
     // A new checksum for a block that was never checked would hide any damage to it.
-    image.put_le32(if state is :unchecked { @checksums[block] } else { @checksum(block) })
+    image.put_le32(if state is :unchecked { @table.checksum_of(block) } else { @checksum(block) })
   }
 
   image.put_le32(crc.crc32(0, image[@bytes.size..]))
@@ -176,27 +174,16 @@ fn Disk.check(edit self, block: Block) {
 
   if block >= @states.size { fail Problem.damaged }
   if @states[block] is not :unchecked { return }
-  if @checksum(block) != @checksums[block] { fail Problem.damaged }
+  if @checksum(block) != @table.checksum_of(block) { fail Problem.damaged }
   @states[block] = :clean
 }
 
-fn Disk.has_broken_table(self) -> Bool { @broken_table is some(table) and not is_intact(table) }
-
 pub fn Disk.check_all(edit self) {
   claim fails
-    == ((old self).has_broken_table()
-      or any block in 0..@states.size { (old self).is_damaged(block) })
+    == ((old @table).is_broken() or any block in 0..@states.size { (old self).is_damaged(block) })
 
-  if @has_broken_table() { fail Problem.damaged }
+  if @table.is_broken() { fail Problem.damaged }
   for block in 0..@states.size { @check(u32(block)) }
-}
-
-// Wiping a block ends any damage to it, so it has to end any to its checksum too. What's then still
-// wrong with the table is somewhere else, such as its last four bytes.
-fn Disk.mend_table(edit self, block: Block) {
-  if @broken_table is none or @states[block] is not :unchecked { return }
-  checksum = @checksum(block)
-  if edit @broken_table is some(table) { table.store_le32(4 * Int(block), checksum) }
 }
 
 pub fn Disk.capacity(self) -> Int { @bytes.load_le32(capacity_at) }
@@ -337,7 +324,7 @@ pub fn Disk.free(edit self, block: Block) {
   if block == header or block >= @states.size { fail Problem.damaged }
   next = @bytes.load_le32(first_free_at)
   count = u32.of(Int(@bytes.load_le32(free_count_at)) + 1) else fail Problem.damaged
-  @mend_table(block)
+  if @states[block] is :unchecked { @table.note_wipe(block, @bytes.chunk(block, block_size)) }
   @remember(block, will_wipe: true)
   @is_vetted[block] = false
   edit bytes = @bytes.chunk(block, block_size)
