@@ -2,9 +2,19 @@
 // through the catalog, so it sees rows and blocks that no call would show until they did harm.
 
 import ./disk { Block, block_size }
+import ./layout { Index, block_number_size }
 import ./page
 
 type Rows = List<(List<u8>, List<u8>)>
+
+// An entry's value is an id and a kind. A record's is a size, a stage, a term and two dates.
+const id_size = 8
+const kind_at = 8
+const folder_kind = 0
+const file_kind = 1
+const stage_at = 8
+const sealed_stage = 2
+const retention_date_at = 21
 
 // Adds a page and those below it to `used`, and their rows to `rows`.
 fn collect(image: [u8], block: Block, edit used: List<Block>, edit rows: Rows) {
@@ -30,18 +40,19 @@ fn rows_of(image: [u8], root: Block, edit used: List<Block>) -> Rows {
 
 fn keys(rows: Rows) -> List<List<u8>> { rows.map(row => row.0) }
 
-fn id_in(bytes: [u8]) -> List<u8> { copy bytes[..8] }
+fn id_in(bytes: [u8]) -> List<u8> { copy bytes[..id_size] }
 
 // The ids of the folders or of the files, once for each name.
 fn named(entries: Rows, kind: u8) -> List<List<u8>> {
-  entries.filter(row => row.1[8] == kind).map(row => id_in(row.1))
+  entries.filter(row => row.1[kind_at] == kind).map(row => id_in(row.1))
 }
 
 pub fn free_blocks(image: [u8]) -> List<Block> {
-  var blocks = List<Block>(), next = image.load_le32(12)
-  for _ in 0..image.load_le32(16) {
+  var blocks = List<Block>(), next = image.load_le32(layout.first_free_at)
+  for _ in 0..image.load_le32(layout.free_count_at) {
     blocks.push(next)
-    expect image.chunk(next, block_size)[4..] == [u8(0); block_size - 4]
+    expect image.chunk(next, block_size)[block_number_size..]
+      == [u8(0); block_size - block_number_size]
     next = image.chunk(next, block_size).load_le32(0)
   }
 
@@ -52,40 +63,41 @@ pub fn free_blocks(image: [u8]) -> List<Block> {
 // The pages of the register's indexes, whose roots come with its first entry.
 pub fn register_blocks(image: [u8]) -> List<Block> {
   var blocks = List<Block>()
-  if image.load_le64(48) > 0 {
-    for index in 0..3 {
-      _ = rows_of(image, image.load_le32(56) + u32(index), edit blocks)
+  if image.load_le64(layout.entry_count_at) > 0 {
+    for index in 0..layout.register_indexes {
+      _ = rows_of(image, image.load_le32(layout.register_root_at) + u32(index), edit blocks)
     }
   }
 
-  expect blocks.size == image.load_le32(20)
+  expect blocks.size == image.load_le32(layout.annex_count_at)
   blocks
 }
 
 // `may_be_lost` has the free blocks that damage could have cut off.
 pub fn expect_sound(image: [u8], may_be_lost: [Block] = []) {
   var used = free_blocks(image) + register_blocks(image) + [0]
-  indexes = List.filled_by(8, at => rows_of(image, u32(at + 1), edit used))
+  indexes = Index.all.map(index => rows_of(image, index.root, edit used))
   [entries, names, records, blocks, periods, expiries, pins, holds] = indexes else panic("eight")
 
   // Each block has exactly one use, so a write to one file can't reach another's bytes.
   for (_, block) in blocks { used.push(block.load_le32(0)) }
   for block in may_be_lost { used.push_unique(block) }
-  expect used.sorted() == List.filled_by(image.size / (block_size + 4), block => u32(block))
+  expect used.sorted() == List.filled_by(layout.block_count(image), block => u32(block))
 
   // The two indexes of names agree, as do the two of holds.
-  expect keys(names) == entries.map(row => concat([row.1[..8], row.0])).sorted()
-  expect keys(holds) == pins.map(row => concat([row.0[8..], [0], row.0[..8]])).sorted()
+  expect keys(names) == entries.map(row => concat([row.1[..id_size], row.0])).sorted()
+  expect keys(holds) == pins.map(row => concat([row.0[id_size..], [0], row.0[..id_size]])).sorted()
 
   // Each file has a name, each folder has just one, and no row is left over from one that's gone.
-  (folders, files) = (named(entries, 0) + [id_in([0; 8])], Set.of(named(entries, 1)))
+  folders = named(entries, folder_kind) + [id_in([0; id_size])]
+  files = Set.of(named(entries, file_kind))
   expect keys(records) == files.keys().sorted() and Set.of(folders).size == folders.size
   expect (entries + periods).all(row => folders.has(id_in(row.0)))
   expect pins.all(row => folders.has(id_in(row.0)) or files.has(id_in(row.0)))
 
   // Each sealed record is in the expiry index under its date, and nothing else is.
-  sealed = records.filter(row => row.1[8] == 2)
-  expect keys(expiries) == sealed.map(row => concat([row.1[21..], row.0])).sorted()
+  sealed = records.filter(row => row.1[stage_at] == sealed_stage)
+  expect keys(expiries) == sealed.map(row => concat([row.1[retention_date_at..], row.0])).sorted()
 
   // Each file has the blocks that its size calls for, and no others.
   expect keys(blocks) == records.flat_map(row => {
@@ -103,31 +115,34 @@ pub fn without_register(take image: List<u8>) -> List<u8> {
     image.store_le32(at, block - u32(dropped.partition_point(other => other < block)))
   }
 
-  image[20..24].fill(0)
-  image[48..60].fill(0)
-  extent = image.size / (block_size + 4)
+  image.store_le32(layout.annex_count_at, 0)
+  image.store_le64(layout.entry_count_at, 0)
+  image.store_le32(layout.register_root_at, 0)
+  extent = layout.block_count(image)
   for block in reverse dropped {
-    image.remove_range(block * block_size, (block + 1) * block_size)
+    image.remove_range(layout.block_at(block), layout.block_at(block + 1))
   }
 
-  image.truncate((extent - dropped.size) * (block_size + 4) + 4)
+  image.truncate(layout.image_size(extent - dropped.size))
   image
 }
 
 // Where the chain of free blocks and the catalog's pages give a block's number.
 fn block_numbers(image: [u8]) -> List<Int> {
-  var places: List<Int> = [12] + free_blocks(image).map(block => Int(block) * block_size)
-  for root in 1..=8 {
+  var places: List<Int> = [layout.first_free_at]
+  for block in free_blocks(image) { places.push(layout.block_at(block)) }
+  for index in Index.all {
     var pages = List<Block>()
-    _ = rows_of(image, u32(root), edit pages)
+    _ = rows_of(image, index.root, edit pages)
     for block in pages {
       bytes = image.chunk(block, block_size)
-      if page.level(bytes) == 0 and root != 4 { continue }
+      if page.level(bytes) == 0 and index is not :blocks { continue }
 
       // The number ends its cell, and each cell ends where the one before it starts.
+      var end = block_size
       for cell in 0..page.count(bytes) {
-        end = if cell == 0 { block_size } else { Int(bytes.load_le16(2 + 2 * cell)) }
-        places.push(Int(block) * block_size + end - 4)
+        places.push(layout.block_at(block) + end - block_number_size)
+        end = bytes.load_le16(layout.cell_offsets_at + 2 * cell)
       }
     }
   }

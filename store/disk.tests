@@ -1,3 +1,5 @@
+import ./layout
+
 fn Disk.add(edit self, byte: u8) -> Block {
   block = @allocate()
   @write(block).fill(byte)
@@ -72,7 +74,7 @@ test "putting back a wiped block doesn't hide the damage to its checksum" {
   var disk = Disk.new(16)
   block = disk.change((edit d) => d.add(7))
   var image = disk.image()
-  image[image.size - 8] ^= 1  // It's the last block, so only the table's own checksum comes after.
+  image[layout.checksum_at(image, block)] ^= 1
   disk = Disk.mount(image)
   before = disk.image()
   expect disk.change((edit d) => {

@@ -2,12 +2,12 @@
 
 import random
 import volume { Problem, Volume, block_size }
+import ../store/layout { block_at, checksum_at, checksum_size, table_checksum_at }
 import ./helpers { empty, outcome }
 import ./model { Model }
 import ./random_calls { make, some_call }
 import ./register { create_sealed }
-
-const table_at = 14 * block_size
+import ./tampering { block_with, flipped }
 
 fn two_motions() -> List<u8> {
   var v = empty(1000)
@@ -15,12 +15,7 @@ fn two_motions() -> List<u8> {
   _ = create_sealed(edit v, "/a", "Motion carried.")
   _ = create_sealed(edit v, "/b", "Motion failed.")
   image = v.image()
-  expect image.size == table_at + 60
-  image
-}
-
-fn flipped(take image: List<u8>, at: Int, bit: Int) -> List<u8> {
-  image[at] ^= 1 << bit
+  expect image.size == layout.image_size(14)
   image
 }
 
@@ -33,18 +28,19 @@ fn readings(edit v: Volume) -> List<Problem?> {
 }
 
 test "a flipped bit in the first block's checksum stops a volume from mounting" {
-  expect Volume.mount(flipped(two_motions(), table_at + each(0..4), each(0..8))) fails :damaged
+  image = two_motions()
+  expect Volume.mount(flipped(image, checksum_at(image, 0), each(0..32))) fails :damaged
 }
 
 test "one in any other block's checksum stops just the readings that need that block" {
-  (image, block, byte) = (two_motions(), each(1..14), each(0..4))
+  (image, block, byte) = (two_motions(), each(1..14), each(0..checksum_size))
   bit = (block + byte) % 8
-  var v = Volume.mount(flipped(image, table_at + 4 * block + byte, bit))
-  var twin = Volume.mount(flipped(image, block * block_size + byte, bit))
+  var v = Volume.mount(flipped(image, checksum_at(image, block) + byte, bit))
+  var twin = Volume.mount(flipped(image, block_at(block) + byte, bit))
   for _ in 0..2 {
     expect v.verify() fails :damaged
     expect readings(edit v) == readings(edit twin)
-    if image.find_bytes("Motion carried.") == block * block_size {
+    if block_with(image, "Motion carried.") == block {
       expect readings(edit v) == [Problem.damaged, none]
     }
 
@@ -54,7 +50,7 @@ test "one in any other block's checksum stops just the readings that need that b
 
 test "one in the last four bytes stops nothing, and is reported until the next mount" {
   image = two_motions()
-  var v = Volume.mount(flipped(image, image.size - each(1..=4), each(0..8)))
+  var v = Volume.mount(flipped(image, table_checksum_at(image), each(0..32)))
   for _ in 0..2 {
     expect readings(edit v) == [none, none] and v.image() == image
     expect v.verify() fails :damaged
@@ -65,7 +61,7 @@ test "one in the last four bytes stops nothing, and is reported until the next m
 }
 
 test "an image that has lost or gained the size of whole blocks is refused" {
-  (image, size) = (two_motions(), each(1..14) * (block_size + 4))
+  (image, size) = (two_motions(), each(1..14) * layout.bytes_per_block)
   expect Volume.mount(image[..image.size - size]) fails :damaged
   expect Volume.mount(image + List.filled(size, u8(0))) fails :damaged
 }
@@ -74,7 +70,7 @@ const older_images = embed "golden/"
 
 test "an image that an earlier version saved mounts with a damaged table too" {
   (_, image) = older_images[each(0..older_images.size)]
-  for at in image.size / block_size * block_size + 4..image.size {
+  for at in checksum_at(image, 1)..image.size {
     var v = Volume.mount(flipped(image, at, at % 8))
     expect v.verify() fails :damaged
   }
@@ -82,10 +78,10 @@ test "an image that an earlier version saved mounts with a damaged table too" {
 
 test "disposing of a record ends the damage to its checksum, but not to the last four bytes" {
   image = two_motions()
-  start = try image.find_bytes("Motion carried.")
-  var damaged = flipped(image, each(start, table_at + start / block_size * 4), 0)
+  block = try block_with(image, "Motion carried.")
+  var damaged = flipped(image, each(block_at(block), checksum_at(image, block)))
   is_end_damaged = each(false, true)
-  if is_end_damaged { damaged = flipped(damaged, image.size - 1, 0) }
+  if is_end_damaged { damaged = flipped(damaged, image.size - 1) }
   var v = Volume.mount(damaged)
   v.advance_to(try v.today().plus_months(85))
   v.dispose(v.info("/a").id)
@@ -101,10 +97,9 @@ test "whatever is called, a damaged checksum costs just what its damaged block d
   }
 
   image = v.image()
-  blocks = image.size / (block_size + 4)
-  (block, bit) = (1 + rng.below(blocks - 1), rng.below(8))
-  v = Volume.mount(flipped(image, blocks * block_size + 4 * block + rng.below(4), bit))
-  var twin = Volume.mount(flipped(image, block * block_size + rng.below(block_size), bit))
+  (block, bit) = (1 + rng.below(layout.block_count(image) - 1), rng.below(8))
+  v = Volume.mount(flipped(image, checksum_at(image, block) + rng.below(checksum_size), bit))
+  var twin = Volume.mount(flipped(image, block_at(block) + rng.below(block_size), bit))
   expect v.verify() fails :damaged
   for step in 1..=100 {
     call = some_call(edit rng, model)
@@ -129,9 +124,9 @@ test "emptying a draft ends the damage to its checksum, but not to the last four
   v.create("/d", "Draft.")
   var image = v.image()
   expect image.size == 10 * block_size + 44
-  image = flipped(image, 10 * block_size + 4 * 9, 0)
+  image = flipped(image, checksum_at(image, 9))
   is_end_damaged = each(false, true)
-  if is_end_damaged { image = flipped(image, image.size - 1, 0) }
+  if is_end_damaged { image = flipped(image, image.size - 1) }
   v = Volume.mount(image)
   expect v.read("/d") fails :damaged
   expect v.truncate("/d", 1) fails :damaged
@@ -144,8 +139,8 @@ test "emptying a draft ends the damage to its checksum, but not to the last four
 
 test "with one checksum and another block damaged, verifying fails until the next mount" {
   image = two_motions()
-  (a, b) = (try image.find_bytes("Motion carried."), try image.find_bytes("Motion failed."))
-  var v = Volume.mount(flipped(flipped(image, table_at + a / block_size * 4, 0), b, 0))
+  (a, b) = (try block_with(image, "Motion carried."), try block_with(image, "Motion failed."))
+  var v = Volume.mount(flipped(flipped(image, checksum_at(image, a)), block_at(b)))
   v.advance_to(try v.today().plus_months(85))
   for path in each(["/a", "/b"], ["/b", "/a"]) { v.dispose(v.info(path).id) }
   expect v.verify() fails :damaged

@@ -3,10 +3,12 @@
 import random { Rng }
 import volume { Volume, block_size }
 import ../store/audit { expect_sound, free_blocks }
+import ../store/layout { block_at, first_file_block }
 import ./against_model { expect_same }
 import ./helpers { empty, outcome }
 import ./model { Model }
 import ./random_calls { make, some_call }
+import ./tampering { flipped, mount_altered }
 
 // Blocks 10 to 12 are free, since a draft had them. The register's come after those.
 fn image_with_free_blocks(capacity: Int) -> List<u8> {
@@ -19,17 +21,8 @@ fn image_with_free_blocks(capacity: Int) -> List<u8> {
   v.image()
 }
 
-fn flip(edit image: [u8], block: Int, bit: Int) {
-  image[block * block_size + bit / 8] ^= 1 << (bit % 8)
-}
-
-fn mount_flipped(take image: List<u8>, block: Int, bit: Int) -> Volume {
-  flip(edit image, block, bit)
-  Volume.mount(image)
-}
-
 fn expect_writes_go_on(block: Int, bit: Int) {
-  var v = mount_flipped(image_with_free_blocks(1000), block, bit)
+  var v = Volume.mount(flipped(image_with_free_blocks(1000), block_at(block), bit))
   expect v.verify() fails :damaged
   for n in 1..=4 { v.create("/{n}", "{n}") }
   for n in 1..=4 { expect v.read("/{n}") == "{n}" }
@@ -53,7 +46,7 @@ test "nor does one in its link to the next free block" {
 test "the blocks that are given up are no longer counted, and the rest can all be used" {
   // The last block to be freed is the first to be given out again.
   block = each(10..13)
-  var v = mount_flipped(image_with_free_blocks(49), block, 100)
+  var v = Volume.mount(flipped(image_with_free_blocks(49), block_at(block), 100))
   (before, usable) = (v.image(), 48 - block)
   expect v.create("/large", List.filled((usable + 1) * block_size, u8(1))) fails :no_space
   expect v.image() == before and v.free_blocks() == 39
@@ -65,7 +58,7 @@ test "the blocks that are given up are no longer counted, and the rest can all b
 }
 
 test "getting past a damaged free block doesn't open the reserve" {
-  var v = mount_flipped(image_with_free_blocks(100), 12, 100)
+  var v = Volume.mount(flipped(image_with_free_blocks(100), block_at(12), 100))
   expect v.create("/large", List.filled(86 * block_size, u8(1))) fails :no_space
   v.create("/large", List.filled(85 * block_size, u8(1)))
   expect v.free_blocks() == 2
@@ -101,14 +94,14 @@ test "with any free blocks damaged, a volume answers as the plain version does" 
     flips[free[rng.below(6)]] = rng.below(if rng.below(2) == 0 { 6 } else { 8 * block_size })
   }
 
-  for block, bit in flips { flip(edit image, block, bit) }
+  for block, bit in flips { image = flipped(image, block_at(block), bit) }
   v = Volume.mount(image)
   expect_calls_match(edit rng, edit v, edit model, 120)
   expect v.verify() fails :damaged
 
   // With the bits put back, no block has two uses, and none but those that were free is lost.
   image = v.image()
-  for block, bit in flips { flip(edit image, block, bit) }
+  for block, bit in flips { image = flipped(image, block_at(block), bit) }
   expect_sound(image, may_be_lost: free)
   v = Volume.mount(image)
   v.verify()
@@ -119,9 +112,7 @@ test "appending to a damaged file doesn't hide the damage" {
   v.set_period("/", :years(7))
   v.create("/log", "Paid 100.")
   v.make_append_only("/log")
-  var image = v.image()
-  image[try image.find_bytes("100.")] = '9'
-  v = Volume.mount(image)
+  v = mount_altered(v, "100.", "900.")
   expect v.append("/log", " Paid 5.") fails :damaged
   for _ in 0..2 {
     expect v.read("/log") fails :damaged
@@ -140,10 +131,12 @@ test "whatever is called after a file is damaged, no wrong byte is read" (seed: 
     model.apply(:create("/{n}", text))
   }
 
-  // The files' blocks follow the header and the eight roots.
+  // Each flip is within the nine bytes that every one of these blocks has in use.
   var image = v.image()
-  for block in 9..image.size / (block_size + 4) {
-    if block == 9 or rng.below(2) == 0 { flip(edit image, block, rng.below(8 * 9)) }
+  for block in first_file_block..layout.block_count(image) {
+    if block == first_file_block or rng.below(2) == 0 {
+      image = flipped(image, block_at(block), rng.below(8 * 9))
+    }
   }
 
   v = Volume.mount(image)

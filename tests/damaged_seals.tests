@@ -2,8 +2,10 @@
 
 import random
 import volume { Problem, Volume, block_size }
+import ../store/layout
 import ./helpers { day, empty, outcome }
 import ./register { entry }
+import ./tampering { block_with, flipped, mount_altered }
 
 // The log's only block is damaged, as is the last of the three that /d has.
 fn with_two_damaged() -> Volume {
@@ -13,7 +15,7 @@ fn with_two_damaged() -> Volume {
   v.make_append_only("/log")
   v.create("/d", "x".repeat(8192) + "Owed 100.")
   v.create("/e", "Sound.")
-  Volume.mount(v.image().replace("100.", "900."))
+  mount_altered(v, "100.", "900.")
 }
 
 test "a damaged file isn't sealed, and a sound one beside it is" {
@@ -50,7 +52,7 @@ test "a damaged file that there's no room to seal is refused for space" {
     _ = v.seal("/{n}") catch :no_space { break }
   }
 
-  v = Volume.mount(v.image().replace("Paid 100.", "Paid 900."))
+  v = mount_altered(v, "Paid 100.", "Paid 900.")
   expect v.read("/log") fails :damaged
   expect v.seal("/log") fails :no_space
 }
@@ -76,11 +78,10 @@ test "sealing goes as on a sound volume, except that no damaged file is sealed" 
 
   // The flip is anywhere in the block, even past the file's end, or else in its checksum.
   var image = sound.image(), damaged = Set<Text>()
-  table_at = image.size / (block_size + 4) * block_size
   for file, path in paths {
-    start = image.find_bytes(label(file, rng.below(4))) else continue
-    places = [start + rng.below(block_size), table_at + start / block_size * 4]
-    image[places[rng.below(2)]] ^= 1 << rng.below(8)
+    block = block_with(image, label(file, rng.below(4))) else continue
+    places = [layout.block_at(block) + rng.below(block_size), layout.checksum_at(image, block)]
+    image = flipped(image, places[rng.below(2)], rng.below(8))
     damaged.add(path)
   }
 

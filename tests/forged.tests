@@ -3,16 +3,18 @@
 
 import random
 import volume { Volume, block_size }
-import ./helpers { empty, mend_checksums }
+import ../store/layout { Index, block_at, block_number_size }
+import ./helpers { empty }
 import ./model { Call, Model, spelled }
 import ./random_calls { make, some_call }
+import ./tampering { mend_checksums }
 
 // Most of an image is zeros, so this aims at the bytes that are in use, and at small ids and
 // blocks.
 fn forge(edit rng: random.Rng, edit image: [u8]) {
   var places = List<Int>()
-  for at in 8..image.size / (block_size + 4) * block_size {
-    if at % block_size < 4 or 0 < image[at] < '0' { places.push(at) }
+  for at in layout.mark_size..layout.table_at(image) {
+    if at % block_size < layout.cell_offsets_at or 0 < image[at] < '0' { places.push(at) }
   }
 
   for _ in 0..=rng.below(12) {
@@ -73,17 +75,18 @@ test "an index whose root has only one child is refused when its last row goes" 
   v.place_hold("audit", "/draft")
 
   // The index of pins moves down into the draft's block.
-  (pins_root, spare) = (7, 9)
+  (pins_root, spare) = (Index.pins.root, layout.first_file_block)
   var image = v.image()
-  image.copy_items(pins_root * block_size, spare * block_size, block_size)
+  image.copy_items(block_at(pins_root), block_at(spare), block_size)
 
   // The new root is at level 1, and has one cell, with an empty key.
+  child_at = block_size - block_number_size
   edit root = image.chunk(pins_root, block_size)
   root.fill(0)
-  root.store_le16(0, 1)
-  root.store_le16(2, 1)
-  root.store_le16(4, u16(block_size - 6))
-  root.store_le32(block_size - 4, u32(spare))
+  root.store_le16(layout.level_at, 1)
+  root.store_le16(layout.cell_count_at, 1)
+  root.store_le16(layout.cell_offsets_at, u16(child_at - layout.key_length_size))
+  root.store_le32(child_at, u32(spare))
   mend_checksums(edit image)
 
   v = Volume.mount(image)
@@ -96,9 +99,8 @@ test "a file whose block is the header can't be used to write over it" {
   v.create("/draft", "agenda")
 
   // The index of blocks has one row, which ends its page.
-  blocks_root = 4
   var image = v.image()
-  image.store_le32((blocks_root + 1) * block_size - 4, 0)
+  image.store_le32(block_at(Index.blocks.root + 1) - block_number_size, 0)
   mend_checksums(edit image)
 
   v = Volume.mount(image)
@@ -107,7 +109,6 @@ test "a file whose block is the header can't be used to write over it" {
   expect v.image() == image
 }
 
-// These are the annex's size, the count of entries and the register's first root.
 test "a forged header's fields for the register cause no panic" {
   var rng = random.new(1), v = empty(), model = Model { today: v.today() }
   for call in [Call.set_period("", :days(1)), :create("/a", "A"), :seal("/a")] {
@@ -116,7 +117,9 @@ test "a forged header's fields for the register cause no panic" {
   }
 
   var image = v.image()
-  image.store_le32(each(20, 48, 52, 56), each(0, 1, 3, 0x0100_0000, 0xffff_ffff))
+  upper_count_at = layout.entry_count_at + 4
+  at = each(layout.annex_count_at, layout.entry_count_at, upper_count_at, layout.register_root_at)
+  image.store_le32(at, each(0, 1, 3, 0x0100_0000, 0xffff_ffff))
   mend_checksums(edit image)
   var forged = Volume.mount(image) catch :damaged { return }
   use_everything(edit rng, edit forged, model)

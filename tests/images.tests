@@ -1,8 +1,10 @@
 import crc
 import volume { Volume, block_size }
 import ../store/audit { expect_sound, without_register }
-import ./helpers { day, empty, mend_checksums }
+import ../store/layout { checksum_at }
+import ./helpers { day, empty }
 import ./register { create_sealed, entry }
+import ./tampering { mend_checksums, mount_altered }
 
 // The package's first version saved this. Records outlive versions, so don't make it again: a
 // change of format has to go on reading it.
@@ -42,9 +44,7 @@ test "nothing of a disposed file's bytes is left in the image" {
 }
 
 test "a changed byte of a record is never served, even after the image is saved again" {
-  var image = sample().image()
-  image[try image.find_bytes("carried")] = 'm'
-  var v = Volume.mount(Volume.mount(image).image())
+  var v = Volume.mount(mount_altered(sample(), "carried", "married").image())
   expect v.read("/minutes") fails :damaged
   expect v.verify() fails :damaged
   expect v.read("/bid") == "Lowest bid wins."
@@ -54,12 +54,12 @@ test "a changed byte of a record is never served, even after the image is saved 
 
 test "a change to any byte of an image is noticed" (place: u32, flipped: u8) {
   var image = sample().image()
-  at = each(Int(place) % image.size, image.size - 1 - Int(place) % 60)
+  table_size = image.size - layout.table_at(image)
+  at = each(Int(place) % image.size, image.size - 1 - Int(place) % table_size)
   image[at] ^= max(flipped, 1)
-  table_at = image.size / block_size * block_size
-  if at < 8 {
+  if at < layout.mark_size {
     expect Volume.mount(image) fails :not_a_volume
-  } else if at < block_size or table_at <= at < table_at + 4 {
+  } else if at < block_size or checksum_at(image, 0) <= at < checksum_at(image, 1) {
     expect Volume.mount(image) fails :damaged
   } else {
     var v = Volume.mount(image)

@@ -3,15 +3,11 @@
 import random
 import volume { Volume, block_size }
 import ../store/audit { register_blocks }
+import ../store/layout
 import ./helpers { day, empty, outcome }
 import ./register { create_sealed, disposed_minutes }
 import ./register_search { numbers }
-
-fn mount_altered(v: Volume, text: Str, altered: Str) -> Volume {
-  image = v.image()
-  expect image.contains(text)
-  Volume.mount(image.replace(text, altered))
-}
+import ./tampering { flipped, mount_altered }
 
 test "an altered entry is never shown, and doesn't put the files out of reach" {
   var (v, _) = disposed_minutes()
@@ -80,11 +76,11 @@ test "with any block of the register damaged, each reading is right or fails" (s
   sound.set_period("/", :days(1))
   paths = List.filled_by(20, n => "/{n}{"x".repeat(250)}")
   ids = paths.map(path => create_sealed(edit sound, path))
-  var image = sound.image()
+  image = sound.image()
   blocks = register_blocks(image)
-  image[blocks[rng.below(blocks.size)] * block_size + rng.below(block_size)] ^= 1 << rng.below(8)
+  at = layout.block_at(blocks[rng.below(blocks.size)]) + rng.below(block_size)
 
-  var v = Volume.mount(image)
+  var v = Volume.mount(flipped(image, at, rng.below(8)))
   for path in paths {
     sound.advance_to(try sound.today().plus_days(1))
     v.advance_to(sound.today())

@@ -4,9 +4,11 @@ import crc
 import random
 import volume { Volume, block_size }
 import ../store/audit { register_blocks, without_register }
-import ./helpers { day, empty, mend_checksums, outcome }
+import ../store/layout
+import ./helpers { day, empty, outcome }
 import ./model { Call, Model }
 import ./random_calls { make, some_call }
+import ./tampering { mend_checksums }
 
 fn blocks(count: Size) -> List<u8> { List.filled(count * block_size, u8(1)) }
 
@@ -28,7 +30,7 @@ fn fill(edit v: Volume) -> List<Text> {
 
 // The same blocks, on a volume of another size.
 fn with_capacity(take image: List<u8>, capacity: Int) -> Volume {
-  image.store_le32(8, u32(capacity))
+  image.store_le32(layout.capacity_at, u32(capacity))
   mend_checksums(edit image)
   Volume.mount(image)
 }
@@ -159,7 +161,7 @@ test "a call is refused just when it would take a block that it may not have" (s
     }
 
     (was_free, image) = (roomy.free_blocks(), roomy.image())
-    capacity = image.size / (block_size + 4) - register_blocks(image).size + rng.below(4)
+    capacity = layout.block_count(image) - register_blocks(image).size + rng.below(4)
     var v = with_capacity(image, capacity)
     (before, free) = (v.image(), v.free_blocks())
     (expected, actual) = (outcome(() => make(edit roomy, call)), outcome(() => make(edit v, call)))
