@@ -5,7 +5,7 @@ import volume { Problem, Volume, block_size }
 import ../store/layout { block_at, checksum_at, checksum_size, table_checksum_at }
 import ./helpers { empty, outcome }
 import ./model { Model }
-import ./random_calls { make, some_call }
+import ./random_calls { make, make_on_both, make_some_calls, some_call }
 import ./register { create_sealed }
 import ./tampering { block_with, flipped }
 
@@ -91,10 +91,7 @@ test "disposing of a record ends the damage to its checksum, but not to the last
 test "whatever is called, a damaged checksum costs just what its damaged block does" (seed: u32) {
   set_time_limit(120s)
   var rng = random.new(seed), v = empty(1000), model = Model { today: v.today() }
-  for _ in 0..60 {
-    call = some_call(edit rng, model)
-    if outcome(() => make(edit v, call)) is none { model.apply(call) }
-  }
+  make_some_calls(edit rng, edit v, edit model, 60)
 
   image = v.image()
   (block, bit) = (1 + rng.below(layout.block_count(image) - 1), rng.below(8))
@@ -103,9 +100,8 @@ test "whatever is called, a damaged checksum costs just what its damaged block d
   expect v.verify() fails :damaged
   for step in 1..=100 {
     call = some_call(edit rng, model)
-    problem = outcome(() => make(edit v, call))
+    problem = make_on_both(edit v, edit model, call)
     expect (call, problem) == (call, outcome(() => make(edit twin, call)))
-    if problem is none { model.apply(call) }
     expect outcome(() => v.verify()) == outcome(() => twin.verify())
     expect v.free_blocks() == twin.free_blocks()
     if step % 40 == 0 {

@@ -1,13 +1,13 @@
 // Bits that change in a saved image, with no forger to mend the checksums.
 
-import random { Rng }
+import random
 import volume { Volume, block_size }
 import ../store/audit { expect_sound, free_blocks }
 import ../store/layout { block_at, first_file_block }
-import ./against_model { expect_same }
-import ./helpers { empty, outcome }
+import ./comparison { Run, compare_calls }
+import ./helpers { empty }
 import ./model { Model }
-import ./random_calls { make, some_call }
+import ./random_calls { make_some_calls }
 import ./tampering { flipped, mount_altered }
 
 // Blocks 10 to 12 are free, since a draft had them. The register's come after those.
@@ -64,19 +64,6 @@ test "getting past a damaged free block doesn't open the reserve" {
   expect v.free_blocks() == 2
 }
 
-fn expect_calls_match(edit rng: Rng, edit v: Volume, edit model: Model, count: Size) {
-  for step in 1..=count {
-    call = some_call(edit rng, model)
-    var changed = copy model
-    (expected, actual) = (outcome(() => changed.apply(call)), outcome(() => make(edit v, call)))
-    expect (call, actual) == (call, expected)
-    if actual is none { model = changed }
-    if step % 20 == 0 { v = Volume.mount(v.image()) }
-  }
-
-  expect_same(edit v, model)
-}
-
 test "with any free blocks damaged, a volume answers as the plain version does" (seed: u32) {
   set_time_limit(120s)
   var rng = random.new(seed), v = empty(1000), model = Model { today: v.today() }
@@ -84,7 +71,7 @@ test "with any free blocks damaged, a volume answers as the plain version does" 
   v.remove("/draft")
   model.apply(:create("/draft", ""))
   model.apply(:remove("/draft"))
-  expect_calls_match(edit rng, edit v, edit model, 80)
+  _ = compare_calls(edit rng, edit v, edit model, Run { calls: 80, mount_every: 20 })
 
   // The flips are in blocks that will soon be needed. Half are in a link, and so may make it lead
   // to a block that's in use.
@@ -96,7 +83,8 @@ test "with any free blocks damaged, a volume answers as the plain version does" 
 
   for block, bit in flips { image = flipped(image, block_at(block), bit) }
   v = Volume.mount(image)
-  expect_calls_match(edit rng, edit v, edit model, 120)
+  run = Run { calls: 120, mount_every: 20, is_damaged: true }
+  _ = compare_calls(edit rng, edit v, edit model, run)
   expect v.verify() fails :damaged
 
   // With the bits put back, no block has two uses, and none but those that were free is lost.
@@ -141,8 +129,7 @@ test "whatever is called after a file is damaged, no wrong byte is read" (seed: 
 
   v = Volume.mount(image)
   for step in 1..=60 {
-    call = some_call(edit rng, model)
-    if outcome(() => make(edit v, call)) is none { model.apply(call) }
+    make_some_calls(edit rng, edit v, edit model, 1)
     if step % 7 == 0 { v = Volume.mount(v.image()) }
     for path, index in model.names {
       bytes = v.read(path) catch :damaged {

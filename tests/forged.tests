@@ -6,7 +6,7 @@ import volume { Volume, block_size }
 import ../store/layout { Index, block_at, block_number_size }
 import ./helpers { empty }
 import ./model { Call, Model, spelled }
-import ./random_calls { make, some_call }
+import ./random_calls { make, make_some_calls, some_call }
 import ./tampering { mend_checksums }
 
 // Most of an image is zeros, so this aims at the bytes that are in use, and at small ids and
@@ -54,11 +54,7 @@ fn use_everything(edit rng: random.Rng, edit v: Volume, model: Model) {
 test "a forged image is used without a panic or a hang" (seed: u32) {
   set_time_limit(120s)
   var rng = random.new(seed), v = empty(1000), model = Model { today: v.today() }
-  for _ in 0..200 {
-    call = some_call(edit rng, model)
-    make(edit v, call) catch _ { continue }
-    model.apply(call)
-  }
+  make_some_calls(edit rng, edit v, edit model, 200)
 
   for _ in 0..8 {
     var image = v.image()

@@ -1,7 +1,8 @@
 // Makes up calls that mostly name things that exist, and makes them on a volume.
 
 import random { Rng }
-import volume { Period, Volume }
+import volume { Period, Problem, Volume }
+import ./helpers { outcome }
 import ./model { Call, Model, spelled }
 
 // Long names make the indexes split and merge their pages after only a few files.
@@ -89,5 +90,20 @@ pub fn make(edit v: Volume, call: Call) {
       id = v.info(spelled(path)).id
       v.dispose(id)
     }
+  }
+}
+
+// Makes a call on the volume, and then on the plain version too, unless the volume refused it.
+pub fn make_on_both(edit v: Volume, edit model: Model, call: Call) -> Problem? {
+  problem = outcome(() => make(edit v, call))
+  if problem is none { model.apply(call) }
+  problem
+}
+
+// Moves a volume and its plain version on by some made-up calls, without judging their answers.
+pub fn make_some_calls(edit rng: Rng, edit v: Volume, edit model: Model, count: Size) {
+  for _ in 0..count {
+    call = some_call(edit rng, model)
+    _ = make_on_both(edit v, edit model, call)
   }
 }

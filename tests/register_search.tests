@@ -5,7 +5,7 @@ import time { Date }
 import volume { Event, EventKind, FileId, RegisterEntry, Volume, never_due }
 import ./helpers { day, empty }
 import ./model { Model, is_within, spelled }
-import ./random_calls { make, some_call }
+import ./random_calls { make_some_calls }
 import ./register { create_sealed, disposed_minutes, swapped_record }
 
 pub fn numbers(entries: [RegisterEntry]) -> List<Int> { entries.map(entry => Int(entry.number)) }
@@ -112,11 +112,7 @@ fn expect_some_choice(edit rng: Rng, edit v: Volume, all: [RegisterEntry]) {
 test "any choice gives what sifting the plain version's register does" (seed: u32) {
   set_time_limit(120s)
   var rng = random.new(seed), v = empty(1000), model = Model { today: v.today() }
-  while model.register.size < 50 {
-    call = some_call(edit rng, model)
-    make(edit v, call) catch _ { continue }
-    model.apply(call)
-  }
+  while model.register.size < 50 { make_some_calls(edit rng, edit v, edit model, 1) }
 
   for _ in 0..40 { expect_some_choice(edit rng, edit v, model.register) }
 }
