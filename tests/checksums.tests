@@ -3,10 +3,9 @@
 import random
 import volume { Problem, Volume, block_size }
 import ../store/layout { block_at, checksum_at, checksum_size, table_checksum_at }
-import ./helpers { empty, outcome }
+import ./helpers { create_sealed, empty, outcome }
 import ./model { Model }
 import ./random_calls { make, make_on_both, make_some_calls, some_call }
-import ./register { create_sealed }
 import ./tampering { block_with, flipped }
 
 fn two_motions() -> List<u8> {

@@ -3,8 +3,7 @@
 import random
 import volume { Problem, Volume, block_size }
 import ../store/layout
-import ./helpers { day, empty, outcome }
-import ./register { entry }
+import ./helpers { day, empty, entry, outcome }
 import ./tampering { block_with, flipped, mount_altered }
 
 // The log's only block is damaged, as is the last of the three that /d has.

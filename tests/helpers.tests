@@ -1,5 +1,7 @@
+// Small helpers that several files of tests use.
+
 import time { Date }
-import volume { Capacity, Problem, Volume }
+import volume { Capacity, Event, FileId, Problem, RegisterEntry, Volume }
 
 pub fn day(text: Str) -> Date { Date.parse(text) else panic("not a date") }
 
@@ -16,3 +18,15 @@ pub fn outcome(work: fn() fails Problem) -> Problem? {
   work() catch problem { return problem }
   none
 }
+
+pub fn create_sealed(edit v: Volume, path: Str, bytes: [u8] = "") -> FileId {
+  v.create(path, bytes)
+  _ = v.seal(path)
+  v.info(path).id
+}
+
+pub fn entry(number: Size, date: Str, take event: Event) -> RegisterEntry {
+  RegisterEntry { number, date: day(date), event }
+}
+
+pub fn numbers(entries: [RegisterEntry]) -> List<Int> { entries.map(made => Int(made.number)) }

@@ -2,8 +2,7 @@ import crc
 import volume { Volume, block_size }
 import ../store/audit { expect_sound, without_register }
 import ../store/layout { checksum_at }
-import ./helpers { day, empty }
-import ./register { create_sealed, entry }
+import ./helpers { create_sealed, day, empty, entry }
 import ./tampering { mend_checksums, mount_altered }
 
 // The package's first version saved this. Records outlive versions, so don't make it again: a

@@ -2,9 +2,7 @@
 
 import volume { Hold, Volume, block_size }
 import ../store/audit { expect_sound }
-import ./helpers { day, empty, outcome }
-import ./register { create_sealed, entry }
-import ./register_search { numbers }
+import ./helpers { create_sealed, day, empty, entry, numbers, outcome }
 
 // The last version with no lifting saved this. It's the volume that `under_suit` makes.
 const before_lifting: [u8] = embed "golden/before_lifting.image"

@@ -2,10 +2,9 @@
 
 import random
 import volume { Problem, Volume }
-import ./helpers { empty }
+import ./helpers { create_sealed, empty }
 import ./model { Call }
 import ./random_calls { make }
-import ./register { create_sealed }
 
 // One notice is filed under each parcel.
 fn with_parcels(count: Size, held: Str) -> Volume {

@@ -1,34 +1,10 @@
 // What's entered in the register.
 
-import volume { Event, FileId, RegisterEntry, Volume, block_size }
-import ./helpers { day, empty }
-
-pub fn entry(number: Size, date: Str, take event: Event) -> RegisterEntry {
-  RegisterEntry { number, date: day(date), event }
-}
-
-pub fn create_sealed(edit v: Volume, path: Str, bytes: [u8] = "") -> FileId {
-  v.create(path, bytes)
-  _ = v.seal(path)
-  v.info(path).id
-}
+import volume { Event, RegisterEntry, Volume, block_size }
+import ./helpers { create_sealed, day, empty, entry }
+import ./samples { disposed_minutes, swapped_record }
 
 fn events(edit v: Volume) -> List<Event> { v.register().map(made => made.event) }
-
-// One set of minutes, from its schedule to its disposal. Returns the volume and the file's id.
-pub fn disposed_minutes() -> (Volume, FileId) {
-  var v = empty(1000)
-  v.make_folder("/minutes")
-  v.set_period("/minutes", :years(7))
-  id = create_sealed(edit v, "/minutes/jan", "Motion carried.")
-  v.advance_to(day("2034-01-08"))
-  v.place_hold("Smith v. City", "/minutes")
-  expect v.dispose(id) fails :held
-  v.advance_to(day("2034-03-01"))
-  v.release_hold("Smith v. City", "Case closed")
-  v.dispose(id, "Resolution 34-12")
-  (v, id)
-}
 
 test "the register shows what was destroyed, when and on whose approval, but not its bytes" {
   var (v, id) = disposed_minutes()
@@ -116,36 +92,6 @@ test "the register takes no free block, and goes on growing on a full volume" {
   expect v.register().last()
     is some(RegisterEntry { number: 20_003, event: :disposed(_, _, _, _, _, _), .. })
   expect v.free_blocks() == 40
-}
-
-// A record is swapped for another under its name, among calls that make no entry. Returns the
-// volume and the ids of the two.
-pub fn swapped_record() -> (Volume, FileId, FileId) {
-  var v = empty(1000)
-  v.set_period("/", :years(7))
-  first = create_sealed(edit v, "/jan")
-  v.place_hold("audit", "/jan")
-  v.rename("/jan", "/old")
-  second = create_sealed(edit v, "/jan")
-
-  v.place_hold("audit", "/old")
-  v.retain_until("/old", day("2034-01-07"))
-  v.rename("/old", "/old")
-  v.set_period("/", :years(7))
-  v.advance_to(day("2027-02-01"))
-  v.create("/draft")
-  v.link("/draft", "/copy")
-  v.rename("/draft", "/moved")
-  for path in ["/copy", "/moved"] { v.remove(path) }
-  v.create("/log")
-  v.make_append_only("/log")
-  v.rename("/log", "/journal")
-
-  v.make_folder("/h")
-  v.place_hold("suit", "/h")
-  v.rename("/jan", "/h/jan")
-  v.rename("/h/jan", "/jan")
-  (v, first, second)
 }
 
 test "a swap shows in the register, but not a draft, a hold that follows or a call that's idle" {

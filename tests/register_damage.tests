@@ -4,9 +4,8 @@ import random
 import volume { Volume, block_size }
 import ../store/audit { register_blocks }
 import ../store/layout
-import ./helpers { day, empty, outcome }
-import ./register { create_sealed, disposed_minutes }
-import ./register_search { numbers }
+import ./helpers { create_sealed, day, empty, numbers, outcome }
+import ./samples { disposed_minutes }
 import ./tampering { flipped, mount_altered }
 
 test "an altered entry is never shown, and doesn't put the files out of reach" {

@@ -1,14 +1,11 @@
 // Choosing among the register's entries.
 
 import random { Rng }
-import time { Date }
 import volume { Event, EventKind, FileId, RegisterEntry, Volume, never_due }
-import ./helpers { day, empty }
+import ./helpers { create_sealed, day, empty, numbers }
 import ./model { Model, is_within, spelled }
 import ./random_calls { make_some_calls }
-import ./register { create_sealed, disposed_minutes, swapped_record }
-
-pub fn numbers(entries: [RegisterEntry]) -> List<Int> { entries.map(entry => Int(entry.number)) }
+import ./samples { disposed_minutes, swapped_record }
 
 test "entries are chosen by id, days, kind, path and number" {
   var (v, id) = disposed_minutes()

@@ -1,0 +1,49 @@
+// Volumes that several files of tests start from.
+
+import volume { FileId, Volume }
+import ./helpers { create_sealed, day, empty }
+
+// One set of minutes, from its schedule to its disposal. Returns the volume and the file's id.
+pub fn disposed_minutes() -> (Volume, FileId) {
+  var v = empty(1000)
+  v.make_folder("/minutes")
+  v.set_period("/minutes", :years(7))
+  id = create_sealed(edit v, "/minutes/jan", "Motion carried.")
+  v.advance_to(day("2034-01-08"))
+  v.place_hold("Smith v. City", "/minutes")
+  expect v.dispose(id) fails :held
+  v.advance_to(day("2034-03-01"))
+  v.release_hold("Smith v. City", "Case closed")
+  v.dispose(id, "Resolution 34-12")
+  (v, id)
+}
+
+// A record is swapped for another under its name, among calls that make no entry. Returns the
+// volume and the ids of the two.
+pub fn swapped_record() -> (Volume, FileId, FileId) {
+  var v = empty(1000)
+  v.set_period("/", :years(7))
+  first = create_sealed(edit v, "/jan")
+  v.place_hold("audit", "/jan")
+  v.rename("/jan", "/old")
+  second = create_sealed(edit v, "/jan")
+
+  v.place_hold("audit", "/old")
+  v.retain_until("/old", day("2034-01-07"))
+  v.rename("/old", "/old")
+  v.set_period("/", :years(7))
+  v.advance_to(day("2027-02-01"))
+  v.create("/draft")
+  v.link("/draft", "/copy")
+  v.rename("/draft", "/moved")
+  for path in ["/copy", "/moved"] { v.remove(path) }
+  v.create("/log")
+  v.make_append_only("/log")
+  v.rename("/log", "/journal")
+
+  v.make_folder("/h")
+  v.place_hold("suit", "/h")
+  v.rename("/jan", "/h/jan")
+  v.rename("/h/jan", "/jan")
+  (v, first, second)
+}
