@@ -3,18 +3,7 @@
 
 import time { Date }
 import volume { Volume }
-
-data Wrong { what: Text }
-
-fn check(is_right: Bool, what: Str) {
-  if not is_right { fail Wrong { what } }
-}
-
-fn timed<E>(edit v: Volume, label: Str, work: fn(edit Volume) fails E) {
-  (start, reads) = (Clock.monotonic(), v.blocks_read())
-  work(edit v)
-  Console.print("{label}: {Clock.monotonic() - start}, {v.blocks_read() - reads} blocks read")
-}
+import ./measuring { check, size_argument, timed }
 
 // Records are dealt out over 1,000 folders, and the first folder's are the only ones to go early.
 fn folder_of(n: Int) -> Text { "/council/committee {n % 1000 / 50}/series {n % 1000}" }
@@ -30,35 +19,39 @@ fn make_folders(edit v: Volume) {
 }
 
 fn main() {
-  count = (Env.args().first() else "100").to_int() else fail Wrong { what: "the argument" }
+  count = size_argument(100)
   records = count * 1000
   var v = Volume.new(0xffff_ffff, Date { year: 2027, month: 1, day: 7 })
   make_folders(edit v)
-  timed(edit v, "create {records}", (edit w) => {
+  _ = timed(edit v, "create {records}", (edit w) => {
     for n in 0..records { w.create(path_of(n), "Motion {n} carried.") }
   })
 
-  timed(edit v, "seal {records}", (edit w) => {
+  _ = timed(edit v, "seal {records}", (edit w) => {
     for n in 0..records { _ = w.seal(path_of(n)) }
   })
 
   v.advance_to(Date { year: 2029, month: 1, day: 1 })
   v = Volume.mount(v.image())
-  timed(edit v, "list {count} due, just after mounting", (edit w) => {
+  _ = timed(edit v, "list {count} due, just after mounting", (edit w) => {
     check(w.due().size == count, "the first list")
   })
 
   check(v.blocks_read() < 100 + 20 * count, "the cost of the first list")
   v.place_hold("audit", "/council/committee 3")
-  timed(edit v, "lengthen the period of {records}", (edit w) => w.set_period("/council", :years(9)))
+  _ = timed(
+    edit v,
+    "lengthen the period of {records}",
+    (edit w) => w.set_period("/council", :years(9)),
+  )
   v.advance_to(Date { year: 2036, month: 1, day: 7 })
   check(v.due().size == count, "the list on the last day of the period")
 
   v.advance_to(Date { year: 2036, month: 1, day: 8 })
   var due = List<volume.Due>()
-  timed(edit v, "list {records} expired, with a twentieth held", (edit w) => { due = w.due() })
+  _ = timed(edit v, "list {records} expired, with a twentieth held", (edit w) => { due = w.due() })
   check(due.size == records - records / 20, "the second list")
-  timed(edit v, "dispose of {due.size}", (edit w) => {
+  _ = timed(edit v, "dispose of {due.size}", (edit w) => {
     for file in due { w.dispose(file.id) }
   })
 
@@ -69,12 +62,12 @@ fn main() {
   for path in held { v.place_hold("audit", path) }
   v.lift_hold("audit", "/council/committee 3")
   check(v.due().is_empty(), "the list after lifting the hold from the folder")
-  timed(edit v, "lift a hold from each of {held.size}", (edit w) => {
+  _ = timed(edit v, "lift a hold from each of {held.size}", (edit w) => {
     for path in held { w.lift_hold("audit", path) }
   })
 
   check(v.due().size == held.size and v.holds().is_empty(), "the list after the last lifting")
   bytes = List.filled_by(records * 1000, n => u8(n % 251))
-  timed(edit v, "write one file of {count} MB", (edit w) => w.create("/recording", bytes))
-  timed(edit v, "read it", (edit w) => check(w.read("/recording") == bytes, "the large file"))
+  _ = timed(edit v, "write one file of {count} MB", (edit w) => w.create("/recording", bytes))
+  _ = timed(edit v, "read it", (edit w) => check(w.read("/recording") == bytes, "the large file"))
 }

@@ -3,8 +3,7 @@
 
 import time { Date }
 import volume { FileId, RegisterEntry, Volume }
-
-data Wrong { what: Text }
+import ./measuring { check, print_cost, size_argument, timed }
 
 // Checks the numbers of a reading's entries, and returns how many blocks it read.
 fn cost_of(
@@ -13,22 +12,18 @@ fn cost_of(
   numbers: [Int],
   reading: fn(edit Volume) -> List<RegisterEntry> fails volume.Problem,
 ) -> Int {
-  (start, before) = (Clock.monotonic(), v.blocks_read())
-  entries = reading(edit v)
-  reads = v.blocks_read() - before
-  Console.print("{label}: {Clock.monotonic() - start}, {reads} blocks read")
-  if entries.map(entry => Int(entry.number)) != numbers { fail Wrong { what: label } }
+  var entries = List<RegisterEntry>()
+  reads = timed(edit v, label, (edit w) => { entries = reading(edit w) })
+  check(entries.map(entry => Int(entry.number)) == numbers, label)
   reads
 }
 
-fn check_cheap(reads: Int, what: Str) {
-  if not 0 < reads < 200 { fail Wrong { what: "{what} read {reads} blocks" } }
-}
+fn check_cheap(reads: Int, what: Str) { check(0 < reads < 200, "{what} read {reads} blocks") }
 
 fn run_of(first: Int, size: Size) -> List<Int> { List.filled_by(size, at => first + at) }
 
 fn main() {
-  count = (Env.args().first() else "100").to_int() else fail Wrong { what: "the argument" }
+  count = size_argument(100)
   (records, disposal_day) = (count * 1000, Date { year: 2027, month: 1, day: 9 })
   var v = Volume.new(records, Date { year: 2027, month: 1, day: 7 }), ids = List<FileId>()
   v.set_period("/", :days(1))
@@ -44,12 +39,12 @@ fn main() {
   Console.print("{2 * records + 1} entries, in an image of {image.size / 1_000_000} MB")
   start = Clock.monotonic()
   var mounted = Volume.mount(image)
-  Console.print("mount: {Clock.monotonic() - start}")
+  print_cost("mount", start, mounted.blocks_read())
 
   for n, id in ids {
     before = mounted.blocks_read()
     history = mounted.register(id: id).map(entry => Int(entry.number))
-    if history != [n + 2, records + n + 2] { fail Wrong { what: "the history of /{n}" } }
+    check(history == [n + 2, records + n + 2], "the history of /{n}")
     check_cheap(mounted.blocks_read() - before, "a history")
   }
 

@@ -3,12 +3,7 @@
 
 import time { Date }
 import volume { Hold, Problem, Volume }
-
-data Wrong { what: Text }
-
-fn check(is_right: Bool, what: Str) {
-  if not is_right { fail Wrong { what } }
-}
+import ./measuring { check, size_argument, timed }
 
 fn with_parcels(count: Int, held: Str) -> Volume {
   var v = Volume.new(100_000, Date { year: 2027, month: 1, day: 7 })
@@ -26,18 +21,21 @@ fn with_parcels(count: Int, held: Str) -> Volume {
 }
 
 // Does the work in each parcel's folder, and returns the number of blocks that it read.
-fn timed(edit v: Volume, label: Str, count: Int, work: fn(edit Volume, Str) fails Problem) -> Int {
-  (start, before) = (Clock.monotonic(), v.blocks_read())
-  for n in 0..count { work(edit v, "/parcels/{n}") }
-  reads = v.blocks_read() - before
-  Console.print("{label} {count}: {Clock.monotonic() - start}, {reads} blocks read")
-  reads
+fn in_each_parcel(
+  edit v: Volume,
+  label: Str,
+  count: Int,
+  work: fn(edit Volume, Str) fails Problem,
+) -> Int {
+  timed(edit v, "{label} {count}", (edit w) => {
+    for n in 0..count { work(edit w, "/parcels/{n}") }
+  })
 }
 
 // Returns the blocks that renaming read, and those that removing did.
 fn refile(count: Int, held: Str) -> (Int, Int) {
   var v = with_parcels(count, held)
-  renaming = timed(edit v, "with a hold on {held}, rename", count, (edit w, folder) => {
+  renaming = in_each_parcel(edit v, "with a hold on {held}, rename", count, (edit w, folder) => {
     w.rename("{folder}/notice", "{folder}/rezoning")
   })
 
@@ -50,7 +48,7 @@ fn refile(count: Int, held: Str) -> (Int, Int) {
     v.lift_hold("suit", held)
   }
 
-  removing = timed(edit v, "with a hold on /police, remove", count, (edit w, folder) => {
+  removing = in_each_parcel(edit v, "with a hold on /police, remove", count, (edit w, folder) => {
     w.remove("{folder}/rezoning")
   })
 
@@ -58,7 +56,7 @@ fn refile(count: Int, held: Str) -> (Int, Int) {
 }
 
 fn main() {
-  count = (Env.args().first() else "20000").to_int() else fail Wrong { what: "the argument" }
+  count = size_argument(20_000)
   for held in ["/police", "/parcels"] {
     (half, whole) = (refile(count / 2, held), refile(count, held))
     check(whole.0 < 3 * half.0, "the cost of renaming")
