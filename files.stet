@@ -100,7 +100,7 @@ pub spec fn is_true_extension(event: Event) -> Bool {
 }
 
 // Rules are checked against the file and not its name, so they're the same through every hard link.
-fn check(record: Record, alteration: Alteration) {
+fn check_stage_allows(record: Record, alteration: Alteration) {
   if refusal(record.stage, alteration) is some(problem) { fail problem }
 }
 
@@ -134,7 +134,7 @@ pub fn write(edit disk: Disk, id: Id, offset: Size?, bytes: [u8]) {
 
   record = catalog.record_of(edit disk, id)
   at = offset else record.size
-  check(record, if at == record.size { :write_at_end } else { :write_within })
+  check_stage_allows(record, if at == record.size { :write_at_end } else { :write_within })
   holds.check_not_held(edit disk, id)
   if bytes.is_empty() { return }
   end = Size.of(at + bytes.size) else fail Problem.no_space
@@ -153,7 +153,7 @@ pub fn resize(edit disk: Disk, id: Id, size: Size) {
   claim before catalog.replace_record(_, file, was, now) { advances_in_stage(file, was, now) }
 
   record = catalog.record_of(edit disk, id)
-  check(record, :resize)
+  check_stage_allows(record, :resize)
   holds.check_not_held(edit disk, id)
   if size < record.size {
     contents.shrink(edit disk, id, record.size, size)
@@ -211,7 +211,7 @@ pub fn vacate_name(edit disk: Disk, edit cache: HoldCache, name: Name, id: Id) {
 
   record = catalog.record_of(edit disk, id)
   is_spare = catalog.has_several_names(edit disk, id)
-  check(record, :rename_over)
+  check_stage_allows(record, :rename_over)
   if is_spare {
     remove_spare_name(edit disk, edit cache, name, id, record)
   } else {
@@ -221,14 +221,14 @@ pub fn vacate_name(edit disk: Disk, edit cache: HoldCache, name: Name, id: Id) {
 
 // Losing a name can't bring a file under a hold, so the cache's answer stays good for its next.
 fn remove_spare_name(edit disk: Disk, edit cache: HoldCache, name: Name, id: Id, record: Record) {
-  check(record, :remove_spare_name)
+  check_stage_allows(record, :remove_spare_name)
   cache.check_not_held(edit disk, id)
   catalog.remove_name(edit disk, name, id)
 }
 
 // This destroys the file, so it makes a new search for holds whatever the cache says.
 fn remove_last_name(edit disk: Disk, edit cache: HoldCache, name: Name, id: Id, record: Record) {
-  check(record, :remove_last_name)
+  check_stage_allows(record, :remove_last_name)
   holds.check_not_held(edit disk, id)
   cache.forget(Node { id, kind: :file })
   catalog.remove_name(edit disk, name, id)
@@ -300,7 +300,7 @@ pub fn make_append_only(edit disk: Disk, id: Id) {
   claim if succeeds { are_dates_entered() }
 
   record = catalog.record_of(edit disk, id)
-  catalog.replace_record(edit disk, id, record, filed(edit disk, id, record))
+  catalog.replace_record(edit disk, id, record, bound_by_schedule(edit disk, id, record))
 }
 
 pub fn seal(edit disk: Disk, id: Id, accept_damage: Bool) -> Date {
@@ -331,7 +331,7 @@ pub fn seal(edit disk: Disk, id: Id, accept_damage: Bool) -> Date {
 
   record = catalog.record_of(edit disk, id)
   today = catalog.today(edit disk)
-  sealed = filed(edit disk, id, record).sealed(today)
+  sealed = bound_by_schedule(edit disk, id, record).sealed(today)
   catalog.replace_record(edit disk, id, record, sealed)
   until = sealed.seal?.until else panic("a sealed record has a date")
   known_as = paths.paths_of(edit disk, id)
@@ -344,7 +344,7 @@ pub fn seal(edit disk: Disk, id: Id, accept_damage: Bool) -> Date {
 }
 
 // The record once it's append-only, and so bound by the periods of all its names.
-fn filed(edit disk: Disk, id: Id, record: Record) -> Record {
+fn bound_by_schedule(edit disk: Disk, id: Id, record: Record) -> Record {
   append_only = record.made_append_only()
   term = schedule.term_for(edit disk, id) else return append_only
   append_only.inheriting(term)
@@ -361,7 +361,7 @@ pub fn retain_until(edit disk: Disk, id: Id, date: Date) {
   record = catalog.record_of(edit disk, id)
   kept = record.retained_until(date)
   catalog.replace_record(edit disk, id, record, kept)
-  if extension_of(id, record, kept) is some(extension) { enter(edit disk, extension) }
+  if extension_of(id, record, kept) is some(extension) { register_extension(edit disk, extension) }
 }
 
 // A move of a sealed file's retention date.
@@ -372,7 +372,7 @@ fn extension_of(id: Id, was: Record, now: Record) -> Extension? {
   if new_date == old_date { none } else { Extension { id, old_date, new_date } }
 }
 
-fn enter(edit disk: Disk, extension: Extension) {
+fn register_extension(edit disk: Disk, extension: Extension) {
   register.add(edit disk, :extended(extension.id, extension.old_date, extension.new_date))
 }
 
@@ -389,8 +389,8 @@ pub fn pass_down(edit disk: Disk, node: Node, period: Period?) {
   claim if succeeds { are_dates_entered() }
   claim before register.add(_, event) { is_true_extension(event) }
   claim every register.add(_, event) returned _ { event is :extended(_, _, _) }
-  claim before enter(_, next) {
-    every enter(_, earlier) returned _ { u64(earlier.id) <= u64(next.id) }
+  claim before register_extension(_, next) {
+    every register_extension(_, earlier) returned _ { u64(earlier.id) <= u64(next.id) }
   }
 
   term = term_of(period else return)
@@ -418,8 +418,8 @@ pub fn pass_down(edit disk: Disk, node: Node, period: Period?) {
     }
 
     // The list is sorted, so this puts the entries in order of id.
-    invariant every enter(_, earlier) returned _ { extensions[..done].has(earlier) }
+    invariant every register_extension(_, earlier) returned _ { extensions[..done].has(earlier) }
 
-    enter(edit disk, extension)
+    register_extension(edit disk, extension)
   }
 }
