@@ -7,7 +7,11 @@ pub module
 
 import time { Date }
 import ./disposal
-import ./files
+import ./files/dates
+import ./files/removing
+import ./files/sealing
+import ./files/stages
+import ./files/writing
 import ./hold_cache { HoldCache }
 import ./holds
 import ./paths
@@ -24,27 +28,32 @@ import ./store/tree
 
 // These are the only routes to each kind of alteration, and each has its own claims about when it
 // may be taken. So a call that's added later can't go around the rules.
-claim never uses contents.overwrite except [files.write, contents.shrink]
-claim never uses contents.grow except [files.write, files.resize]
-claim never uses contents.shrink except [files.resize, files.destroy]
-claim never uses catalog.remove_record except [files.destroy]
-claim never uses files.destroy except [files.remove_name, files.vacate_name, files.dispose]
+claim never uses contents.overwrite except [writing.write, contents.shrink]
+claim never uses contents.grow except [writing.write, writing.resize]
+claim never uses contents.shrink except [writing.resize, removing.destroy]
+claim never uses catalog.remove_record except [removing.destroy]
+
+claim never uses removing.destroy except [
+  removing.remove_name,
+  removing.vacate_name,
+  removing.dispose,
+]
 
 claim never uses catalog.replace_record except [
-  files.write,
-  files.resize,
-  files.make_append_only,
-  files.seal,
-  files.retain_until,
-  files.pass_down,
+  writing.write,
+  writing.resize,
+  sealing.make_append_only,
+  sealing.seal,
+  dates.retain_until,
+  dates.pass_down,
 ]
 
 claim never uses catalog.remove_name except [
-  files.remove_name,
-  files.vacate_name,
-  files.dispose,
+  removing.remove_name,
+  removing.vacate_name,
+  removing.dispose,
   holds.move_keeping_holds,
-  files.remove_folder,
+  removing.remove_folder,
 ]
 
 claim never uses catalog.add_name except [
@@ -54,10 +63,10 @@ claim never uses catalog.add_name except [
   Volume.rename,
 ]
 
-claim never uses files.remove_name except [Volume.remove]
-claim never uses files.vacate_name except [Volume.rename]
-claim never uses files.remove_folder except [Volume.remove]
-claim never uses catalog.set_period except [Volume.set_period, files.remove_folder]
+claim never uses removing.remove_name except [Volume.remove]
+claim never uses removing.vacate_name except [Volume.rename]
+claim never uses removing.remove_folder except [Volume.remove]
+claim never uses catalog.set_period except [Volume.set_period, removing.remove_folder]
 claim never uses catalog.unpin except [Volume.release_hold, Volume.lift_hold]
 claim never uses catalog.set_today except [Volume.new, Volume.advance_to]
 
@@ -199,11 +208,11 @@ pub unique type Volume { disk: Disk, cache: HoldCache }
 
   // A removal goes by what was known when the call began, and comes before either of those.
   claim every pub method {
-    before files.remove_name(cache: known) { hold_cache.is_as_it_began(known, old @cache) }
+    before removing.remove_name(cache: known) { hold_cache.is_as_it_began(known, old @cache) }
   }
 
   claim every pub method {
-    before files.vacate_name(cache: known) { hold_cache.is_as_it_began(known, old @cache) }
+    before removing.vacate_name(cache: known) { hold_cache.is_as_it_began(known, old @cache) }
   }
 
   // The cache learns nothing after a call's first write, so a failure can't put it out of date.
@@ -214,13 +223,13 @@ pub unique type Volume { disk: Disk, cache: HoldCache }
   // No record is destroyed until its entry has been made.
   claim every pub method {
     before catalog.remove_record(_, id, stored) {
-      stored.stage is :draft or files.was_entered_as_gone(id, stored)
+      stored.stage is :draft or removing.was_entered_as_gone(id, stored)
     }
   }
 
   // No file is sealed, and no retention date moves, without an entry.
   claim every pub method {
-    if succeeds { files.are_dates_entered() }
+    if succeeds { dates.are_dates_entered() }
   }
 
   // No call but `seal` seals a file, so none gets round its check for damage.
@@ -247,7 +256,7 @@ pub unique type Volume { disk: Disk, cache: HoldCache }
 
 // A call's own entry comes before any other, and the rest are for the dates that it moves.
 spec fn is_next(event: Event, own: Event) -> Bool {
-  files.is_true_extension(event) or (event == own and register.add never called)
+  dates.is_true_extension(event) or (event == own and register.add never called)
 }
 
 // Makes an empty volume of that many blocks. A block takes no memory until it's used.
@@ -310,7 +319,7 @@ pub fn Volume.list(edit self, path: Str) -> List<Entry> fails Problem {
 pub fn Volume.create(edit self, path: Str, bytes: [u8] = "") fails Problem {
   @disk.change((edit disk) => {
     name = paths.locate_unused(edit disk, path)
-    files.create(edit disk, name, bytes)
+    writing.create(edit disk, name, bytes)
   })
 }
 
@@ -328,14 +337,14 @@ pub fn Volume.write(edit self, path: Str, at: Size, bytes: [u8]) fails Problem {
   claim before contents.overwrite(_, _, start, _) { start == at }
 
   id = paths.find_file(edit @disk, path)
-  @disk.change((edit disk) => files.write(edit disk, id, at, bytes))
+  @disk.change((edit disk) => writing.write(edit disk, id, at, bytes))
 }
 
 pub fn Volume.append(edit self, path: Str, bytes: [u8]) fails Problem {
-  claim before contents.overwrite(_, file, start, _) { files.ends_at(file, start) }
+  claim before contents.overwrite(_, file, start, _) { writing.ends_at(file, start) }
 
   id = paths.find_file(edit @disk, path)
-  @disk.change((edit disk) => files.write(edit disk, id, none, bytes))
+  @disk.change((edit disk) => writing.write(edit disk, id, none, bytes))
 }
 
 // Cuts a draft to a size, or fills it out to that size with zeros.
@@ -343,7 +352,7 @@ pub fn Volume.truncate(edit self, path: Str, size: Size) fails Problem {
   claim before contents.shrink(_, _, _, kept) { kept == size }
 
   id = paths.find_file(edit @disk, path)
-  @disk.change((edit disk) => files.resize(edit disk, id, size))
+  @disk.change((edit disk) => writing.resize(edit disk, id, size))
 }
 
 pub fn Volume.info(edit self, path: Str) -> Info fails Problem {
@@ -366,7 +375,7 @@ pub fn Volume.link(edit self, path: Str, new_path: Str) fails Problem {
   claim if succeeds {
     last catalog.add_name(_, name, node) returned _
       and last schedule.period_in(_, name.folder) returned period
-      and files.pass_down(_, node, period) returned _
+      and dates.pass_down(_, node, period) returned _
   }
 
   claim before register.add(_, event) {
@@ -375,7 +384,7 @@ pub fn Volume.link(edit self, path: Str, new_path: Str) fails Problem {
 
   claim if succeeds {
     last paths.find_file(_, path) returned file
-      and last files.is_sealed(_, file) returned is_record
+      and last stages.is_sealed(_, file) returned is_record
       and is_record == (register.add(_, Event.linked(file, new_path)) returned _)
   }
 
@@ -386,8 +395,8 @@ pub fn Volume.link(edit self, path: Str, new_path: Str) fails Problem {
   @cache.forget(node)
   @disk.change((edit disk) => {
     catalog.add_name(edit disk, name, node)
-    if files.is_sealed(edit disk, id) { register.add(edit disk, :linked(id, new_path)) }
-    files.pass_down(edit disk, node, period)
+    if stages.is_sealed(edit disk, id) { register.add(edit disk, :linked(id, new_path)) }
+    dates.pass_down(edit disk, node, period)
   })
 }
 
@@ -398,7 +407,7 @@ pub fn Volume.rename(edit self, path: Str, new_path: Str) fails Problem {
   claim before holds.move_keeping_holds(_, _, _, target) {
     last paths.locate returned (found, holder)
       and found == target
-      and if holder is some(file) { files.vacate_name(_, _, target, file.id) returned _ }
+      and if holder is some(file) { removing.vacate_name(_, _, target, file.id) returned _ }
   }
 
   // What's moved takes on the period of its new place, unless it had the same in its old one.
@@ -406,7 +415,7 @@ pub fn Volume.rename(edit self, path: Str, new_path: Str) fails Problem {
     holds.move_keeping_holds never called
       or (last holds.move_keeping_holds(_, node, source, target) returned _
         and last schedule.period_at(_, target, node) returned period
-        and (files.pass_down(_, node, period) returned _
+        and (dates.pass_down(_, node, period) returned _
           or schedule.period_at(_, source, node) returned period))
   }
 
@@ -421,7 +430,7 @@ pub fn Volume.rename(edit self, path: Str, new_path: Str) fails Problem {
       if node.kind is :folder {
         register.add(_, Event.moved(none, path, new_path)) returned _
       } else {
-        last files.is_sealed(_, node.id) returned is_record
+        last stages.is_sealed(_, node.id) returned is_record
           and is_record == (register.add(_, Event.moved(node.id, path, new_path)) returned _)
       }
     }
@@ -429,7 +438,7 @@ pub fn Volume.rename(edit self, path: Str, new_path: Str) fails Problem {
 
   // It lists the names only of folders and of a draft that it replaces, so it costs no more for a
   // file that has thousands.
-  claim never uses catalog.names_of except [paths.lineage, files.vacate_name]
+  claim never uses catalog.names_of except [paths.lineage, removing.vacate_name]
 
   (name, node) = paths.locate_used(edit @disk, path)
   (new_name, occupant) = paths.locate(edit @disk, new_path)
@@ -441,43 +450,43 @@ pub fn Volume.rename(edit self, path: Str, new_path: Str) fails Problem {
   @disk.change((edit disk) => {
     if occupant is some(replaced) {
       if node.kind is :folder or replaced.kind is :folder { fail Problem.exists }
-      files.vacate_name(edit disk, edit @cache, new_name, replaced.id)
+      removing.vacate_name(edit disk, edit @cache, new_name, replaced.id)
     }
 
     old_period = schedule.period_at(edit disk, name, node)
     @cache.forget(node)
     holds.move_keeping_holds(edit disk, node, name, new_name)
-    if node.kind is :folder or files.is_sealed(edit disk, node.id) {
+    if node.kind is :folder or stages.is_sealed(edit disk, node.id) {
       register.add(edit disk, :moved(node.file_id(), path, new_path))
     }
 
     period = schedule.period_at(edit disk, new_name, node)
-    if period != old_period { files.pass_down(edit disk, node, period) }
+    if period != old_period { dates.pass_down(edit disk, node, period) }
   })
 }
 
 // Removes an empty folder, or one name of a file. A draft goes with its last name.
 pub fn Volume.remove(edit self, path: Str) fails Problem {
   // A file has no children, so by the rules for a folder, a record could lose its last name.
-  claim before files.remove_folder(_, _, id) {
+  claim before removing.remove_folder(_, _, id) {
     last catalog.lookup returned some(Node { id, kind: :folder })
   }
 
   (name, node) = paths.locate_used(edit @disk, path)
   @disk.change((edit disk) => match node.kind {
-    :file => files.remove_name(edit disk, edit @cache, name, node.id)
-    :folder => files.remove_folder(edit disk, name, node.id)
+    :file => removing.remove_name(edit disk, edit @cache, name, node.id)
+    :folder => removing.remove_folder(edit disk, name, node.id)
   })
 }
 
 // From now on the file can only grow at its end. This can't be undone.
 pub fn Volume.make_append_only(edit self, path: Str) fails Problem {
   claim if succeeds {
-    last paths.find_file(_, path) returned file and files.make_append_only(_, file) returned _
+    last paths.find_file(_, path) returned file and sealing.make_append_only(_, file) returned _
   }
 
   id = paths.find_file(edit @disk, path)
-  @disk.change((edit disk) => files.make_append_only(edit disk, id))
+  @disk.change((edit disk) => sealing.make_append_only(edit disk, id))
 }
 
 // Fixes the bytes of a draft or an append-only file for good. Returns its retention date, which is
@@ -487,25 +496,25 @@ pub fn Volume.make_append_only(edit self, path: Str) fails Problem {
 // it all the same, so that it can be disposed of in time. It still can't be read.
 pub fn Volume.seal(edit self, path: Str, accept_damage: Bool = false) -> Date fails Problem {
   claim if succeeds {
-    last paths.find_file(_, path) returned file and files.seal(_, file) returned result
+    last paths.find_file(_, path) returned file and sealing.seal(_, file) returned result
   }
 
-  claim before files.seal(_, _, is_accepted) { is_accepted == accept_damage }
+  claim before sealing.seal(_, _, is_accepted) { is_accepted == accept_damage }
 
   id = paths.find_file(edit @disk, path)
-  @disk.change((edit disk) => files.seal(edit disk, id, accept_damage))
+  @disk.change((edit disk) => sealing.seal(edit disk, id, accept_damage))
 }
 
 // Moves a sealed file's retention date later.
 pub fn Volume.retain_until(edit self, path: Str, date: Date) fails Problem {
   claim if succeeds {
-    last paths.find_file(_, path) returned file and files.retain_until(_, file, date) returned _
+    last paths.find_file(_, path) returned file and dates.retain_until(_, file, date) returned _
   }
 
-  claim before register.add(_, event) { files.is_true_extension(event) }
+  claim before register.add(_, event) { dates.is_true_extension(event) }
 
   id = paths.find_file(edit @disk, path)
-  @disk.change((edit disk) => files.retain_until(edit disk, id, date), may_use_reserve: true)
+  @disk.change((edit disk) => dates.retain_until(edit disk, id, date), may_use_reserve: true)
 }
 
 // Sets the period for a folder and all below it, down to any folder that has its own. With none,
@@ -521,7 +530,7 @@ pub fn Volume.set_period(edit self, path: Str, period: Period?) fails Problem {
     last catalog.set_period(_, folder, chosen) returned _
       and chosen == period
       and last schedule.period_in(_, folder) returned applying
-      and (files.pass_down(_, Node { id: folder, kind: :folder }, applying) returned _
+      and (dates.pass_down(_, Node { id: folder, kind: :folder }, applying) returned _
         or every schedule.period_in returned other { other == applying })
   }
 
@@ -544,7 +553,7 @@ pub fn Volume.set_period(edit self, path: Str, period: Period?) fails Problem {
     catalog.set_period(edit disk, folder, period)
     new_period = schedule.period_in(edit disk, folder)
     if new_period != old_period {
-      files.pass_down(edit disk, Node { id: folder, kind: :folder }, new_period)
+      dates.pass_down(edit disk, Node { id: folder, kind: :folder }, new_period)
     }
   })
 }
@@ -634,9 +643,9 @@ pub fn Volume.due(edit self, limit: Size? = none, after: Due? = none) -> List<Du
 // a list that has gone out of date can't destroy the wrong file. The note, such as who approved it,
 // goes in the register.
 pub fn Volume.dispose(edit self, id: FileId, note: Text? = none) fails Problem {
-  claim if succeeds { files.dispose(_, id, note) returned _ }
+  claim if succeeds { removing.dispose(_, id, note) returned _ }
 
-  @disk.change((edit disk) => files.dispose(edit disk, id, note))
+  @disk.change((edit disk) => removing.dispose(edit disk, id, note))
 }
 
 // Returns the register's entries that meet all that's given, in order of number. The days are
