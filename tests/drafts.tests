@@ -59,14 +59,3 @@ test "a write that doesn't fit changes nothing" {
   expect v.create("/large", pattern(16 * block_size, 0)) fails :no_space
   expect v.read("/draft") == "agenda" and v.list("/").size == 1
 }
-
-test "files and folders can't stand in for each other" {
-  var v = empty(16)
-  v.create("/draft")
-  v.make_folder("/folder")
-  expect v.create("/draft") fails :exists
-  expect v.create("/draft/inner") fails :not_a_folder
-  expect v.list("/draft") fails :not_a_folder
-  expect v.read("/folder") fails :not_a_file
-  expect v.append("/folder", "x") fails :not_a_file
-}

@@ -34,3 +34,14 @@ test "a full volume refuses a name, keeps the others, and can be emptied" {
   for name in made { v.remove("/{name}") }
   expect v.free_blocks() == free_at_first
 }
+
+test "files and folders can't stand in for each other" {
+  var v = empty(16)
+  v.create("/draft")
+  v.make_folder("/folder")
+  expect v.create("/draft") fails :exists
+  expect v.create("/draft/inner") fails :not_a_folder
+  expect v.list("/draft") fails :not_a_folder
+  expect v.read("/folder") fails :not_a_file
+  expect v.append("/folder", "x") fails :not_a_file
+}

@@ -1,6 +1,7 @@
 // Volumes that several files of tests start from.
 
 import volume { FileId, Volume }
+import ../store/layout
 import ./helpers { create_sealed, day, empty }
 
 // One set of minutes, from its schedule to its disposal. Returns the volume and the file's id.
@@ -46,4 +47,29 @@ pub fn swapped_record() -> (Volume, FileId, FileId) {
   v.rename("/jan", "/h/jan")
   v.rename("/h/jan", "/jan")
   (v, first, second)
+}
+
+// Both records' dates have passed.
+pub fn minutes_and_held_bid() -> Volume {
+  var v = empty()
+  v.set_period("/", :days(30))
+  for (path, text) in [("/minutes", "Motion carried."), ("/bid", "Lowest bid wins.")] {
+    v.create(path, text)
+    _ = v.seal(path)
+  }
+
+  v.place_hold("audit", "/bid")
+  v.advance_to(day("2028-01-01"))
+  v
+}
+
+// An image of 14 blocks, which has the records /a and /b.
+pub fn two_motions() -> List<u8> {
+  var v = empty(1000)
+  v.set_period("/", :years(7))
+  _ = create_sealed(edit v, "/a", "Motion carried.")
+  _ = create_sealed(edit v, "/b", "Motion failed.")
+  image = v.image()
+  expect image.size == layout.image_size(14)
+  image
 }

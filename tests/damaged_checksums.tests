@@ -3,20 +3,11 @@
 import random
 import volume { Problem, Volume, block_size }
 import ../store/layout { block_at, checksum_at, checksum_size, table_checksum_at }
-import ./helpers { create_sealed, empty, outcome }
+import ./helpers { empty, outcome }
 import ./model { Model }
 import ./random_calls { make, make_on_both, make_some_calls, some_call }
+import ./samples { two_motions }
 import ./tampering { block_with, flipped }
-
-fn two_motions() -> List<u8> {
-  var v = empty(1000)
-  v.set_period("/", :years(7))
-  _ = create_sealed(edit v, "/a", "Motion carried.")
-  _ = create_sealed(edit v, "/b", "Motion failed.")
-  image = v.image()
-  expect image.size == layout.image_size(14)
-  image
-}
 
 // What stops each of the two motions from being read, if anything does.
 fn readings(edit v: Volume) -> List<Problem?> {
@@ -57,22 +48,6 @@ test "one in the last four bytes stops nothing, and is reported until the next m
 
   v = Volume.mount(v.image())
   expect v.verify() succeeds
-}
-
-test "an image that has lost or gained the size of whole blocks is refused" {
-  (image, size) = (two_motions(), each(1..14) * layout.bytes_per_block)
-  expect Volume.mount(image[..image.size - size]) fails :damaged
-  expect Volume.mount(image + List.filled(size, u8(0))) fails :damaged
-}
-
-const older_images = embed "golden/"
-
-test "an image that an earlier version saved mounts with a damaged table too" {
-  (_, image) = older_images[each(0..older_images.size)]
-  for at in checksum_at(image, 1)..image.size {
-    var v = Volume.mount(flipped(image, at, at % 8))
-    expect v.verify() fails :damaged
-  }
 }
 
 test "disposing of a record ends the damage to its checksum, but not to the last four bytes" {

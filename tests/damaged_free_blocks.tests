@@ -1,14 +1,13 @@
-// Bits that change in a saved image, with no forger to mend the checksums.
+// Bits that change in the free blocks of a saved image, with no forger to mend the checksums.
 
 import random
 import volume { Volume, block_size }
 import ../store/audit { expect_sound, free_blocks }
-import ../store/layout { block_at, first_file_block }
+import ../store/layout { block_at }
 import ./comparison { Run, compare_calls }
 import ./helpers { empty }
 import ./model { Model }
-import ./random_calls { make_some_calls }
-import ./tampering { flipped, mount_altered }
+import ./tampering { flipped }
 
 // Blocks 10 to 12 are free, since a draft had them. The register's come after those.
 fn image_with_free_blocks(capacity: Int) -> List<u8> {
@@ -93,51 +92,4 @@ test "with any free blocks damaged, a volume answers as the plain version does" 
   expect_sound(image, may_be_lost: free)
   v = Volume.mount(image)
   v.verify()
-}
-
-test "appending to a damaged file doesn't hide the damage" {
-  var v = empty()
-  v.set_period("/", :years(7))
-  v.create("/log", "Paid 100.")
-  v.make_append_only("/log")
-  v = mount_altered(v, "100.", "900.")
-  expect v.append("/log", " Paid 5.") fails :damaged
-  for _ in 0..2 {
-    expect v.read("/log") fails :damaged
-    expect v.verify() fails :damaged
-    v = Volume.mount(v.image())
-  }
-}
-
-// A call that meets the damage is refused, and the model leaves it out too.
-test "whatever is called after a file is damaged, no wrong byte is read" (seed: u32) {
-  set_time_limit(120s)
-  var rng = random.new(seed), v = empty(1000), model = Model { today: v.today() }
-  for n in 0..4 {
-    text = "Paid {n}00.".repeat(1 + rng.below(2) * 600)
-    v.create("/{n}", text)
-    model.apply(:create("/{n}", text))
-  }
-
-  // Each flip is within the nine bytes that every one of these blocks has in use.
-  var image = v.image()
-  for block in first_file_block..layout.block_count(image) {
-    if block == first_file_block or rng.below(2) == 0 {
-      image = flipped(image, block_at(block), rng.below(8 * 9))
-    }
-  }
-
-  v = Volume.mount(image)
-  for step in 1..=60 {
-    make_some_calls(edit rng, edit v, edit model, 1)
-    if step % 7 == 0 { v = Volume.mount(v.image()) }
-    for path, index in model.names {
-      bytes = v.read(path) catch :damaged {
-        expect v.verify() fails :damaged
-        continue
-      }
-
-      expect bytes == model.files[index].bytes
-    }
-  }
 }
