@@ -1,7 +1,7 @@
 // Small helpers that several files of tests use.
 
 import time { Date }
-import volume { Capacity, Event, FileId, Problem, RegisterEntry, Volume }
+import volume { Capacity, Event, FileId, Hold, Problem, RegisterEntry, Volume }
 
 pub fn day(text: Str) -> Date { Date.parse(text) else panic("not a date") }
 
@@ -30,3 +30,24 @@ pub fn entry(number: Size, date: Str, take event: Event) -> RegisterEntry {
 }
 
 pub fn numbers(entries: [RegisterEntry]) -> List<Int> { entries.map(made => Int(made.number)) }
+
+pub fn suit_on(take paths: List<Text>) -> Hold { Hold { name: "suit", paths } }
+
+pub fn due_paths(edit v: Volume) -> List<Text> { v.due().flat_map(due => due.paths) }
+
+// Seals a new file at this path, and lets its date pass.
+pub fn add_expired(edit v: Volume, path: Str) {
+  v.set_period("/", :days(30))
+  v.create(path, "Lowest bid wins.")
+  _ = v.seal(path)
+  v.advance_to(day("2028-01-01"))
+}
+
+// The record is the only one whose date has passed, and "audit" is its only hold.
+pub fn expect_held_until_released(edit v: Volume, path: Str) {
+  info = v.info(path)
+  expect info.holds == ["audit"] and v.due().is_empty()
+  expect v.dispose(info.id) fails :held
+  v.release_hold("audit")
+  expect v.due().map(due => due.id) == [info.id]
+}

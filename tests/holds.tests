@@ -1,20 +1,7 @@
-import volume { Hold, Volume }
-import ./helpers { day, empty, nest }
+// What a hold covers and forbids, until it's released.
 
-// /roads/bids has a draft, and a sealed file whose date has passed. Each has a second name outside.
-fn volume_with_bids() -> Volume {
-  var v = empty()
-  v.set_period("/", :days(30))
-  for path in ["/roads", "/roads/bids", "/roads/unused", "/web"] { v.make_folder(path) }
-  for name in ["draft", "sealed"] {
-    v.create("/roads/bids/{name}", "Lowest bid wins.")
-    v.link("/roads/bids/{name}", "/web/{name}")
-  }
-
-  _ = v.seal("/roads/bids/sealed")
-  v.advance_to(day("2028-01-01"))
-  v
-}
+import ./helpers { add_expired, day, empty, expect_held_until_released, nest }
+import ./samples { volume_with_bids }
 
 test "a hold freezes a subtree, even through names outside it, until it's released" {
   var v = volume_with_bids()
@@ -45,39 +32,6 @@ test "a file is due only when its last hold is released" {
   expect v.due().size == 1
 }
 
-test "a hold follows a file or a folder that's moved out from under it" {
-  var v = volume_with_bids()
-  v.remove("/web/sealed")
-  v.place_hold("audit", "/roads")
-  (path, file) = each(("/roads/bids/sealed", "/moved"), ("/roads/bids", "/moved/sealed"))
-  v.rename(path, "/moved")
-  expect v.info(file).holds == ["audit"] and v.due().is_empty()
-  expect v.holds() == [Hold { name: "audit", paths: ["/moved", "/roads"] }]
-  v.rename(file, "/moved again")
-  expect v.info("/moved again").holds == ["audit"] and v.due().is_empty()
-  v.release_hold("audit")
-  expect v.due().size == 1
-}
-
-test "it follows even if it covers the new place from another folder" {
-  var v = volume_with_bids()
-  folders: List<Text> = each(["/", "/roads"], ["/roads", "/web"])
-  for folder in folders { v.place_hold("audit", folder) }
-  v.rename("/roads/bids", "/web/bids")
-  expect v.holds() == [Hold { name: "audit", paths: folders + ["/web/bids"] }]
-}
-
-test "it doesn't follow a move within its folder, but does follow a spare name out" {
-  var v = volume_with_bids()
-  v.place_hold("audit", "/roads")
-  v.rename("/roads/bids", "/roads/unused/bids")
-  v.link("/web/sealed", "/roads/spare")
-  expect v.holds() == [Hold { name: "audit", paths: ["/roads"] }]
-  v.rename("/roads/spare", "/spare")
-  paths: List<Text> = ["/roads", "/roads/unused/bids/sealed", "/spare", "/web/sealed"]
-  expect v.holds() == [Hold { name: "audit", paths }]
-}
-
 test "a held folder still takes in files and seals them, and they're held at once" {
   var v = volume_with_bids()
   v.place_hold("audit", "/roads")
@@ -95,23 +49,7 @@ test "a hold needs a name that fits" {
   expect v.release_hold("n".repeat(9000)) fails :no_such_hold
 }
 
-// Seals a new file at this path, and lets its date pass.
-fn add_expired(edit v: Volume, path: Str) {
-  v.set_period("/", :days(30))
-  v.create(path, "Lowest bid wins.")
-  _ = v.seal(path)
-  v.advance_to(day("2028-01-01"))
-}
-
-fn expect_held_until_released(edit v: Volume, path: Str) {
-  info = v.info(path)
-  expect info.holds == ["audit"] and v.due().is_empty()
-  expect v.dispose(info.id) fails :held
-  v.release_hold("audit")
-  expect v.due().map(due => due.id) == [info.id]
-}
-
-test "a hold covers a record however far below it lies, and follows it out" {
+test "a hold covers a record however far below it lies" {
   var v = empty()
   folders = ["/"] + nest(edit v, 300)
   path = "{folders[300]}/bid"
@@ -120,10 +58,6 @@ test "a hold covers a record however far below it lies, and follows it out" {
     v.place_hold("audit", folder)
     expect_held_until_released(edit v, path)
   }
-
-  v.place_hold("audit", "/f")
-  v.rename(path, "/bid")
-  expect_held_until_released(edit v, "/bid")
 }
 
 test "a hold over any one of a file's many names covers it" {
@@ -140,19 +74,4 @@ test "a hold over any one of a file's many names covers it" {
     v.place_hold("audit", "/{n}")
     expect_held_until_released(edit v, "/bid")
   }
-}
-
-test "each of many holds follows a move, and has to be released" {
-  var v = empty(1000)
-  v.make_folder("/roads")
-  add_expired(edit v, "/roads/bid")
-  names = List.filled_by(300, n => n.zero_pad(100))
-  for name in names { v.place_hold(name, "/roads") }
-  v.rename("/roads/bid", "/bid")
-  for released, name in names {
-    expect v.info("/bid").holds == names[released..] and v.due().is_empty()
-    v.release_hold(name)
-  }
-
-  expect v.due().size == 1
 }

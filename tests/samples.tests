@@ -73,3 +73,30 @@ pub fn two_motions() -> List<u8> {
   expect image.size == layout.image_size(14)
   image
 }
+
+// /roads/bids has a draft, and a sealed file whose date has passed. Each has a second name outside.
+pub fn volume_with_bids() -> Volume {
+  var v = empty()
+  v.set_period("/", :days(30))
+  for path in ["/roads", "/roads/bids", "/roads/unused", "/web"] { v.make_folder(path) }
+  for name in ["draft", "sealed"] {
+    v.create("/roads/bids/{name}", "Lowest bid wins.")
+    v.link("/roads/bids/{name}", "/web/{name}")
+  }
+
+  _ = v.seal("/roads/bids/sealed")
+  v.advance_to(day("2028-01-01"))
+  v
+}
+
+// Both records' dates have passed, and the register has five entries.
+pub fn under_suit() -> Volume {
+  var v = empty(1000)
+  v.set_period("/", :days(1))
+  for path in ["/parks", "/police"] { v.make_folder(path) }
+  for path in ["/parks/a", "/police/b"] { _ = create_sealed(edit v, path) }
+  v.create("/parks/d")
+  for path in ["/parks", "/police"] { v.place_hold("suit", path) }
+  v.advance_to(day("2027-01-09"))
+  v
+}
