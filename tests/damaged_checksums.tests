@@ -22,7 +22,7 @@ test "a flipped bit in the first block's checksum stops a volume from mounting" 
   expect Volume.mount(flipped(image, checksum_at(image, 0), each(0..32))) fails :damaged
 }
 
-test "one in any other block's checksum stops just the readings that need that block" {
+test "a flipped bit in a later block's checksum stops just the readings that need that block" {
   (image, block, byte) = (two_motions(), each(1..14), each(0..checksum_size))
   bit = (block + byte) % 8
   var v = Volume.mount(flipped(image, checksum_at(image, block) + byte, bit))
@@ -38,7 +38,7 @@ test "one in any other block's checksum stops just the readings that need that b
   }
 }
 
-test "one in the last four bytes stops nothing, and is reported until the next mount" {
+test "a flipped bit in an image's last four bytes stops only verifying, until the next mount" {
   image = two_motions()
   var v = Volume.mount(flipped(image, table_checksum_at(image), each(0..32)))
   for _ in 0..2 {
@@ -107,7 +107,7 @@ test "emptying a draft ends the damage to its checksum, but not to the last four
   expect v.verify() succeeds
 }
 
-test "with one checksum and another block damaged, verifying fails until the next mount" {
+test "damage to one checksum and to another block is still reported once both blocks are wiped" {
   image = two_motions()
   (a, b) = (try block_with(image, "Motion carried."), try block_with(image, "Motion failed."))
   var v = Volume.mount(flipped(flipped(image, checksum_at(image, a)), block_at(b)))

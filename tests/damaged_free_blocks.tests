@@ -38,7 +38,7 @@ test "a flipped bit in a free block doesn't stop new writes" (place: u16) {
 }
 
 // One of these makes it lead to the block of /kept, whose one byte looks just like a link.
-test "nor does one in its link to the next free block" {
+test "a flipped bit in a free block's link to the next doesn't stop new writes" {
   expect_writes_go_on(each(10..13), each(0..32))
 }
 

@@ -49,7 +49,7 @@ test "an old list can't dispose of a file whose date has moved, or of a newer on
   expect v.dispose(id) fails :missing
 }
 
-test "pages of the list add up to the whole, in the order of the dates, either side of 1970" {
+test "pages of a disposal list add up to the whole, in the order of the dates, either side of 1970" {
   var v = Volume.new(1000, day("1969-01-01"))
   v.set_period("/", :days(0))
   for n in 0..600 {
@@ -78,7 +78,7 @@ test "pages of the list add up to the whole, in the order of the dates, either s
   expect paged == whole
 }
 
-test "a list reads a few blocks, however many files aren't due" {
+test "a disposal list reads a few blocks, however many files aren't due" {
   var v = empty(10_000)
   v.set_period("/", :days(30))
   v.create("/memo")

@@ -21,7 +21,7 @@ test "a hold follows a file or a folder that's moved out from under it" {
   expect v.due().size == 1
 }
 
-test "it follows even if it covers the new place from another folder" {
+test "a hold follows a move even if it covers the new place from another folder" {
   var v = volume_with_bids()
   folders: List<Text> = each(["/", "/roads"], ["/roads", "/web"])
   for folder in folders { v.place_hold("audit", folder) }
@@ -29,7 +29,7 @@ test "it follows even if it covers the new place from another folder" {
   expect v.holds() == [Hold { name: "audit", paths: folders + ["/web/bids"] }]
 }
 
-test "it doesn't follow a move within its folder, but does follow a spare name out" {
+test "a hold doesn't follow a move within its folder, but does follow a spare name out" {
   var v = volume_with_bids()
   v.place_hold("audit", "/roads")
   v.rename("/roads/bids", "/roads/unused/bids")
@@ -112,7 +112,7 @@ test "a hold follows a name that's moved out, though the record has another in t
   expect due_paths(edit v) == ["/old/b", "/parks/b"]
 }
 
-test "it stays on that record when it's lifted from the folder, and following makes no entry" {
+test "a hold that followed one of two names has no entry, and outlasts its lifting from the folder" {
   var v = named_twice_under_suit()
   v.rename("/police/b", "/parks/b")
   v.lift_hold("suit", "/police")

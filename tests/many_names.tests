@@ -1,4 +1,5 @@
-// What it costs to rename or remove one of a file's many names.
+// What it costs to rename or remove one of a file's many names, and that remembering a search for
+// holds never lets a held name go.
 
 import random
 import volume { Problem, Volume }
@@ -39,7 +40,7 @@ test "renaming a name costs about the same however many the file has, held or no
   })
 }
 
-test "so does removing one, with a hold elsewhere" {
+test "removing a name costs about the same however many the file has, with a hold elsewhere" {
   expect_linear("/police", (edit v, folder) => v.remove("{folder}/notice"))
 }
 

@@ -26,7 +26,7 @@ test "a path finds each record that has had it, and both ends of a move" {
   expect numbers(v.register(path: "/jan")) == [2, 3, 4, 5, 7, 8]
 }
 
-test "a choice may be at the ends of the calendar and of the count, or leave nothing" {
+test "a choice of entries may be at the ends of the calendar and of the count, or leave nothing" {
   var (v, id) = disposed_minutes()
   expect v.register(first_day: day("0000-01-01"), last_day: never_due) == v.register()
   expect numbers(v.register(path: "/")) == [1, 2, 3, 5]
@@ -59,7 +59,8 @@ test "a page of a long history reads few blocks" {
   expect v.blocks_read() - before < 40
 }
 
-// The id and the paths that the ticket's table has an event give.
+// The id and the paths that an event gives, by the table in README.md. This doesn't use
+// `Event.id` or `Event.paths`, since it checks them.
 fn subject_of(event: Event) -> (FileId?, List<Text>) {
   match event {
     :sealed(id, paths, _, _) => (id, paths)
@@ -106,7 +107,7 @@ fn expect_some_choice(edit rng: Rng, edit v: Volume, all: [RegisterEntry]) {
   expect v.register(kind, first_day, last_day, id, path, after, limit) == expected
 }
 
-test "any choice gives what sifting the plain version's register does" (seed: u32) {
+test "any choice of entries gives what sifting the plain version's register does" (seed: u32) {
   set_time_limit(120s)
   var rng = random.new(seed), v = empty(1000), model = Model { today: v.today() }
   while model.register.size < 50 { make_some_calls(edit rng, edit v, edit model, 1) }
