@@ -25,11 +25,9 @@ None.
 - `create` and `link` never replace anything, and `rename` never replaces a folder or puts one in a file's place.
 
 **Sealing and periods**
-- A period starts on the day of sealing, so an append-only file has no date yet.
-- The period that counts is that of the nearest folder above a name that has one, even if a higher folder's is longer. A record keeps the longest that any of its names has had.
+- The nearest folder's period counts even if a higher folder's is longer. A record keeps the longest that any of its names has had.
 - A record gains a longer period when it's linked or moved under one, or its folder's is changed. The new date still counts from the day of sealing. A draft isn't bound by where it has been.
 - A period of months or years that lands on a day the month lacks ends on that month's last day. One that runs past 9999-12-31 is permanent.
-- A file is kept through the whole of its retention date, and is due from the next day.
 - A draft can be sealed directly. Sealing is refused if the file has inherited no period, or is sealed already.
 - A sealed file stays sealed after its date, until it's disposed of. Disposal removes all of its names.
 
@@ -46,7 +44,6 @@ None.
 
 **The register**
 - A sealing's entry doesn't say whether damage was accepted.
-- A hold is entered if `holds` didn't list it on that file or folder yet, even if it already covered it from above.
 - A period is entered if it differs from the folder's own, as it's written. So 12 months in place of a year is entered, as is a folder's own copy of the period that it inherited.
 - Removing an empty folder isn't entered, even if it had a period. Nor is replacing a draft, though the move of a sealed file that replaces it is.
 - A note is any text, of any length. An empty one is kept, and isn't the same as none.
